@@ -1,0 +1,37 @@
+// The keys, what a keyboard reports about them, and what the filter passes on.
+
+pub type Modifier =
+  | left_shift
+  | right_shift
+  | left_control
+  | right_control
+  | left_alt
+  | right_alt
+  | left_meta
+  | right_meta
+
+// The filter only needs to know which keys are modifiers. Any other key is a code of the caller's
+// choosing, such as a scan code.
+pub type KeyId = modifier(Modifier) | code(u32)
+
+// The time since a starting point of the caller's choosing, on a clock that doesn't jump.
+pub type Time = Duration where it >= 0s
+
+// A key went down or came up on the keyboard.
+pub data RawEvent { at: Time, key: KeyId, is_down: Bool }
+
+pub fn RawEvent.down(at: Time, key: KeyId) -> RawEvent { RawEvent { at, key, is_down: true } }
+pub fn RawEvent.up(at: Time, key: KeyId) -> RawEvent { RawEvent { at, key, is_down: false } }
+
+pub type Action = down | up
+
+// A clean event. `modifiers` are those that the events so far, including this one, have left down.
+pub data KeyEvent { at: Time, key: KeyId, action: Action, modifiers: List<Modifier> }
+
+pub type CueKind = accepted
+
+// Something to tell the person, with a sound or a light.
+pub data Cue { at: Time, key: KeyId, kind: CueKind }
+
+// What a call to the filter produced. Each list is in order of time.
+pub data Output { events: List<KeyEvent> = [], cues: List<Cue> = [] }

@@ -1,0 +1,27 @@
+// Collects the filter's output, and knows which keys its receiver has been told are down.
+import ./keys { Action, Cue, CueKind, KeyEvent, KeyId, Modifier, Output, Time }
+
+pub type Outbox { down: Set<KeyId> = Set(), pub readonly output: Output = Output {} }
+
+pub fn Outbox.new() -> Outbox { Outbox {} }
+
+pub fn Outbox.is_down(self, key: KeyId) -> Bool { @down.has(key) }
+
+pub fn Outbox.modifiers(self) -> List<Modifier> {
+  Modifier.all.filter(modifier => @is_down(:modifier(modifier)))
+}
+
+// Sends an event only if the key isn't in that position already, so downs and ups always alternate.
+pub fn Outbox.set_down(edit self, at: Time, key: KeyId, is_down: Bool) {
+  if is_down == @is_down(key) { return }
+  if is_down { @down.add(key) } else { @down.swap_remove(key) }
+  action: Action = if is_down { :down } else { :up }
+  @output.events.push(KeyEvent { at, key, action, modifiers: @modifiers() })
+}
+
+pub fn Outbox.cue(edit self, at: Time, key: KeyId, kind: CueKind) {
+  @output.cues.push(Cue { at, key, kind })
+}
+
+// Returns what has been collected since the last call.
+pub fn Outbox.drain(edit self) -> Output { replace(edit @output, Output {}) }

@@ -1,0 +1,51 @@
+// A short notation for key events. "10+a 90-a" presses A at 10 ms and releases it at 90 ms.
+import keyfilter { Filter, KeyId, Modifier, Output, RawEvent }
+
+// A modifier goes by its name, and any other key by one character, whose number is its code.
+pub fn key(name: Str) -> KeyId {
+  if Modifier.from_name(name) is some(modifier) { :modifier(modifier) } else { :code(name[0]) }
+}
+
+fn name_of(id: KeyId) -> Text {
+  match id {
+    :modifier(modifier) => modifier.name
+    :code(code) => "{Char(u8(code))}"
+  }
+}
+
+pub fn raw(script: Str) -> List<RawEvent> {
+  script.words().map(word => {
+    split = word.bytes.find_where(byte => not byte.is_digit()) else panic("a word has no sign")
+    ms = word[..split].to_int() else panic("a word has no time")
+    RawEvent { at: ms * 1ms, key: key(word[split + 1..]), is_down: word[split] == '+' }
+  })
+}
+
+// Feeds each event in the script, and returns all of the output.
+pub fn play(edit filter: Filter, script: Str) -> Output {
+  var all = Output {}
+  for event in raw(script) {
+    output = filter.feed(event)
+    all.events += output.events
+    all.cues += output.cues
+  }
+
+  all
+}
+
+pub fn events(output: Output) -> Text {
+  words = output.events.map(event => {
+    sign = match event.action {
+      :down => "+"
+      :up => "-"
+    }
+
+    "{event.at.ms()}{sign}{name_of(event.key)}"
+  })
+
+  words.join(" ")
+}
+
+pub fn cues(output: Output) -> Text {
+  output.cues.map(cue => "{cue.at.ms()} {name_of(cue.key)} {cue.kind.name}").join(", ")
+}
