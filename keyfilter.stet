@@ -5,8 +5,11 @@ pub module
 
 import ./src/filter
 import ./src/keys
+import ./src/settings
 
 pub type Filter = filter.Filter
+pub type Settings = settings.Settings
+pub type Threshold = settings.Threshold
 
 pub type Modifier = keys.Modifier
 pub type KeyId = keys.KeyId

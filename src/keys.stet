@@ -28,7 +28,10 @@ pub type Action = down | up
 // A clean event. `modifiers` are those that the events so far, including this one, have left down.
 pub data KeyEvent { at: Time, key: KeyId, action: Action, modifiers: List<Modifier> }
 
-pub type CueKind = accepted
+pub type CueKind =
+  | waiting  // The key is down, and has to be held a little longer.
+  | accepted
+  | too_brief  // The key came up before it was accepted.
 
 // Something to tell the person, with a sound or a light.
 pub data Cue { at: Time, key: KeyId, kind: CueKind }

@@ -1,0 +1,43 @@
+// Tracks the keys that are physically down, and decides which of those presses were meant.
+import ./keys { KeyId, Time }
+import ./settings { Threshold }
+
+pub type Contact = waiting(since: Time) | accepted
+
+// A press that hasn't been held long enough yet, and the time at which it will have been.
+pub data Candidate { key: KeyId, due: Time }
+
+// The keys are in the order that they were pressed.
+pub type Contacts { down: Map<KeyId, Contact> }
+
+pub fn Contacts.new() -> Contacts { Contacts { down: Map() } }
+
+pub fn Contacts.keys(self) -> List<KeyId> { @down.keys() }
+
+// Records a press, and returns what it is so far, or none if the key was already down.
+pub fn Contacts.touch(edit self, key: KeyId, now: Time) -> Contact? {
+  if @down.has(key) { return none }
+  contact: Contact = :waiting(now)
+  @down[key] = contact
+  contact
+}
+
+// Records a release, and returns what the press had come to, or none if the key wasn't down.
+pub fn Contacts.lift(edit self, key: KeyId) -> Contact? {
+  contact = copy try @down.get(key)
+
+  // swap_remove would change the order of the others.
+  @down.retain((other, _) => other != key)
+  contact
+}
+
+// The press that has waited longest. All wait for the same time, so it's the first to be due.
+pub fn Contacts.next_candidate(self, slow: Threshold) -> Candidate? {
+  for key, contact in @down {
+    if contact is :waiting(since) { return Candidate { key, due: since + slow } }
+  }
+
+  none
+}
+
+pub fn Contacts.accept(edit self, key: KeyId) { @down[key] = :accepted }
