@@ -2,29 +2,36 @@
 import ./keys { KeyId, Time }
 import ./settings { Threshold }
 
-pub type Contact = waiting(since: Time) | accepted
+pub type Contact = waiting(since: Time) | accepted | bounced
 
 // A press that hasn't been held long enough yet, and the time at which it will have been.
 pub data Candidate { key: KeyId, due: Time }
 
-// The keys are in the order that they were pressed.
-pub type Contacts { down: Map<KeyId, Contact> }
+pub type Contacts {
+  down: Map<KeyId, Contact>,   // These are in the order that they were pressed.
+  released: Map<KeyId, Time>,  // When each key's bounce time last began.
+}
 
-pub fn Contacts.new() -> Contacts { Contacts { down: Map() } }
+pub fn Contacts.new() -> Contacts { Contacts { down: Map(), released: Map() } }
 
 pub fn Contacts.keys(self) -> List<KeyId> { @down.keys() }
 
 // Records a press, and returns what it is so far, or none if the key was already down.
-pub fn Contacts.touch(edit self, key: KeyId, now: Time) -> Contact? {
+pub fn Contacts.touch(edit self, key: KeyId, now: Time, bounce: Threshold) -> Contact? {
   if @down.has(key) { return none }
-  contact: Contact = :waiting(now)
+  is_bounce = @released.get(key) is some(released) and now - released < bounce
+  contact: Contact = if is_bounce { :bounced } else { :waiting(now) }
   @down[key] = contact
   contact
 }
 
 // Records a release, and returns what the press had come to, or none if the key wasn't down.
-pub fn Contacts.lift(edit self, key: KeyId) -> Contact? {
+pub fn Contacts.lift(edit self, key: KeyId, now: Time) -> Contact? {
   contact = copy try @down.get(key)
+
+  // A brush doesn't start the bounce time, or it would block the real press that follows it. A
+  // bounce starts it again, so that a whole run of tremors counts as one press.
+  if contact is not :waiting(_) { @released[key] = now }
 
   // swap_remove would change the order of the others.
   @down.retain((other, _) => other != key)

@@ -53,7 +53,8 @@ fn Filter.catch_up(edit self, time: Time) {
 }
 
 fn Filter.touch(edit self, key: KeyId) {
-  if @contacts.touch(key, @now) is none { return }
+  contact = @contacts.touch(key, @now, @settings.bounce) else return
+  if contact is :bounced { return @outbox.cue(@now, key, :bounced) }
   if @settings.slow == 0s { @accept(key) } else { @outbox.cue(@now, key, :waiting) }
 }
 
@@ -64,9 +65,10 @@ fn Filter.accept(edit self, key: KeyId) {
 }
 
 fn Filter.lift(edit self, key: KeyId) {
-  contact = @contacts.lift(key) else return
+  contact = @contacts.lift(key, @now) else return
   match contact {
     :waiting(_) => @outbox.cue(@now, key, :too_brief)
+    :bounced => {}
     :accepted => @outbox.set_down(@now, key, false)
   }
 }

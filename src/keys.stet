@@ -32,6 +32,7 @@ pub type CueKind =
   | waiting  // The key is down, and has to be held a little longer.
   | accepted
   | too_brief  // The key came up before it was accepted.
+  | bounced    // The key was struck again too soon.
 
 // Something to tell the person, with a sound or a light.
 pub data Cue { at: Time, key: KeyId, kind: CueKind }

@@ -6,4 +6,7 @@ pub type Threshold = Duration where it >= 0s
 pub data Settings {
   // Slow keys: a press is accepted once its key has been held this long.
   slow: Threshold = 0s,
+
+  // Bounce rejection: a press is rejected if the same key came up less than this long ago.
+  bounce: Threshold = 0s,
 }
