@@ -9,6 +9,7 @@ import ./src/settings
 
 pub type Filter = filter.Filter
 pub type Settings = settings.Settings
+pub type Sticky = settings.Sticky
 pub type Threshold = settings.Threshold
 
 pub type Modifier = keys.Modifier

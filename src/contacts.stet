@@ -16,6 +16,9 @@ pub fn Contacts.new() -> Contacts { Contacts { down: Map(), released: Map() } }
 
 pub fn Contacts.keys(self) -> List<KeyId> { @down.keys() }
 
+// Whether the key is down, and its press was accepted.
+pub fn Contacts.is_held(self, key: KeyId) -> Bool { @down.get(key) == :accepted }
+
 // Records a press, and returns what it is so far, or none if the key was already down.
 pub fn Contacts.touch(edit self, key: KeyId, now: Time, bounce: Threshold) -> Contact? {
   if @down.has(key) { return none }

@@ -1,14 +1,21 @@
 // Turns raw key events into clean events and cues.
 import ./contacts { Contacts }
-import ./keys { KeyId, Output, RawEvent, Time }
+import ./keys { KeyId, Modifier, Output, RawEvent, Time }
+import ./latch { Latch, after_own_press, cue_for }
 import ./outbox { Outbox }
 import ./settings { Settings }
 
 // The filter for one person's keyboard. It never reads a clock, so each call is told the time.
-pub type Filter { pub readonly settings: Settings, now: Time, contacts: Contacts, outbox: Outbox }
+pub type Filter {
+  pub readonly settings: Settings,
+  now: Time,
+  contacts: Contacts,
+  latches: [Latch; 8],  // One for each Modifier, in order.
+  outbox: Outbox,
+}
 
 pub fn Filter.new(settings: Settings) -> Filter {
-  Filter { settings, now: 0s, contacts: Contacts.new(), outbox: Outbox.new() }
+  Filter { settings, now: 0s, contacts: Contacts.new(), latches: [:off; 8], outbox: Outbox.new() }
 }
 
 // Takes one event from the keyboard, after doing whatever was due by its time. A down for a key
@@ -29,16 +36,24 @@ pub fn Filter.advance(edit self, now: Time) -> Output {
   @outbox.drain()
 }
 
-// Lets go of every key, and presses none. Call it when key events may be missed, as when a window
-// loses the focus or the keyboard is unplugged.
+// Lets go of every key, latch and lock, and presses nothing. Call it when key events may be missed,
+// as when a window loses the focus or the keyboard is unplugged.
 pub fn Filter.release_all(edit self, now: Time) -> Output {
   @now = max(@now, now)
   for key in @contacts.keys() { @lift(key) }
+  @change_latches(_ => :off)
   @outbox.drain()
 }
 
 // Whether the events that were returned so far have left this key down.
 pub fn Filter.is_down(self, key: KeyId) -> Bool { @outbox.is_down(key) }
+
+// Whether the modifier is waiting to apply to the next accepted key.
+pub fn Filter.is_latched(self, modifier: Modifier) -> Bool { @latch(modifier) is :latched }
+
+pub fn Filter.is_locked(self, modifier: Modifier) -> Bool { @latch(modifier) is :locked }
+
+fn Filter.latch(self, modifier: Modifier) -> Latch { @latches[Int(modifier)] }
 
 // An event can be stamped just before a time that the filter has already been told. Refusing it
 // could lose a release, so it counts as happening at the latest time so far.
@@ -61,7 +76,14 @@ fn Filter.touch(edit self, key: KeyId) {
 fn Filter.accept(edit self, key: KeyId) {
   @contacts.accept(key)
   @outbox.cue(@now, key, :accepted)
-  @outbox.set_down(@now, key, true)
+
+  // The modifiers that the previous key had must come up before this one goes down.
+  @change_latches(latch => latch.after_press(key))
+  if key is :modifier(modifier) {
+    @set_latch(modifier, after_own_press(@latch(modifier), @settings.sticky))
+  }
+
+  @sync(key)
 }
 
 fn Filter.lift(edit self, key: KeyId) {
@@ -69,6 +91,26 @@ fn Filter.lift(edit self, key: KeyId) {
   match contact {
     :waiting(_) => @outbox.cue(@now, key, :too_brief)
     :bounced => {}
-    :accepted => @outbox.set_down(@now, key, false)
+    :accepted => {
+      @sync(key)
+      @change_latches(latch => latch.after_release(key))
+    }
   }
+}
+
+fn Filter.change_latches(edit self, change: pure fn(Latch) -> Latch) {
+  for modifier in Modifier.all { @set_latch(modifier, change(@latch(modifier))) }
+}
+
+fn Filter.set_latch(edit self, modifier: Modifier, latch: Latch) {
+  before = replace(edit @latches[Int(modifier)], latch)
+  if latch == before { return }
+  if cue_for(before, latch) is some(kind) { @outbox.cue(@now, :modifier(modifier), kind) }
+  @sync(:modifier(modifier))
+}
+
+// Tells the receiver if a key is no longer in the position that it should be.
+fn Filter.sync(edit self, key: KeyId) {
+  is_kept = key is :modifier(modifier) and @latch(modifier) is not :off
+  @outbox.set_down(@now, key, @contacts.is_held(key) or is_kept)
 }

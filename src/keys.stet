@@ -33,6 +33,9 @@ pub type CueKind =
   | accepted
   | too_brief  // The key came up before it was accepted.
   | bounced    // The key was struck again too soon.
+  | latched
+  | locked
+  | unlatched  // The latch was used up or canceled, or the lock was let go.
 
 // Something to tell the person, with a sound or a light.
 pub data Cue { at: Time, key: KeyId, kind: CueKind }

@@ -3,7 +3,15 @@
 // A length of time that a press is measured against. Zero turns its filter off.
 pub type Threshold = Duration where it >= 0s
 
+// What pressing a modifier does, besides holding it for as long as its key is down.
+pub type Sticky =
+  | off
+  | latch          // One press latches it for the next key, and a second cancels that.
+  | latch_or_lock  // One press latches it, a second locks it, and a third lets it go.
+
 pub data Settings {
+  sticky: Sticky = :off,
+
   // Slow keys: a press is accepted once its key has been held this long.
   slow: Threshold = 0s,
 
