@@ -10,7 +10,9 @@ import ./src/settings
 pub type Filter = filter.Filter
 pub type Settings = settings.Settings
 pub type Sticky = settings.Sticky
+pub type Repeat = settings.Repeat
 pub type Threshold = settings.Threshold
+pub type Pause = settings.Pause
 
 pub type Modifier = keys.Modifier
 pub type KeyId = keys.KeyId

@@ -1,5 +1,5 @@
 // Tracks the keys that are physically down, and decides which of those presses were meant.
-import ./keys { KeyId, Time }
+import ./keys { KeyId, Time, deadline }
 import ./settings { Threshold }
 
 pub type Contact = waiting(since: Time) | accepted | bounced
@@ -44,7 +44,7 @@ pub fn Contacts.lift(edit self, key: KeyId, now: Time) -> Contact? {
 // The press that has waited longest. All wait for the same time, so it's the first to be due.
 pub fn Contacts.next_candidate(self, slow: Threshold) -> Candidate? {
   for key, contact in @down {
-    if contact is :waiting(since) { return Candidate { key, due: since + slow } }
+    if contact is :waiting(since) { return Candidate { key, due: try deadline(since, slow) } }
   }
 
   none

@@ -1,9 +1,12 @@
 // Turns raw key events into clean events and cues.
 import ./contacts { Contacts }
-import ./keys { KeyId, Modifier, Output, RawEvent, Time }
+import ./keys { KeyId, Modifier, Output, RawEvent, Time, deadline }
 import ./latch { Latch, after_own_press, cue_for }
 import ./outbox { Outbox }
-import ./settings { Settings }
+import ./settings { Pause, Settings }
+
+// The key that will repeat if it's still held when it's due.
+data Repeating { code: u32, due: Time }
 
 // The filter for one person's keyboard. It never reads a clock, so each call is told the time.
 pub type Filter {
@@ -11,6 +14,7 @@ pub type Filter {
   now: Time,
   contacts: Contacts,
   latches: [Latch; 8],  // One for each Modifier, in order.
+  repeating: Repeating? = none,
   outbox: Outbox,
 }
 
@@ -28,12 +32,27 @@ pub fn Filter.feed(edit self, event: RawEvent) -> Output {
 }
 
 // When to call `advance` if no event comes first, or none if the filter isn't waiting for anything.
-pub fn Filter.next_deadline(self) -> Time? { @contacts.next_candidate(@settings.slow)?.due }
+pub fn Filter.next_deadline(self) -> Time? {
+  candidate = @contacts.next_candidate(@settings.slow) else return @repeating?.due
+  if @repeating is some(repeating) { min(candidate.due, repeating.due) } else { candidate.due }
+}
 
 // Does whatever is due by now.
 pub fn Filter.advance(edit self, now: Time) -> Output {
   @catch_up(now)
   @outbox.drain()
+}
+
+// Feeds a recording, calling `advance` at each deadline as a live caller would. It stops at the
+// time of the last event.
+pub fn Filter.replay(edit self, events: [RawEvent]) -> Output {
+  var output = Output {}
+  for event in events {
+    while @next_deadline() is some(due) and due < event.at { output.append(@advance(due)) }
+    output.append(@feed(event))
+  }
+
+  output
 }
 
 // Lets go of every key, latch and lock, and presses nothing. Call it when key events may be missed,
@@ -65,6 +84,23 @@ fn Filter.catch_up(edit self, time: Time) {
   }
 
   @now = end
+  @repeat_if_due()
+}
+
+// Repeats that were missed are skipped, so a program that stalls doesn't get a burst of them.
+fn Filter.repeat_if_due(edit self) {
+  if @repeating is some(repeating) and repeating.due <= @now {
+    code = repeating.code
+    @outbox.repeat(@now, :code(code))
+    @schedule_repeat(code, @settings.repeat?.interval)
+  }
+}
+
+fn Filter.schedule_repeat(edit self, code: u32, pause: Pause?) {
+  @repeating = none
+  if pause is some(wait) and deadline(@now, wait) is some(due) {
+    @repeating = Repeating { code, due }
+  }
 }
 
 fn Filter.touch(edit self, key: KeyId) {
@@ -79,11 +115,14 @@ fn Filter.accept(edit self, key: KeyId) {
 
   // The modifiers that the previous key had must come up before this one goes down.
   @change_latches(latch => latch.after_press(key))
-  if key is :modifier(modifier) {
-    @set_latch(modifier, after_own_press(@latch(modifier), @settings.sticky))
-  }
-
   @sync(key)
+  match key {
+    :modifier(modifier) => {
+      @set_latch(modifier, after_own_press(@latch(modifier), @settings.sticky))
+      @repeating = none
+    }
+    :code(code) => @schedule_repeat(code, @settings.repeat?.delay)
+  }
 }
 
 fn Filter.lift(edit self, key: KeyId) {
@@ -112,5 +151,12 @@ fn Filter.set_latch(edit self, modifier: Modifier, latch: Latch) {
 // Tells the receiver if a key is no longer in the position that it should be.
 fn Filter.sync(edit self, key: KeyId) {
   is_kept = key is :modifier(modifier) and @latch(modifier) is not :off
-  @outbox.set_down(@now, key, @contacts.is_held(key) or is_kept)
+  is_down = @contacts.is_held(key) or is_kept
+  if is_down == @outbox.is_down(key) { return }
+  @outbox.set_down(@now, key, is_down)
+
+  // A repeat ends with its key, and when the modifiers change, or Control+Z could turn into "zzz".
+  if key is :modifier(_) or @repeating is some(repeating) and key == :code(repeating.code) {
+    @repeating = none
+  }
 }

@@ -17,13 +17,21 @@ pub type KeyId = modifier(Modifier) | code(u32)
 // The time since a starting point of the caller's choosing, on a clock that doesn't jump.
 pub type Time = Duration where it >= 0s
 
+// The time at which a wait ends, or none if that's beyond a Duration's range, where `+` would clamp
+// it and end the wait early.
+pub fn deadline(start: Time, wait: Duration) -> Time? {
+  require wait >= 0s
+
+  try Duration.checked_from_micros(start.micros() + wait.micros())
+}
+
 // A key went down or came up on the keyboard.
 pub data RawEvent { at: Time, key: KeyId, is_down: Bool }
 
 pub fn RawEvent.down(at: Time, key: KeyId) -> RawEvent { RawEvent { at, key, is_down: true } }
 pub fn RawEvent.up(at: Time, key: KeyId) -> RawEvent { RawEvent { at, key, is_down: false } }
 
-pub type Action = down | up
+pub type Action = down | repeat | up
 
 // A clean event. `modifiers` are those that the events so far, including this one, have left down.
 pub data KeyEvent { at: Time, key: KeyId, action: Action, modifiers: List<Modifier> }
@@ -42,3 +50,8 @@ pub data Cue { at: Time, key: KeyId, kind: CueKind }
 
 // What a call to the filter produced. Each list is in order of time.
 pub data Output { events: List<KeyEvent> = [], cues: List<Cue> = [] }
+
+pub fn Output.append(edit self, take later: Output) {
+  @events.append(take later.events)
+  @cues.append(take later.cues)
+}

@@ -7,7 +7,7 @@ pub fn Outbox.new() -> Outbox { Outbox {} }
 
 pub fn Outbox.is_down(self, key: KeyId) -> Bool { @down.has(key) }
 
-pub fn Outbox.modifiers(self) -> List<Modifier> {
+fn Outbox.modifiers(self) -> List<Modifier> {
   Modifier.all.filter(modifier => @is_down(:modifier(modifier)))
 }
 
@@ -17,6 +17,10 @@ pub fn Outbox.set_down(edit self, at: Time, key: KeyId, is_down: Bool) {
   if is_down { @down.add(key) } else { @down.swap_remove(key) }
   action: Action = if is_down { :down } else { :up }
   @output.events.push(KeyEvent { at, key, action, modifiers: @modifiers() })
+}
+
+pub fn Outbox.repeat(edit self, at: Time, key: KeyId) {
+  @output.events.push(KeyEvent { at, key, action: :repeat, modifiers: @modifiers() })
 }
 
 pub fn Outbox.cue(edit self, at: Time, key: KeyId, kind: CueKind) {

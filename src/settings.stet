@@ -3,6 +3,11 @@
 // A length of time that a press is measured against. Zero turns its filter off.
 pub type Threshold = Duration where it >= 0s
 
+pub type Pause = Duration where it > 0s
+
+// A key that's held repeats `delay` after it was accepted, and then once every `interval`.
+pub data Repeat { delay: Pause, interval: Pause }
+
 // What pressing a modifier does, besides holding it for as long as its key is down.
 pub type Sticky =
   | off
@@ -17,4 +22,7 @@ pub data Settings {
 
   // Bounce rejection: a press is rejected if the same key came up less than this long ago.
   bounce: Threshold = 0s,
+
+  // Without this, no key repeats.
+  repeat: Repeat? = none,
 }

@@ -1,4 +1,5 @@
-// A short notation for key events. "10+a 90-a" presses A at 10 ms and releases it at 90 ms.
+// A short notation for key events. "10+a 90-a" presses A at 10 ms and releases it at 90 ms. In
+// the output, "60*a" is a repeat.
 import keyfilter { Filter, KeyId, Modifier, Output, RawEvent }
 
 // A modifier goes by its name, and any other key by one character, whose number is its code.
@@ -21,22 +22,13 @@ pub fn raw(script: Str) -> List<RawEvent> {
   })
 }
 
-// Feeds each event in the script, and returns all of the output.
-pub fn play(edit filter: Filter, script: Str) -> Output {
-  var all = Output {}
-  for event in raw(script) {
-    output = filter.feed(event)
-    all.events += output.events
-    all.cues += output.cues
-  }
-
-  all
-}
+pub fn play(edit filter: Filter, script: Str) -> Output { filter.replay(raw(script)) }
 
 pub fn events(output: Output) -> Text {
   words = output.events.map(event => {
     sign = match event.action {
       :down => "+"
+      :repeat => "*"
       :up => "-"
     }
 
