@@ -55,6 +55,21 @@ pub fn Filter.replay(edit self, events: [RawEvent]) -> Output {
   output
 }
 
+// Does whatever was due under the old settings, and then switches to the new ones. Keys that are
+// held stay down until they're released, and latches stay unless the new settings rule them out.
+pub fn Filter.change_settings(edit self, now: Time, settings: Settings) -> Output {
+  @catch_up(now)
+  before = replace(edit @settings, settings)
+  @change_latches(latch => latch.under(settings.sticky))
+  if settings.repeat != before.repeat and @repeating is some(repeating) {
+    @schedule_repeat(repeating.code, settings.repeat?.delay)
+  }
+
+  // A press that's waiting may have been held long enough for the new threshold.
+  @catch_up(now)
+  @outbox.drain()
+}
+
 // Lets go of every key, latch and lock, and presses nothing. Call it when key events may be missed,
 // as when a window loses the focus or the keyboard is unplugged.
 pub fn Filter.release_all(edit self, now: Time) -> Output {

@@ -32,6 +32,15 @@ pub fn Latch.after_release(self, key: KeyId) -> Latch {
   if self is :applied(code) and key == :code(code) { :off } else { self }
 }
 
+// What becomes of a latch when the settings change.
+pub fn Latch.under(self, sticky: Sticky) -> Latch {
+  match self {
+    :latched => if sticky is :off { :off } else { :latched }
+    :locked => if sticky is :latch_or_lock { :locked } else { :off }
+    :off | :applied(_) => self
+  }
+}
+
 // The cue for a change from one state to another. To the person, a latch that has been applied is
 // already used up.
 pub table cue_for(before: Latch, after: Latch) -> CueKind? {
