@@ -1,0 +1,217 @@
+// Compares the filter with a plain model, which counts each millisecond and has no deadlines.
+import keyfilter { Filter, KeyId, Modifier, Output, RawEvent, Repeat, Settings, Sticky }
+import random
+
+// With so few keys and such short times, presses often overlap and tie with thresholds.
+const keys: List<KeyId> = [:code(1), :code(2), :modifier(:left_shift), :modifier(:right_meta)]
+
+type Step = down(KeyId) | up(KeyId) | wait(ms: Int) | change(Settings) | release_all
+
+fn any_settings(edit rng: random.Rng) -> Settings {
+  pace = Repeat { delay: rng.between(1, 6) * 1ms, interval: rng.between(1, 3) * 1ms }
+  Settings {
+    sticky: Sticky.all[rng.below(3)],
+    slow: rng.below(4) * 1ms,
+    bounce: rng.below(5) * 1ms,
+    repeat: if rng.below(4) > 0 { pace } else { none },
+  }
+}
+
+fn any_step(edit rng: random.Rng) -> Step {
+  key = keys[rng.below(keys.size)]
+  match rng.below(100) {
+    0..=27 => :down(key)
+    28..=63 => :up(key)
+    64..=93 => :wait(rng.between(1, 5))
+    94..=98 => :change(any_settings(edit rng))
+    else => :release_all
+  }
+}
+
+// An ordinary key that was typed, by a press or a repeat.
+data Stroke { at: Duration, key: KeyId, is_repeat: Bool, modifiers: List<Modifier> }
+
+type Model {
+  settings: Settings,
+  now: Duration = 0s,
+  waiting: List<(KeyId, Duration)> = [],
+  held: Set<KeyId> = Set(),
+  bounced: Set<KeyId> = Set(),
+  released: Map<KeyId, Duration> = Map(),
+  latched: Set<Modifier> = Set(),
+  locked: Set<Modifier> = Set(),
+  latest: KeyId? = none,         // The latest ordinary key, while it's held,
+  given: Set<Modifier> = Set(),  // the latches that it was given,
+  repeat: Stroke? = none,        // and its next repeat.
+  strokes: List<Stroke> = [],
+}
+
+fn Model.modifiers(self) -> List<Modifier> {
+  Modifier.all.filter(
+    it => @held.has(:modifier(it)) or @latched.has(it) or @locked.has(it) or @given.has(it)
+  )
+}
+
+fn Model.is_down(self, key: KeyId) -> Bool {
+  if key is :modifier(modifier) { @modifiers().has(modifier) } else { @held.has(key) }
+}
+
+fn Model.accept(edit self, key: KeyId) {
+  @held.add(key)
+  @latest = none
+  @given.clear()
+  @repeat = none
+  if key is :modifier(modifier) {
+    if @locked.swap_remove(modifier) { return }
+    if @latched.swap_remove(modifier) {
+      if @settings.sticky is :latch_or_lock { @locked.add(modifier) }
+    } else if @settings.sticky is not :off {
+      @latched.add(modifier)
+    }
+
+    return
+  }
+
+  @latest = key
+  swap(edit @given, edit @latched)
+  stroke = Stroke { at: @now, key, is_repeat: false, modifiers: @modifiers() }
+  @strokes.push(stroke)
+  if @settings.repeat is some(pace) {
+    @repeat = Stroke { ..stroke, at: @now + pace.delay, is_repeat: true }
+  }
+}
+
+fn Model.release(edit self, key: KeyId) {
+  @waiting.retain(press => press.0 != key)
+  if @held.swap_remove(key) or @bounced.swap_remove(key) { @released[key] = @now }
+  if @latest == key {
+    @latest = none
+    @given.clear()
+    @repeat = none
+  }
+}
+
+fn Model.settle(edit self) {
+  if @repeat is some(stroke) and stroke.modifiers != @modifiers() { @repeat = none }
+  while not @waiting.is_empty() and @now - @waiting[0].1 >= @settings.slow {
+    (key, _) = @waiting.remove(0)
+    @accept(key)
+  }
+
+  if edit @repeat is some(stroke) and stroke.at == @now and @settings.repeat is some(pace) {
+    @strokes.push(stroke)
+    stroke.at += pace.interval
+  }
+}
+
+fn Model.perform(edit self, step: Step) {
+  match step {
+    :down(key) => {
+      if @held.has(key) or @bounced.has(key) or @waiting.any(press => press.0 == key) { return }
+      if @released.get(key) is some(at) and @now < at + @settings.bounce {
+        @bounced.add(key)
+      } else {
+        @waiting.push((key, @now))
+      }
+    }
+    :up(key) => @release(key)
+    :wait(ms) => for _ in 0..ms {
+      @now += 1ms
+      @settle()
+    }
+    :change(settings) => {
+      if settings.sticky is :off { @latched.clear() }
+      if settings.sticky is not :latch_or_lock { @locked.clear() }
+      if settings.repeat is none { @repeat = none }
+      if edit @repeat is some(stroke) and settings.repeat is some(pace) {
+        if settings.repeat != @settings.repeat { stroke.at = @now + pace.delay }
+      }
+
+      @settings = settings
+    }
+    :release_all => {
+      for key in keys { @release(key) }
+      @latched.clear()
+      @locked.clear()
+    }
+  }
+
+  @settle()
+}
+
+// Takes a step that ends at `now`. A punctual caller wakes at each deadline on the way.
+fn perform(edit filter: Filter, step: Step, now: Duration, is_punctual: Bool) -> Output {
+  var output = Output {}
+  while is_punctual and filter.next_deadline() is some(due) and due <= now {
+    output.append(filter.advance(due))
+  }
+
+  output.append(match step {
+    :down(key) => filter.feed(RawEvent.down(now, key))
+    :up(key) => filter.feed(RawEvent.up(now, key))
+    :wait(_) => filter.advance(now)
+    :change(settings) => filter.change_settings(now, settings)
+    :release_all => filter.release_all(now)
+  })
+
+  output
+}
+
+test "the filter agrees with the model" (seed: u64) {
+  var rng = random.new(seed)
+  settings = any_settings(edit rng)
+  var filter = Filter.new(settings), model = Model { settings }
+  for _ in 0..300 {
+    step = any_step(edit rng)
+    model.strokes.clear()
+    model.perform(step)
+    typed = perform(edit filter, step, model.now, true).events
+      .filter(it => it.key is :code(_) and it.action is not :up)
+
+    expect model.strokes == typed.map(it => Stroke {
+      at: it.at,
+      key: it.key,
+      is_repeat: it.action is :repeat,
+      modifiers: it.modifiers,
+    })
+
+    for key in keys { expect filter.is_down(key) == model.is_down(key) }
+    for modifier in Modifier.all {
+      expect filter.is_latched(modifier) == model.latched.has(modifier)
+      expect filter.is_locked(modifier) == model.locked.has(modifier)
+    }
+  }
+}
+
+test "a caller that stalls, and stamps events out of order, still gets clean events" (seed: u64) {
+  var rng = random.new(seed), now = 10ms, output = Output {}
+  pace = Repeat { delay: 4ms, interval: 3ms }
+  var filter = Filter.new(Settings { ..any_settings(edit rng), repeat: pace })
+  for _ in 0..300 {
+    var step = any_step(edit rng)
+    if edit step is :change(settings) { settings.repeat = pace }
+    if step is :wait(ms) { now += ms * ms * 1ms }
+    output.append(perform(edit filter, step, now - rng.below(4) * 1ms, false))
+  }
+
+  // With sticky modifiers off, taking one's hands off the keyboard leaves nothing down.
+  output.append(filter.change_settings(now, Settings { ..filter.settings, sticky: :off }))
+  for key in keys { output.append(filter.feed(RawEvent.up(now, key))) }
+  expect filter.next_deadline() is none
+
+  var down = Set<KeyId>()
+  for index, event in output.events {
+    expect down.has(event.key) == (event.action is not :down)
+    if event.action is :up { down.swap_remove(event.key) } else { down.add(event.key) }
+    expect event.modifiers == Modifier.all.filter(it => down.has(:modifier(it)))
+    if event.action is :repeat {
+      stroke = output.events[..index].last_where(it => it.action is not :up) else panic("no press")
+      expect stroke.key == event.key and stroke.modifiers == event.modifiers
+      expect event.at - stroke.at >= if stroke.action is :down { pace.delay } else { pace.interval }
+    }
+  }
+
+  expect down.is_empty()
+  expect output.events.map(event => event.at).is_sorted()
+  expect output.cues.map(cue => cue.at).is_sorted()
+}
