@@ -16,6 +16,8 @@ pub fn Contacts.new() -> Contacts { Contacts { down: Map(), released: Map() } }
 
 pub fn Contacts.keys(self) -> List<KeyId> { @down.keys() }
 
+pub fn Contacts.has(self, key: KeyId) -> Bool { @down.has(key) }
+
 // Whether the key is down, and its press was accepted.
 pub fn Contacts.is_held(self, key: KeyId) -> Bool { @down.get(key) == :accepted }
 
@@ -43,6 +45,8 @@ pub fn Contacts.lift(edit self, key: KeyId, now: Time) -> Contact? {
 
 // The press that has waited longest. All wait for the same time, so it's the first to be due.
 pub fn Contacts.next_candidate(self, slow: Threshold) -> Candidate? {
+  claim if result is some(candidate) { @has(candidate.key) and not @is_held(candidate.key) }
+
   for key, contact in @down {
     if contact is :waiting(since) { return Candidate { key, due: try deadline(since, slow) } }
   }

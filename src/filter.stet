@@ -1,6 +1,6 @@
 // Turns raw key events into clean events and cues.
 import ./contacts { Contacts }
-import ./keys { KeyId, Modifier, Output, RawEvent, Time, deadline }
+import ./keys { KeyEvent, KeyId, Modifier, Output, RawEvent, Time, deadline }
 import ./latch { Latch, after_own_press, cue_for }
 import ./outbox { Outbox }
 import ./settings { Pause, Settings }
@@ -17,8 +17,14 @@ pub type Filter {
   repeating: Repeating? = none,
   outbox: Outbox,
 }
+  claim every pub method {
+    if (old self).is_sound() { @is_sound() }
+  }
 
 pub fn Filter.new(settings: Settings) -> Filter {
+  claim result.is_sound() and result.sent() == []
+  claim every key: KeyId { not result.is_pressed(key) }
+
   Filter { settings, now: 0s, contacts: Contacts.new(), latches: [:off; 8], outbox: Outbox.new() }
 }
 
@@ -26,6 +32,11 @@ pub fn Filter.new(settings: Settings) -> Filter {
 // that's already down, such as the system's own repeat, is ignored, and so is an up for a key that
 // isn't.
 pub fn Filter.feed(edit self, event: RawEvent) -> Output {
+  claim if (old self).is_sound() { @sent() == (old self).sent() + result.events }
+  claim every key: KeyId {
+    @is_pressed(key) == if key == event.key { event.is_down } else { (old self).is_pressed(key) }
+  }
+
   @catch_up(event.at)
   if event.is_down { @touch(event.key) } else { @lift(event.key) }
   @outbox.drain()
@@ -39,6 +50,9 @@ pub fn Filter.next_deadline(self) -> Time? {
 
 // Does whatever is due by now.
 pub fn Filter.advance(edit self, now: Time) -> Output {
+  claim if (old self).is_sound() { @sent() == (old self).sent() + result.events }
+  claim every key: KeyId { @is_pressed(key) == (old self).is_pressed(key) }
+
   @catch_up(now)
   @outbox.drain()
 }
@@ -58,6 +72,10 @@ pub fn Filter.replay(edit self, events: [RawEvent]) -> Output {
 // Does whatever was due under the old settings, and then switches to the new ones. Keys that are
 // held stay down until they're released, and latches stay unless the new settings rule them out.
 pub fn Filter.change_settings(edit self, now: Time, settings: Settings) -> Output {
+  claim if (old self).is_sound() { @sent() == (old self).sent() + result.events }
+  claim every key: KeyId { @is_pressed(key) == (old self).is_pressed(key) }
+  claim @settings == settings
+
   @catch_up(now)
   before = replace(edit @settings, settings)
   @change_latches(latch => latch.under(settings.sticky))
@@ -73,6 +91,12 @@ pub fn Filter.change_settings(edit self, now: Time, settings: Settings) -> Outpu
 // Lets go of every key, latch and lock, and presses nothing. Call it when key events may be missed,
 // as when a window loses the focus or the keyboard is unplugged.
 pub fn Filter.release_all(edit self, now: Time) -> Output {
+  claim if (old self).is_sound() { @sent() == (old self).sent() + result.events }
+  claim every key: KeyId { not @is_pressed(key) }
+  claim if (old self).is_sound() {
+    every key: KeyId { not @is_down(key) }
+  }
+
   @now = max(@now, now)
   for key in @contacts.keys() { @lift(key) }
   @change_latches(_ => :off)
@@ -92,6 +116,9 @@ fn Filter.latch(self, modifier: Modifier) -> Latch { @latches[Int(modifier)] }
 // An event can be stamped just before a time that the filter has already been told. Refusing it
 // could lose a release, so it counts as happening at the latest time so far.
 fn Filter.catch_up(edit self, time: Time) {
+  claim if (old self).is_in_step() { @is_in_step() }
+  claim every key: KeyId { @is_pressed(key) == (old self).is_pressed(key) }
+
   end = max(@now, time)
   while @contacts.next_candidate(@settings.slow) is some(candidate) and candidate.due <= end {
     @now = max(@now, candidate.due)
@@ -125,6 +152,8 @@ fn Filter.touch(edit self, key: KeyId) {
 }
 
 fn Filter.accept(edit self, key: KeyId) {
+  claim if (old self).is_in_step() { @is_in_step() }
+
   @contacts.accept(key)
   @outbox.cue(@now, key, :accepted)
 
@@ -141,6 +170,8 @@ fn Filter.accept(edit self, key: KeyId) {
 }
 
 fn Filter.lift(edit self, key: KeyId) {
+  claim if (old self).is_in_step() { @is_in_step() }
+
   contact = @contacts.lift(key, @now) else return
   match contact {
     :waiting(_) => @outbox.cue(@now, key, :too_brief)
@@ -153,25 +184,76 @@ fn Filter.lift(edit self, key: KeyId) {
 }
 
 fn Filter.change_latches(edit self, change: pure fn(Latch) -> Latch) {
+  claim every modifier: Modifier { @latch(modifier) == change((old self).latch(modifier)) }
+  claim every key: KeyId {
+    if (old self).is_synced(key) { @is_synced(key) }
+  }
+
+  claim @repeating is none or @repeating == old @repeating
+
   for modifier in Modifier.all { @set_latch(modifier, change(@latch(modifier))) }
 }
 
 fn Filter.set_latch(edit self, modifier: Modifier, latch: Latch) {
+  claim every other: Modifier {
+    @latch(other) == if other == modifier { latch } else { (old self).latch(other) }
+  }
+
+  claim every key: KeyId {
+    if (old self).is_synced(key) { @is_synced(key) }
+  }
+
+  claim @repeating is none or @repeating == old @repeating
+
   before = replace(edit @latches[Int(modifier)], latch)
   if latch == before { return }
   if cue_for(before, latch) is some(kind) { @outbox.cue(@now, :modifier(modifier), kind) }
   @sync(:modifier(modifier))
 }
 
+fn Filter.should_be_down(self, key: KeyId) -> Bool {
+  @contacts.is_held(key) or key is :modifier(modifier) and @latch(modifier) is not :off
+}
+
 // Tells the receiver if a key is no longer in the position that it should be.
 fn Filter.sync(edit self, key: KeyId) {
-  is_kept = key is :modifier(modifier) and @latch(modifier) is not :off
-  is_down = @contacts.is_held(key) or is_kept
+  is_down = @should_be_down(key)
   if is_down == @outbox.is_down(key) { return }
   @outbox.set_down(@now, key, is_down)
 
   // A repeat ends with its key, and when the modifiers change, or Control+Z could turn into "zzz".
   if key is :modifier(_) or @repeating is some(repeating) and key == :code(repeating.code) {
     @repeating = none
+  }
+}
+
+// The claims above are written in terms of these definitions, which are never compiled.
+
+// Every event that the filter has returned.
+pub spec fn Filter.sent(self) -> [KeyEvent] { @outbox.drained }
+
+// Whether the keyboard's last word was that the key is down.
+pub spec fn Filter.is_pressed(self, key: KeyId) -> Bool { @contacts.has(key) }
+
+// This holds of every filter between calls.
+pub spec fn Filter.is_sound(self) -> Bool {
+  @is_in_step() and @outbox.output.events == [] and @outbox.output.cues == []
+}
+
+// Whatever is down has a reason to be, which a release or the present settings can end.
+spec fn Filter.is_in_step(self) -> Bool {
+  (every key: KeyId { @is_synced(key) })
+    and (every modifier: Modifier { @has_reason(@latch(modifier)) })
+    and (if @repeating is some(repeating) { @contacts.is_held(:code(repeating.code)) })
+}
+
+spec fn Filter.is_synced(self, key: KeyId) -> Bool { @is_down(key) == @should_be_down(key) }
+
+spec fn Filter.has_reason(self, latch: Latch) -> Bool {
+  match latch {
+    :off => true
+    :latched => @settings.sticky is not :off
+    :applied(code) => @contacts.is_held(:code(code))
+    :locked => @settings.sticky is :latch_or_lock
   }
 }
