@@ -1,6 +1,8 @@
 // Turns raw key events into clean events and cues.
+part filter_terms
+
 import ./contacts { Contacts }
-import ./keys { KeyEvent, KeyId, Modifier, Output, RawEvent, Time, deadline }
+import ./keys { Cue, KeyEvent, KeyId, Modifier, Output, RawEvent, Time, deadline }
 import ./latch { Latch, after_own_press, cue_for }
 import ./outbox { Outbox }
 import ./settings { Pause, Settings }
@@ -37,6 +39,17 @@ pub fn Filter.feed(edit self, event: RawEvent) -> Output {
     @is_pressed(key) == if key == event.key { event.is_down } else { (old self).is_pressed(key) }
   }
 
+  claim every modifier: Modifier {
+    if (old self).is_sound() and event.key != :modifier(modifier) {
+      keeps_latch_rule(old self, self, presses(result.events), modifier)
+    }
+  }
+
+  // A call that accepts no key presses none, and leaves each latch as it was.
+  claim if (old self).is_sound() and acceptances(result.cues) == 0 {
+    presses(result.events) == [] and has_same_latches(old self, self)
+  }
+
   @catch_up(event.at)
   if event.is_down { @touch(event.key) } else { @lift(event.key) }
   @outbox.drain()
@@ -52,6 +65,12 @@ pub fn Filter.next_deadline(self) -> Time? {
 pub fn Filter.advance(edit self, now: Time) -> Output {
   claim if (old self).is_sound() { @sent() == (old self).sent() + result.events }
   claim every key: KeyId { @is_pressed(key) == (old self).is_pressed(key) }
+
+  claim every modifier: Modifier {
+    if (old self).is_sound() {
+      keeps_latch_rule(old self, self, presses(result.events), modifier)
+    }
+  }
 
   @catch_up(now)
   @outbox.drain()
@@ -75,6 +94,12 @@ pub fn Filter.change_settings(edit self, now: Time, settings: Settings) -> Outpu
   claim if (old self).is_sound() { @sent() == (old self).sent() + result.events }
   claim every key: KeyId { @is_pressed(key) == (old self).is_pressed(key) }
   claim @settings == settings
+
+  claim every modifier: Modifier {
+    if (old self).is_sound() and settings.sticky is not :off {
+      keeps_latch_rule(old self, self, presses(result.events), modifier)
+    }
+  }
 
   @catch_up(now)
   before = replace(edit @settings, settings)
@@ -119,8 +144,29 @@ fn Filter.catch_up(edit self, time: Time) {
   claim if (old self).is_in_step() { @is_in_step() }
   claim every key: KeyId { @is_pressed(key) == (old self).is_pressed(key) }
 
+  claim @presses_so_far() == (old self).presses_so_far() + @presses_since(old self)
+  claim every modifier: Modifier {
+    if (old self).is_in_step() {
+      keeps_latch_rule(old self, self, @presses_since(old self), modifier)
+    }
+  }
+
+  claim @acceptances_so_far() >= (old self).acceptances_so_far()
+  claim if @acceptances_so_far() == (old self).acceptances_so_far() {
+    @presses_so_far() == (old self).presses_so_far() and has_same_latches(old self, self)
+  }
+
   end = max(@now, time)
   while @contacts.next_candidate(@settings.slow) is some(candidate) and candidate.due <= end {
+    invariant if (old self).is_in_step() { @is_in_step() }
+    invariant every key: KeyId { @is_pressed(key) == (old self).is_pressed(key) }
+    invariant @presses_so_far() == (old self).presses_so_far() + @presses_since(old self)
+    invariant every modifier: Modifier {
+      if (old self).is_in_step() {
+        keeps_latch_rule(old self, self, @presses_since(old self), modifier)
+      }
+    }
+
     @now = max(@now, candidate.due)
     @accept(candidate.key)
   }
@@ -153,13 +199,51 @@ fn Filter.touch(edit self, key: KeyId) {
 
 fn Filter.accept(edit self, key: KeyId) {
   claim if (old self).is_in_step() { @is_in_step() }
+  claim @acceptances_so_far() == (old self).acceptances_so_far() + 1
+
+  claim @presses_so_far() == (old self).presses_so_far() + @presses_since(old self)
+
+  // An ordinary key is given every latch, and uses them all up.
+  claim if key is :code(_) and (old self).is_in_step() and not (old self).is_down(key) {
+    @presses_so_far().last() is some(press)
+      and @presses_so_far() == (old self).presses_so_far() + [press]
+      and every modifier: Modifier {
+        press.modifiers.has(modifier)
+          == ((old self).is_latched(modifier)
+            or (old self).is_locked(modifier)
+            or @contacts.is_held(:modifier(modifier)))
+      }
+  }
+
+  claim if key is :modifier(_) { @presses_so_far() == (old self).presses_so_far() }
+  claim every modifier: Modifier {
+    if key == :modifier(modifier) {
+      @is_latched(modifier)
+        == (@settings.sticky is not :off
+          and not (old self).is_latched(modifier)
+          and not (old self).is_locked(modifier))
+    } else {
+      @is_latched(modifier) == ((old self).is_latched(modifier) and key is :modifier(_))
+        and @is_locked(modifier) == (old self).is_locked(modifier)
+    }
+  }
 
   @contacts.accept(key)
   @outbox.cue(@now, key, :accepted)
 
   // The modifiers that the previous key had must come up before this one goes down.
   @change_latches(latch => latch.after_press(key))
+  spec before = self
   @sync(key)
+  prove if key is :code(_) and not (old self).is_down(key) {
+    @outbox.output.events.last() is some(press)
+      and @outbox.output.events == before.outbox.output.events + [press]
+      and @presses_so_far() == before.presses_so_far() + [press]
+      and every modifier: Modifier {
+        press.modifiers.has(modifier) == before.is_down(:modifier(modifier))
+      }
+  }
+
   match key {
     :modifier(modifier) => {
       @set_latch(modifier, after_own_press(@latch(modifier), @settings.sticky))
@@ -170,6 +254,7 @@ fn Filter.accept(edit self, key: KeyId) {
 }
 
 fn Filter.lift(edit self, key: KeyId) {
+  claim accepts_nothing(old self, self) and has_same_latches(old self, self)
   claim if (old self).is_in_step() { @is_in_step() }
 
   contact = @contacts.lift(key, @now) else return
@@ -189,7 +274,9 @@ fn Filter.change_latches(edit self, change: pure fn(Latch) -> Latch) {
     if (old self).is_synced(key) { @is_synced(key) }
   }
 
+  claim every code: u32 { @is_down(:code(code)) == (old self).is_down(:code(code)) }
   claim @repeating is none or @repeating == old @repeating
+  claim accepts_nothing(old self, self)
 
   for modifier in Modifier.all { @set_latch(modifier, change(@latch(modifier))) }
 }
@@ -203,7 +290,9 @@ fn Filter.set_latch(edit self, modifier: Modifier, latch: Latch) {
     if (old self).is_synced(key) { @is_synced(key) }
   }
 
+  claim every code: u32 { @is_down(:code(code)) == (old self).is_down(:code(code)) }
   claim @repeating is none or @repeating == old @repeating
+  claim accepts_nothing(old self, self)
 
   before = replace(edit @latches[Int(modifier)], latch)
   if latch == before { return }
@@ -224,36 +313,5 @@ fn Filter.sync(edit self, key: KeyId) {
   // A repeat ends with its key, and when the modifiers change, or Control+Z could turn into "zzz".
   if key is :modifier(_) or @repeating is some(repeating) and key == :code(repeating.code) {
     @repeating = none
-  }
-}
-
-// The claims above are written in terms of these definitions, which are never compiled.
-
-// Every event that the filter has returned.
-pub spec fn Filter.sent(self) -> [KeyEvent] { @outbox.drained }
-
-// Whether the keyboard's last word was that the key is down.
-pub spec fn Filter.is_pressed(self, key: KeyId) -> Bool { @contacts.has(key) }
-
-// This holds of every filter between calls.
-pub spec fn Filter.is_sound(self) -> Bool {
-  @is_in_step() and @outbox.output.events == [] and @outbox.output.cues == []
-}
-
-// Whatever is down has a reason to be, which a release or the present settings can end.
-spec fn Filter.is_in_step(self) -> Bool {
-  (every key: KeyId { @is_synced(key) })
-    and (every modifier: Modifier { @has_reason(@latch(modifier)) })
-    and (if @repeating is some(repeating) { @contacts.is_held(:code(repeating.code)) })
-}
-
-spec fn Filter.is_synced(self, key: KeyId) -> Bool { @is_down(key) == @should_be_down(key) }
-
-spec fn Filter.has_reason(self, latch: Latch) -> Bool {
-  match latch {
-    :off => true
-    :latched => @settings.sticky is not :off
-    :applied(code) => @contacts.is_held(:code(code))
-    :locked => @settings.sticky is :latch_or_lock
   }
 }

@@ -21,6 +21,8 @@ pub fn Outbox.new() -> Outbox { Outbox {} }
 pub fn Outbox.is_down(self, key: KeyId) -> Bool { @down.has(key) }
 
 fn modifiers_in(down: Set<KeyId>) -> List<Modifier> {
+  claim every modifier: Modifier { result.has(modifier) == down.has(:modifier(modifier)) }
+
   Modifier.all.filter(modifier => down.has(:modifier(modifier)))
 }
 
