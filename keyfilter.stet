@@ -5,6 +5,7 @@ pub module
 
 import ./src/filter
 import ./src/keys
+import ./src/layout
 import ./src/settings
 
 pub type Filter = filter.Filter
@@ -23,3 +24,6 @@ pub type KeyEvent = keys.KeyEvent
 pub type Action = keys.Action
 pub type Cue = keys.Cue
 pub type CueKind = keys.CueKind
+
+pub type Layout = layout.Layout
+pub type Keycap = layout.Keycap
