@@ -6,6 +6,7 @@ pub module
 import ./src/filter
 import ./src/keys
 import ./src/layout
+import ./src/practice
 import ./src/settings
 
 pub type Filter = filter.Filter
@@ -25,5 +26,8 @@ pub type Action = keys.Action
 pub type Cue = keys.Cue
 pub type CueKind = keys.CueKind
 
+pub type Practice = practice.Practice
+pub type PracticeError = practice.PracticeError
+pub type Score = practice.Score
 pub type Layout = layout.Layout
 pub type Keycap = layout.Keycap

@@ -1,6 +1,6 @@
 // A short notation for key events. "10+a 90-a" presses A at 10 ms and releases it at 90 ms. In
 // the output, "60*a" is a repeat.
-import keyfilter { Filter, KeyId, Modifier, Output, RawEvent }
+import keyfilter { Filter, KeyId, Keycap, Layout, Modifier, Output, Practice, RawEvent }
 
 // A modifier goes by its name, and any other key by one character, whose number is its code.
 pub fn key(name: Str) -> KeyId {
@@ -40,4 +40,14 @@ pub fn events(output: Output) -> Text {
 
 pub fn cues(output: Output) -> Text {
   output.cues.map(cue => "{cue.at.ms()} {name_of(cue.key)} {cue.kind.name}").join(", ")
+}
+
+// A session on a keyboard that has only letters. Any other key, such as < for Backspace, types
+// nothing.
+pub fn session(target: Str, script: Str) -> Practice {
+  keycaps = Map.of(
+    "abcdefghijklmnopqrstuvwxyz".bytes,
+    letter => (u32(letter), Keycap { plain: Char(letter), shifted: Char(letter - 32) }),
+  )
+  Practice.new(target, raw(script), Layout { keycaps })
 }
