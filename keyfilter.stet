@@ -29,5 +29,6 @@ pub type CueKind = keys.CueKind
 pub type Practice = practice.Practice
 pub type PracticeError = practice.PracticeError
 pub type Score = practice.Score
+pub type Advice = practice.Advice
 pub type Layout = layout.Layout
 pub type Keycap = layout.Keycap

@@ -1,9 +1,11 @@
 // A practice session: a text that the person was asked to type, and the raw events of their try.
-import ./distance { edit_distance }
+part advice
+
+import ./distance { distance_up_to, edit_distance }
 import ./filter { Filter }
 import ./keys { KeyId, RawEvent, Time }
 import ./layout { Layout }
-import ./settings { Settings }
+import ./settings { Settings, Threshold }
 
 pub type Practice {
   target: List<Char>,
@@ -13,7 +15,7 @@ pub type Practice {
 }
 
 // One contact with a key. `gap` is the time since the same key last came up, if it has.
-data Press { key: KeyId, hold: Duration, gap: Duration? }
+data Press { hold: Duration, gap: Duration? }
 
 // Why a session can't be used. `index` is a position in its list of events.
 pub type PracticeError =
@@ -63,7 +65,7 @@ fn find_presses(events: [RawEvent], max_hold: Duration) -> List<Press> fails Pra
     } else if down.swap_remove(event.key) is some(first) {
       start = events[first].at
       gap = released.put(event.key, event.at).map(previous => start - previous)
-      presses.push(Press { key: event.key, hold: event.at - start, gap })
+      presses.push(Press { hold: event.at - start, gap })
     }
   }
 

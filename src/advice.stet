@@ -1,0 +1,137 @@
+// Searches for the thresholds that suit a practice session.
+part of practice
+
+// `before` is the score of the current settings, and `after` is that of the recommended ones.
+pub data Advice { settings: Settings, before: Score, after: Score }
+
+// Recommends the slow-key time, the bounce time and the repeat delay. If it can't find any that
+// make fewer errors than the current ones, it recommends those.
+pub fn Practice.recommend(self, current: Settings) -> Advice {
+  claim @score(result.settings).errors <= @score(current).errors
+  claim result.settings == current or @score(result.settings).errors < @score(current).errors
+  claim result.before == @score(current) and result.after == @score(result.settings)
+
+  // Repeats are left out at first. A shorter slow-key time makes a key start to repeat sooner, and
+  // those errors would hide the ones that it mends.
+  contact = @tune_contact(Settings { ..current, repeat: none })
+  settings = @tune_delay(Settings { ..contact, repeat: current.repeat })
+
+  before = @score(current)
+  after = @score(settings)
+  if after.errors < before.errors {
+    Advice { settings, before, after }
+  } else {
+    Advice { settings: current, before, after: before }
+  }
+}
+
+// A threshold that the search can move. Raising one stops more from being typed.
+type Knob = slow | bounce | repeat_delay
+
+fn Knob.value_in(self, settings: Settings) -> Threshold {
+  match self {
+    :slow => settings.slow
+    :bounce => settings.bounce
+    :repeat_delay => settings.repeat?.delay else panic("the delay is only tuned if keys repeat")
+  }
+}
+
+fn Knob.set_in(self, settings: Settings, value: Threshold) -> Settings {
+  var changed = settings
+  match self {
+    :slow => changed.slow = value
+    :bounce => changed.bounce = value
+    :repeat_delay => if edit changed.repeat is some(pace) { pace.delay = value }
+  }
+
+  changed
+}
+
+fn Practice.tune_contact(self, current: Settings) -> Settings {
+  // A bounce is often brief too, so whichever threshold is tuned first takes on some of the other's
+  // work, perhaps at the cost of a real press. So each has a turn at going first.
+  off = Settings { ..current, slow: 0s, bounce: 0s }
+  tries = [@take_turns(off, :bounce, :slow), @take_turns(off, :slow, :bounce)]
+  var best = tries.min_by(settings => (@errors(settings), settings.slow + settings.bounce))
+    else panic("there are two tries")
+  if @errors(best) >= @errors(current) { return current }
+
+  // Each change is something to get used to, so one that doesn't help is taken back.
+  for knob in [Knob.slow, Knob.bounce] {
+    unchanged = knob.set_in(best, knob.value_in(current))
+    best = if @errors(unchanged) <= @errors(best) { unchanged } else { @add_margin(best, knob) }
+  }
+
+  best
+}
+
+fn Practice.take_turns(self, start: Settings, first: Knob, second: Knob) -> Settings {
+  var settings = start
+  for knob in [first, second, first, second] { settings = @lowest_best(settings, knob, 0s) }
+  settings
+}
+
+// The delay is never shortened, since a stray repeat could then pass for a missed double letter.
+fn Practice.tune_delay(self, settings: Settings) -> Settings {
+  pace = settings.repeat else return settings
+  best = @lowest_best(settings, :repeat_delay, pace.delay)
+  if best == settings { settings } else { @add_margin(best, :repeat_delay) }
+}
+
+// Sets one threshold to the lowest value, from `least` up, that makes the fewest errors.
+fn Practice.lowest_best(self, settings: Settings, knob: Knob, least: Threshold) -> Settings {
+  var best = settings, limit = @errors(settings)
+  for value in [least] + @turning_points(settings, knob).filter(point => point > least) {
+    if knob is :bounce and value > @time_per_character() { break }
+    trial = knob.set_in(settings, value)
+    typed = @type_with(trial)
+    if distance_up_to(typed, @target, limit) is some(errors) {
+      best = trial
+      limit = errors - 1
+    }
+
+    // Too much is missing already, and a higher value would only drop more.
+    if max(@target.size - typed.size, 0) > limit { break }
+  }
+
+  best
+}
+
+// A threshold that only just stops today's mistakes would miss tomorrow's. This raises it by half,
+// or by 20 ms if that's more, but only halfway to where it would start to add errors.
+fn Practice.add_margin(self, settings: Settings, knob: Knob) -> Settings {
+  low = knob.value_in(settings)
+  if low == 0s { return settings }
+
+  errors = @errors(settings)
+  var room = max(low, 40ms)
+  for point in @turning_points(settings, knob) {
+    if low < point <= low + room and @errors(knob.set_in(settings, point)) > errors {
+      room = point - 1ms - low
+    }
+  }
+
+  knob.set_in(settings, low + (room / 2).round_down(1ms))
+}
+
+// The whole milliseconds, in order, at which a threshold starts to stop one more press or repeat.
+fn Practice.turning_points(self, settings: Settings, knob: Knob) -> List<Duration> {
+  lengths = match knob {
+    :slow => @presses.map(press => press.hold)
+    :bounce => @presses.filter_map(press => press.gap)
+    :repeat_delay => @presses.map(press => press.hold - settings.slow)
+  }
+
+  var points = lengths.map(length => length.round_down(1ms) + 1ms).sorted()
+  points.dedup()
+  points
+}
+
+// A second strike that comes later than this is a typo and not a bounce. A bounce time that stopped
+// it would also stop double letters, even if this session happens to have none.
+fn Practice.time_per_character(self) -> Duration {
+  if @presses.is_empty() { return 0s }
+  (@events[@events.size - 1].at - @events[0].at) / min(@target.size, @presses.size)
+}
+
+fn Practice.errors(self, settings: Settings) -> Int { edit_distance(@type_with(settings), @target) }

@@ -1,0 +1,110 @@
+import keyfilter { KeyId, Layout, Practice, RawEvent, Repeat, Settings, Sticky }
+import random
+import ./helpers { session }
+
+test "brushes are stopped by a slow-key time between them and the real presses" {
+  advice = session("hi", "0+g 60-g 100+h 181-h 300+i 450-i").recommend(Settings {})
+  expect advice.settings == Settings { slow: 71ms }
+  expect advice.before.typed == "ghi" and advice.after.typed == "hi"
+}
+
+test "bounces are stopped, and a double letter is kept" {
+  practice = session("all", "0+a 100-a 179+a 279-a 600+l 700-l 1000+l 1100-l")
+  expect practice.recommend(Settings {}).settings == Settings { bounce: 120ms }
+}
+
+test "the margin stops short of a double letter, even a slow one" {
+  script = "0+a 50-a 250+a 300-a 500+b 550-b 700+c 750-c 900+d 950-d 1040+l 1090-l 1350+l 1400-l"
+  expect session("abcdll", script).recommend(Settings {}).settings == Settings { bounce: 230ms }
+}
+
+test "stray repeats get a longer delay, at the same pace" {
+  current = Settings { repeat: Repeat { delay: 300ms, interval: 50ms } }
+  advice = session("hi", "0+h 599-h 1000+i 1400-i").recommend(current)
+  expect advice.settings == Settings { repeat: Repeat { delay: 900ms, interval: 50ms } }
+}
+
+test "thresholds that drop real presses are lowered, without letting keys repeat" {
+  current = Settings { slow: 500ms, bounce: 2s, repeat: Repeat { delay: 200ms, interval: 10ms } }
+  advice = session("all", "0+x 20-x 100+a 400-a 700+l 1300-l 1600+l 1900-l").recommend(current)
+  expect advice.before.typed == "l" and advice.after.typed == "all"
+  expect advice.settings.slow == 41ms and advice.settings.bounce == 0s
+}
+
+test "a threshold that does no harm is left alone" {
+  current = Settings { sticky: :latch, bounce: 33ms }
+  practice = session("hi", "0+g 20-g 100+h 200-h 300+i 400-i")
+  expect practice.recommend(current).settings == Settings { ..current, slow: 41ms }
+}
+
+test "the settings are kept if nothing is better" {
+  current = Settings { slow: 30ms, bounce: 70ms }
+  for script in ["", "0+h 100-h 200+i 300-i", "0+h 100-h 200+o 300-o"] {
+    expect session("hi", script).recommend(current).settings == current
+  }
+}
+
+test "a bounce that outlasts a real press is left to bounce rejection" {
+  practice = session("abc", "0+a 200-a 210+a 300-a 500+b 700-b 710+b 800-b 1000+c 1050-c")
+  expect practice.recommend(Settings {}).settings == Settings { bounce: 31ms }
+}
+
+test "a letter that's typed again much later isn't taken for a bounce" {
+  practice = session("abc", "0+a 100-a 500+b 600-b 1000+c 1100-c 1500+a 1600-a")
+  expect practice.recommend(Settings {}).settings == Settings {}
+}
+
+fn tap(edit events: List<RawEvent>, key: KeyId, pause_ms: Int, hold_ms: Int) {
+  start = (events.last()?.at else 0s) + pause_ms * 1ms
+  events.extend([RawEvent.down(start, key), RawEvent.up(start + hold_ms * 1ms, key)])
+}
+
+// Someone who brushes keys, strikes them twice, and is slow to let go.
+fn unsteady_session(target: Str, edit rng: random.Rng) -> Practice {
+  layout = Layout.us()
+  var events = List<RawEvent>()
+  for character in target.chars {
+    key = layout.key_for(character) else panic("the target has only keys that a US keyboard has")
+    if rng.chance(0.3) { tap(edit events, :code(2), 300, rng.between(10, 60)) }
+    tap(edit events, key, rng.between(300, 700), rng.between(150, 800))
+    if rng.chance(0.3) {
+      tap(edit events, key, rng.between(10, 90), rng.between(40, 250))
+    }
+  }
+
+  Practice.new(target, events, layout)
+}
+
+test "an unsteady typist ends with no errors, in practice and in a new text" {
+  var rng = random.new(each(0..4))
+  current = Settings { slow: each(0ms, 400ms), repeat: Repeat { delay: 300ms, interval: 40ms } }
+  advice =
+    unsteady_session("a little yellow kitten sleeps all afternoon", edit rng).recommend(current)
+  expect advice.before.errors > 10 and advice.after.errors == 0
+  expect unsteady_session("good coffee keeps the bookkeeper happy", edit rng)
+      .score(advice.settings).errors
+    == 0
+}
+
+test "on any jumble of events, the advice is no worse and changes only thresholds" (seed: u64) {
+  var rng = random.new(seed), events = List<RawEvent>(), now = 0s
+  keys: List<KeyId> = [:code(30), :code(48), :code(58), :modifier(:left_shift)]
+  for _ in 0..rng.below(30) {
+    now += rng.below(8) * 700us
+    events.push(RawEvent { at: now, key: keys[rng.below(4)], is_down: rng.chance(0.5) })
+  }
+
+  pace = Repeat { delay: rng.between(1, 40) * 300us, interval: 2ms }
+  current = Settings {
+    sticky: Sticky.all[rng.below(3)],
+    slow: rng.below(20) * 300us,
+    bounce: rng.below(20) * 300us,
+    repeat: if rng.chance(0.7) { pace } else { none },
+  }
+
+  practice = Practice.new("aabAb"[..rng.between(1, 5)], events, Layout.us())
+  advised = practice.recommend(current).settings
+  expect practice.score(advised).errors <= practice.score(current).errors
+  expect advised.sticky == current.sticky and advised.repeat?.interval == current.repeat?.interval
+  if advised.repeat is some(repeat) { expect repeat.delay >= pace.delay }
+}
