@@ -16,3 +16,25 @@
 4. A press counts if I hold it long enough and it isn't a bounce, and otherwise it doesn't.
 5. A key repeats only while I hold it, and never faster than the pace that I chose.
 6. Recommended thresholds never make more errors on my practice session than my current ones.
+
+## Other rules
+- An event that's stamped before the latest time that the filter was told counts as happening then.
+- A down for a key that's already down, or an up for one that isn't, is ignored.
+- Each key has its own slow-key wait and bounce time, so brushing one doesn't disturb another.
+- A bounce starts the bounce time again when it comes up. A brush doesn't start it.
+- A modifier latches when its press is accepted. Left and right modifiers latch separately.
+- A latch that has been used stays down until its key comes up or another key is accepted.
+- A repeat stops when another key is accepted or the modifiers change, and doesn't resume.
+- If the caller is late, it gets one repeat, and the ones that it missed are skipped.
+- When the settings change, held keys stay down, waiting presses are judged by the new slow-key
+  time, and a new repeat setting starts the delay again. Latches and locks that the new settings
+  don't allow are let go.
+- `release_all` drops a press that's still waiting.
+- In practice, a press that's still waiting when the recording stops is accepted, and a shortcut
+  such as Control+C types nothing.
+- A recommendation leaves alone a threshold whose change wouldn't help. One that it does change is
+  the lowest that does best, plus a margin of half as much again (at least 20 ms), but no more than
+  halfway to where errors would rise.
+- The repeat delay is never recommended shorter, nor turned on or off.
+- A second strike that comes later than the person's average time per character is taken for a
+  typo, and no bounce time is chosen to stop it.

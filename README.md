@@ -1,4 +1,104 @@
 # keyfilter
 
-Keyboard access filters for people with limited dexterity: sticky modifiers, slow keys, bounce
-rejection and controlled repeat, with timings recommended from a practice session.
+Keyboard access filters for people who can press only one key at a time, or who brush keys or strike
+them twice. You pass in raw timed key events and the person's settings, and get back clean events
+and feedback cues. The package can also recommend timings from a practice session. It reads no
+clock, device or file.
+
+Add it with `stet add PATH/TO/keyfilter access/keyfilter`. demo/main.stet is a whole program that
+uses it.
+
+## Filtering
+
+    import access/keyfilter { Filter, RawEvent, Repeat, Settings }
+
+    var filter = Filter.new(Settings {
+      sticky: :latch_or_lock,
+      slow: 100ms,
+      bounce: 150ms,
+      repeat: Repeat { delay: 800ms, interval: 300ms },
+    })
+
+    // Shift is tapped, S is brushed, and then A is held.
+    _ = filter.feed(RawEvent.down(0ms, :modifier(:left_shift)))
+    _ = filter.feed(RawEvent.up(200ms, :modifier(:left_shift)))
+    _ = filter.feed(RawEvent.down(500ms, :code(31)))
+    expect filter.feed(RawEvent.up(530ms, :code(31))).cues[0].kind == :too_brief
+    _ = filter.feed(RawEvent.down(600ms, :code(30)))
+
+    expect filter.next_deadline() == 700ms
+    press = filter.advance(700ms).events[0]
+    expect press.key == :code(30) and press.modifiers == [:left_shift]
+
+A key is one of eight modifiers, or any code that you choose. A time is a Duration since any start
+that you choose, on a monotonic clock. Each filter is off unless you set it.
+
+| Setting | What it does |
+|-|-|
+| `sticky` | With `:latch`, pressing a modifier latches it for the next accepted key, and pressing it again cancels that. With `:latch_or_lock`, the second press locks it, and a third lets it go. Several can be latched at once, and holding one works as usual. |
+| `slow` | A press is accepted once it has lasted this long. |
+| `bounce` | A press is rejected if the same key came up less than this long ago. |
+| `repeat` | The latest accepted key repeats after `delay`, and then every `interval`. Modifiers don't repeat, and the system's own repeats are dropped. |
+
+| Call | When to make it |
+|-|-|
+| `feed(event)` | For each raw event. |
+| `advance(now)` | At `next_deadline()`, if no event comes first. Feed any queued events before it. |
+| `change_settings(now, settings)` | At any time, even while keys are down. |
+| `release_all(now)` | When events may be missed, as when you lose the focus, and before you stop. |
+| `replay(events)` | To filter a whole recording. |
+
+Each returns an Output, and you should deliver all of it:
+- Its `events` are `:down`, `:repeat` and `:up`, each with the modifiers that apply. A latched or
+  locked modifier is really kept down, so the events can go straight to a virtual keyboard.
+- Its `cues` are `:waiting`, `:accepted`, `:too_brief`, `:bounced`, `:latched`, `:locked` and
+  `:unlatched`. For an indicator, there are also `is_latched`, `is_locked` and `is_down`.
+
+## Recommending timings
+
+    import access/keyfilter { Layout, Practice, RawEvent, Settings }
+
+    // The target is "a", and the key was struck twice.
+    events = [
+      RawEvent.down(0ms, :code(30)), RawEvent.up(120ms, :code(30)),
+      RawEvent.down(160ms, :code(30)), RawEvent.up(290ms, :code(30)),
+    ]
+
+    advice = Practice.new("a", events, Layout.us()).recommend(Settings {})
+    expect advice.before.typed == "aa" and advice.after.typed == "a"
+    expect advice.settings.bounce == 61ms
+
+Record the raw events, from before any filter. `recommend` replays them with different slow-key
+times, bounce times and repeat delays, and `score(settings)` replays them with settings of your own.
+An error is a character that's extra, missing or wrong. Backspace is ignored, so a mistake that was
+corrected still counts.
+
+- Use a target of a sentence or more, with some double letters, and show the person
+  `advice.after.typed`. If they typed some other text, the advice means nothing.
+- A Layout says what each code types. `Layout.us()` goes by PC scan codes, and you can build others,
+  with AltGr and Caps Lock. Dead keys aren't modeled.
+- `Practice.new` fails if the target is empty, if events are out of order, or if an ordinary key is
+  held for longer than its `max_hold`, which is a minute by default.
+- The search isn't exhaustive. For a very unsteady typist, it takes about 0.2 s on 450 characters,
+  and 7 s on 4,500.
+
+## What's proved
+- **No key is stuck down.** After any run of `feed`, `advance`, `change_settings` and `release_all`,
+  once every key has been let go, the events have left nothing down but latches and locks that the
+  latest settings allow (proved.stet). After `release_all`, they've left nothing down at all.
+- **A latch applies to exactly one accepted key.** If a modifier is latched and its own key is up,
+  it's on the next press of an ordinary key, stays latched until then, and is on no later press.
+  That holds unless it's pressed again, sticky modifiers are turned off or `release_all` is called.
+- **A rejected press never uses up a latch.** A `feed` that gives no `:accepted` cue presses no
+  ordinary key, and leaves every latch and lock as it was.
+- **Recommended settings never make more errors on the session than the current ones,** as `score`
+  counts them. `recommend` checks this on every call, and keeps the current settings unless it has
+  found better ones. What's proved is that no answer skips that check.
+
+## What's only tested
+- Which presses are accepted and when, and the timing and modifiers of repeats. These are compared
+  with a plain model, on random typing with changes of settings.
+- That events stay clean and repeats keep their pace when the caller stalls or is out of order.
+- Which cues are given, `replay`, and layouts.
+- The count of errors, which is compared with the textbook edit distance.
+- That the search finds good thresholds, which is tried on simulated typists and not on real ones.
