@@ -40,7 +40,7 @@ pub fn Filter.feed(edit self, event: RawEvent) -> Output {
   }
 
   claim every modifier: Modifier {
-    if (old self).is_sound() and event.key != :modifier(modifier) {
+    if (old self).is_sound() and not (event.is_down and event.key == :modifier(modifier)) {
       keeps_latch_rule(old self, self, presses(result.events), modifier)
     }
   }
