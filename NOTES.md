@@ -37,4 +37,4 @@
   halfway to where errors would rise.
 - The repeat delay is never recommended shorter, nor turned on or off.
 - A second strike that comes later than the person's average time per character is taken for a
-  typo, and no bounce time is chosen to stop it.
+  typo, and no bounce time is chosen to stop it, even with its margin.

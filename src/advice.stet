@@ -11,6 +11,9 @@ pub fn Practice.recommend(self, current: Settings) -> Advice {
   claim result.settings == current or @score(result.settings).errors < @score(current).errors
   claim result.before == @score(current) and result.after == @score(result.settings)
 
+  // A bounce time that it chooses never stops a strike that comes at the person's usual pace.
+  claim result.settings.bounce == current.bounce or @is_within_pace(result.settings.bounce)
+
   // Repeats are left out at first. A shorter slow-key time makes a key start to repeat sooner, and
   // those errors would hide the ones that it mends.
   contact = @tune_contact(Settings { ..current, repeat: none })
@@ -23,6 +26,14 @@ pub fn Practice.recommend(self, current: Settings) -> Advice {
   } else {
     Advice { settings: current, before, after: before }
   }
+}
+
+// Whether a time is no longer than the person's average for one character.
+spec fn Practice.is_within_pace(self, time: Duration) -> Bool {
+  time == 0s
+    or @events.first() is some(first)
+      and @events.last() is some(last)
+      and time.micros() * min(@target.size, @presses.size) <= last.at.micros() - first.at.micros()
 }
 
 // A threshold that the search can move. Raising one stops more from being typed.
@@ -48,6 +59,8 @@ fn Knob.set_in(self, settings: Settings, value: Threshold) -> Settings {
 }
 
 fn Practice.tune_contact(self, current: Settings) -> Settings {
+  claim result.bounce == current.bounce or @is_within_pace(result.bounce)
+
   // A bounce is often brief too, so whichever threshold is tuned first takes on some of the other's
   // work, perhaps at the cost of a real press. So each has a turn at going first.
   off = Settings { ..current, slow: 0s, bounce: 0s }
@@ -66,6 +79,8 @@ fn Practice.tune_contact(self, current: Settings) -> Settings {
 }
 
 fn Practice.take_turns(self, start: Settings, first: Knob, second: Knob) -> Settings {
+  claim if @is_within_pace(start.bounce) { @is_within_pace(result.bounce) }
+
   var settings = start
   for knob in [first, second, first, second] { settings = @lowest_best(settings, knob, 0s) }
   settings
@@ -80,9 +95,11 @@ fn Practice.tune_delay(self, settings: Settings) -> Settings {
 
 // Sets one threshold to the lowest value, from `least` up, that makes the fewest errors.
 fn Practice.lowest_best(self, settings: Settings, knob: Knob, least: Threshold) -> Settings {
+  claim result.bounce == settings.bounce or knob is :bounce and @is_within_pace(result.bounce)
+
   var best = settings, limit = @errors(settings)
   for value in [least] + @turning_points(settings, knob).filter(point => point > least) {
-    if knob is :bounce and value > @time_per_character() { break }
+    if knob is :bounce and value > @longest_bounce() { break }
     trial = knob.set_in(settings, value)
     typed = @type_with(trial)
     if distance_up_to(typed, @target, limit) is some(errors) {
@@ -100,6 +117,8 @@ fn Practice.lowest_best(self, settings: Settings, knob: Knob, least: Threshold) 
 // A threshold that only just stops today's mistakes would miss tomorrow's. This raises it by half,
 // or by 20 ms if that's more, but only halfway to where it would start to add errors.
 fn Practice.add_margin(self, settings: Settings, knob: Knob) -> Settings {
+  claim result.bounce == settings.bounce or knob is :bounce and @is_within_pace(result.bounce)
+
   low = knob.value_in(settings)
   if low == 0s { return settings }
 
@@ -111,7 +130,8 @@ fn Practice.add_margin(self, settings: Settings, knob: Knob) -> Settings {
     }
   }
 
-  knob.set_in(settings, low + (room / 2).round_down(1ms))
+  raised = low + (room / 2).round_down(1ms)
+  knob.set_in(settings, if knob is :bounce { min(raised, @longest_bounce()) } else { raised })
 }
 
 // The whole milliseconds, in order, at which a threshold starts to stop one more press or repeat.
@@ -127,11 +147,16 @@ fn Practice.turning_points(self, settings: Settings, knob: Knob) -> List<Duratio
   points
 }
 
-// A second strike that comes later than this is a typo and not a bounce. A bounce time that stopped
-// it would also stop double letters, even if this session happens to have none.
-fn Practice.time_per_character(self) -> Duration {
+// A second strike that comes later than the average time per character is a typo and not a bounce.
+// A bounce time that stopped it would also stop double letters, even if this session has none.
+fn Practice.longest_bounce(self) -> Duration {
+  claim every time: Threshold {
+    if time <= result { @is_within_pace(time) }
+  }
+
   if @presses.is_empty() { return 0s }
-  (@events[@events.size - 1].at - @events[0].at) / min(@target.size, @presses.size)
+  length = @events[@events.size - 1].at - @events[0].at
+  (length / min(@target.size, @presses.size)).round_down(1ms)
 }
 
 fn Practice.errors(self, settings: Settings) -> Int { edit_distance(@type_with(settings), @target) }

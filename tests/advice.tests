@@ -54,6 +54,19 @@ test "a letter that's typed again much later isn't taken for a bounce" {
   expect practice.recommend(Settings {}).settings == Settings {}
 }
 
+test "the margin doesn't take the bounce time past the time per character" {
+  // That's 450 ms here. The second A comes after 400 ms, and the second B after 500 ms.
+  script = "0+a 100-a 500+a 600-a 700+b 800-b 1300+b 1400-b 1500+c 1600-c 1700+d 1800-d"
+  advice = session("abcd", script).recommend(Settings {})
+  expect advice.settings == Settings { bounce: 450ms } and advice.after.typed == "abbcd"
+}
+
+test "a longer bounce time that the person chose is left alone" {
+  script = "0+x 10-x 50+y 60-y 100+a 200-a 700+a 800-a 850+b 900-b"
+  expect session("ab", script).recommend(Settings { bounce: 600ms }).settings
+    == Settings { slow: 31ms, bounce: 600ms }
+}
+
 fn tap(edit events: List<RawEvent>, key: KeyId, pause_ms: Int, hold_ms: Int) {
   start = (events.last()?.at else 0s) + pause_ms * 1ms
   events.extend([RawEvent.down(start, key), RawEvent.up(start + hold_ms * 1ms, key)])
