@@ -69,6 +69,13 @@ fn find_presses(events: [RawEvent], max_hold: Duration) -> List<Press> fails Pra
     }
   }
 
+  // A key that's still down when the recording stops can be a bounce or a double letter too.
+  for key, first in down {
+    start = events[first].at
+    gap = released.get(key).map(previous => start - previous)
+    presses.push(Press { hold: events[events.size - 1].at - start, gap })
+  }
+
   presses
 }
 

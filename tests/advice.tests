@@ -18,6 +18,19 @@ test "the margin stops short of a double letter, even a slow one" {
   expect session("abcdll", script).recommend(Settings {}).settings == Settings { bounce: 230ms }
 }
 
+test "the margin stops short of a double letter that's still down when the recording stops" {
+  advice = session("all", "0+a 100-a 180+a 280-a 600+l 700-l 800+l").recommend(Settings {})
+  expect advice.settings == Settings { bounce: 90ms } and advice.after.typed == "all"
+}
+
+test "a bounce or a long hold is mended even if its key is still down when the recording stops" {
+  expect session("a", "0+a 100-a 130+a").recommend(Settings {}).settings
+    == Settings { bounce: 51ms }
+
+  current = Settings { repeat: Repeat { delay: 300ms, interval: 50ms } }
+  expect session("a", "0+a 599+a").recommend(current).settings.repeat?.delay == 900ms
+}
+
 test "stray repeats get a longer delay, at the same pace" {
   current = Settings { repeat: Repeat { delay: 300ms, interval: 50ms } }
   advice = session("hi", "0+h 599-h 1000+i 1400-i").recommend(current)
