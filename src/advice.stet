@@ -10,6 +10,14 @@ pub fn Practice.recommend(self, current: Settings) -> Advice {
   claim @score(result.settings).errors <= @score(current).errors
   claim result.settings == current or @score(result.settings).errors < @score(current).errors
   claim result.before == @score(current) and result.after == @score(result.settings)
+  claim changes_only_thresholds(current, result.settings)
+
+  // Putting back any one threshold that it changed would add errors.
+  claim every knob: Knob {
+    if @errors(knob.put_back(result.settings, current)) returns errors {
+      errors > result.after.errors or knob.put_back(result.settings, current) == result.settings
+    }
+  }
 
   // A bounce time that it chooses never stops a strike that comes at the person's usual pace.
   claim result.settings.bounce == current.bounce or @is_within_pace(result.settings.bounce)
@@ -17,7 +25,8 @@ pub fn Practice.recommend(self, current: Settings) -> Advice {
   // Repeats are left out at first. A shorter slow-key time makes a key start to repeat sooner, and
   // those errors would hide the ones that it mends.
   contact = @tune_contact(Settings { ..current, repeat: none })
-  settings = @tune_delay(Settings { ..contact, repeat: current.repeat })
+  tuned = @tune_delay(Settings { ..contact, repeat: current.repeat })
+  settings = @drop_needless_changes(tuned, current)
 
   before = @score(current)
   after = @score(settings)
@@ -26,6 +35,13 @@ pub fn Practice.recommend(self, current: Settings) -> Advice {
   } else {
     Advice { settings: current, before, after: before }
   }
+}
+
+// The repeat delay may only grow, and the rest of the settings are matters of taste.
+spec fn changes_only_thresholds(current: Settings, advised: Settings) -> Bool {
+  advised.sticky == current.sticky
+    and advised.repeat?.interval == current.repeat?.interval
+    and if advised.repeat is some(pace) and current.repeat is some(was) { pace.delay >= was.delay }
 }
 
 // Whether a time is no longer than the person's average for one character.
@@ -58,7 +74,16 @@ fn Knob.set_in(self, settings: Settings, value: Threshold) -> Settings {
   changed
 }
 
+fn Knob.put_back(self, settings: Settings, current: Settings) -> Settings {
+  match self {
+    :slow => Settings { ..settings, slow: current.slow }
+    :bounce => Settings { ..settings, bounce: current.bounce }
+    :repeat_delay => Settings { ..settings, repeat: current.repeat }
+  }
+}
+
 fn Practice.tune_contact(self, current: Settings) -> Settings {
+  claim result.sticky == current.sticky
   claim result.bounce == current.bounce or @is_within_pace(result.bounce)
 
   // A bounce is often brief too, so whichever threshold is tuned first takes on some of the other's
@@ -71,7 +96,7 @@ fn Practice.tune_contact(self, current: Settings) -> Settings {
 
   // Each change is something to get used to, so one that doesn't help is taken back.
   for knob in [Knob.slow, Knob.bounce] {
-    unchanged = knob.set_in(best, knob.value_in(current))
+    unchanged = knob.put_back(best, current)
     best = if @errors(unchanged) <= @errors(best) { unchanged } else { @add_margin(best, knob) }
   }
 
@@ -79,6 +104,7 @@ fn Practice.tune_contact(self, current: Settings) -> Settings {
 }
 
 fn Practice.take_turns(self, start: Settings, first: Knob, second: Knob) -> Settings {
+  claim result.sticky == start.sticky
   claim if @is_within_pace(start.bounce) { @is_within_pace(result.bounce) }
 
   var settings = start
@@ -88,13 +114,41 @@ fn Practice.take_turns(self, start: Settings, first: Knob, second: Knob) -> Sett
 
 // The delay is never shortened, since a stray repeat could then pass for a missed double letter.
 fn Practice.tune_delay(self, settings: Settings) -> Settings {
+  claim changes_only_thresholds(settings, result) and result.bounce == settings.bounce
+
   pace = settings.repeat else return settings
   best = @lowest_best(settings, :repeat_delay, pace.delay)
   if best == settings { settings } else { @add_margin(best, :repeat_delay) }
 }
 
+// A margin, or a change to a later threshold, can do the work that an earlier change was made for.
+fn Practice.drop_needless_changes(self, tuned: Settings, current: Settings) -> Settings {
+  claim every knob: Knob {
+    if @errors(knob.put_back(result, current)) returns errors {
+      errors > @errors(result) or knob.put_back(result, current) == result
+    }
+  }
+
+  claim result.bounce == tuned.bounce or result.bounce == current.bounce
+  claim if changes_only_thresholds(current, tuned) { changes_only_thresholds(current, result) }
+
+  var settings = tuned
+  while Knob.all.first_where(knob => @is_needless(knob, settings, current)) is some(knob) {
+    settings = knob.put_back(settings, current)
+  }
+
+  settings
+}
+
+fn Practice.is_needless(self, knob: Knob, settings: Settings, current: Settings) -> Bool {
+  unchanged = knob.put_back(settings, current)
+  unchanged != settings and @errors(unchanged) <= @errors(settings)
+}
+
 // Sets one threshold to the lowest value, from `least` up, that makes the fewest errors.
 fn Practice.lowest_best(self, settings: Settings, knob: Knob, least: Threshold) -> Settings {
+  claim result.sticky == settings.sticky and result.repeat?.interval == settings.repeat?.interval
+  claim if knob is :repeat_delay and result != settings { knob.value_in(result) >= least }
   claim result.bounce == settings.bounce or knob is :bounce and @is_within_pace(result.bounce)
 
   var best = settings, limit = @errors(settings)
@@ -117,6 +171,7 @@ fn Practice.lowest_best(self, settings: Settings, knob: Knob, least: Threshold) 
 // A threshold that only just stops today's mistakes would miss tomorrow's. This raises it by half,
 // or by 20 ms if that's more, but only halfway to where it would start to add errors.
 fn Practice.add_margin(self, settings: Settings, knob: Knob) -> Settings {
+  claim changes_only_thresholds(settings, result)
   claim result.bounce == settings.bounce or knob is :bounce and @is_within_pace(result.bounce)
 
   low = knob.value_in(settings)
@@ -125,9 +180,8 @@ fn Practice.add_margin(self, settings: Settings, knob: Knob) -> Settings {
   errors = @errors(settings)
   var room = max(low, 40ms)
   for point in @turning_points(settings, knob) {
-    if low < point <= low + room and @errors(knob.set_in(settings, point)) > errors {
-      room = point - 1ms - low
-    }
+    clear = point - 1ms - low
+    if 0s <= clear < room and @errors(knob.set_in(settings, point)) > errors { room = clear }
   }
 
   raised = low + (room / 2).round_down(1ms)

@@ -50,6 +50,12 @@ test "a threshold that does no harm is left alone" {
   expect practice.recommend(current).settings == Settings { ..current, slow: 41ms }
 }
 
+test "a change is taken back if another one has made it needless" {
+  // The bounce time's margin stops the second B, which slow keys had been chosen for.
+  practice = session("ba", "0+b 90-b 120+b 130-b 180+a 280-a 290+a 390-a")
+  expect practice.recommend(Settings {}).settings == Settings { bounce: 31ms }
+}
+
 test "the settings are kept if nothing is better" {
   current = Settings { slow: 30ms, bounce: 70ms }
   for script in ["", "0+h 100-h 200+i 300-i", "0+h 100-h 200+o 300-o"] {
