@@ -37,6 +37,13 @@ test "stray repeats get a longer delay, at the same pace" {
   expect advice.settings == Settings { repeat: Repeat { delay: 900ms, interval: 50ms } }
 }
 
+test "the repeat delay is measured from when slow keys accept the press" {
+  current = Settings { slow: 100ms, repeat: Repeat { delay: 300ms, interval: 50ms } }
+  advice = session("hi", "0+h 699-h 1000+i 1400-i").recommend(current)
+  expect advice.settings
+    == Settings { slow: 100ms, repeat: Repeat { delay: 900ms, interval: 50ms } }
+}
+
 test "thresholds that drop real presses are lowered, without letting keys repeat" {
   current = Settings { slow: 500ms, bounce: 2s, repeat: Repeat { delay: 200ms, interval: 10ms } }
   advice = session("all", "0+x 20-x 100+a 400-a 700+l 1300-l 1600+l 1900-l").recommend(current)
@@ -66,6 +73,19 @@ test "the settings are kept if nothing is better" {
 test "a bounce that outlasts a real press is left to bounce rejection" {
   practice = session("abc", "0+a 200-a 210+a 300-a 500+b 700-b 710+b 800-b 1000+c 1050-c")
   expect practice.recommend(Settings {}).settings == Settings { bounce: 31ms }
+}
+
+test "a brief bounce is left to slow keys if a bounce time would cost a double letter" {
+  // Tuned first, the bounce time would stop the second brush, and the second A with it.
+  advice = session("aa", "0+x 20-x 70+a 120-a 160+x 170-x 220+a 290-a").recommend(Settings {})
+  expect advice.settings == Settings { slow: 35ms } and advice.after.typed == "aa"
+}
+
+test "each threshold is tuned again once the other has moved" {
+  // X and B are brushed, A and D bounce, and the first B is brief. This takes all four turns.
+  script = "0+x 20-x 70+a 130-a 190+a 310-a 360+x 390-x 440+b 480-b 610+b 630-b 760+b 940-b"
+  advice = session("abbd", "{script} 970+d 1170-d 1290+d 1360-d").recommend(Settings {})
+  expect advice.settings == Settings { slow: 35ms, bounce: 125ms } and advice.after.typed == "abbd"
 }
 
 test "a letter that's typed again much later isn't taken for a bounce" {
