@@ -1,10 +1,50 @@
 // Laws about several calls. This file is only here for its proofs.
-import ./src/filter { Filter }
-import ./src/keys { KeyEvent, KeyId, RawEvent, Time }
+import ./src/filter { Filter, presses }
+import ./src/keys { KeyEvent, KeyId, Modifier, Output, RawEvent, Time }
+import ./src/latch_rule { accepts }
 import ./src/outbox { leaves_down }
 import ./src/settings { Settings }
 
 pub type Call = feed(RawEvent) | advance(Time) | change_settings(Time, Settings) | release_all(Time)
+
+// A latched modifier applies to the first key that's typed, and to no other, and it stays latched
+// until then. One that's held applies to every key, but not one whose key is a bounce or a brush.
+spec fn keeps_latch_rule(
+  before: Filter,
+  after: Filter,
+  output: Output,
+  modifier: Modifier,
+) -> Bool {
+  own: KeyId = :modifier(modifier)
+  typed = presses(output.events)
+  if before.is_sound() and not before.is_locked(modifier) and not accepts(output.cues, own) {
+    not after.is_locked(modifier)
+      and after.is_held(own) == (before.is_held(own) and after.is_pressed(own))
+      and after.is_latched(modifier) == (before.is_latched(modifier) and typed.size == 0)
+      and every index, press in typed {
+        press.modifiers.has(modifier)
+          == (before.is_held(own) or before.is_latched(modifier) and index == 0)
+      }
+  }
+}
+
+fn perform(edit filter: Filter, call: Call) -> Output {
+  claim if (old filter).is_sound() { filter.is_sound() }
+  claim every modifier: Modifier {
+    if keeps_latches(call) { keeps_latch_rule(old filter, filter, result, modifier) }
+  }
+
+  match call {
+    :feed(event) => filter.feed(event)
+    :advance(now) => filter.advance(now)
+    :change_settings(now, settings) => filter.change_settings(now, settings)
+    :release_all(now) => filter.release_all(now)
+  }
+}
+
+fn keeps_latches(call: Call) -> Bool {
+  not (call is :release_all(_) or call is :change_settings(_, settings) and settings.sticky is :off)
+}
 
 // No key is ever stuck. After any calls at all, if the person's hands are off the keyboard, then
 // the events have left nothing down but latches and locks that the latest settings allow.
@@ -45,5 +85,51 @@ pub fn no_key_is_stuck(first_settings: Settings, calls: [Call]) -> ProofOnly<Boo
             or filter.is_locked(modifier) and settings.sticky is :latch_or_lock)
       }
     }
+  )
+}
+
+// A latch applies to exactly one accepted key, however many calls it takes to type one, and
+// whatever is rejected on the way, including the modifier's own key. The only other keys that get
+// the modifier are those that are typed before an accepted press of it comes up.
+pub fn latch_applies_once(
+  take start: Filter,
+  modifier: Modifier,
+  calls: [Call],
+) -> ProofOnly<Bool> {
+  proved require start.is_sound() and not start.is_locked(modifier)
+
+  claim result
+
+  own: KeyId = :modifier(modifier)
+  spec was_latched = start.is_latched(modifier)
+  spec var is_held = start.is_held(own)
+  spec var typed = List<KeyEvent>()
+  spec var typed_while_held = 0
+  var filter = start
+  for call in calls {
+    invariant filter.is_sound()
+      and not filter.is_locked(modifier)
+      and filter.is_held(own) == is_held
+    invariant filter.is_latched(modifier) == (was_latched and typed.size == 0)
+    invariant typed_while_held <= typed.size and if is_held { typed_while_held == typed.size }
+    invariant every index, press in typed {
+      press.modifiers.has(modifier) == (was_latched and index == 0 or index < typed_while_held)
+    }
+
+    if not keeps_latches(call) { break }
+    output = perform(edit filter, call)
+    if output.cues.any(cue => cue.key == own and cue.kind is :accepted) { return proof_only(true) }
+
+    spec typed += presses(output.events)
+    spec typed_while_held = if is_held { typed.size } else { typed_while_held }
+    spec is_held = is_held and not (call is :feed(event) and event.key == own and not event.is_down)
+  }
+
+  proof_only(
+    filter.is_latched(modifier) == (was_latched and typed.size == 0)
+      and every index,
+    press in typed {
+      press.modifiers.has(modifier) == (was_latched and index == 0 or index < typed_while_held)
+    },
   )
 }

@@ -21,6 +21,8 @@ pub fn Contacts.has(self, key: KeyId) -> Bool { @down.has(key) }
 // Whether the key is down, and its press was accepted.
 pub fn Contacts.is_held(self, key: KeyId) -> Bool { @down.get(key) == :accepted }
 
+pub spec fn Contacts.contact(self, key: KeyId) -> Contact? { @down.get(key) }
+
 // Records a press, and returns what it is so far, or none if the key was already down.
 pub fn Contacts.touch(edit self, key: KeyId, now: Time, bounce: Threshold) -> Contact? {
   if @down.has(key) { return none }
@@ -32,6 +34,11 @@ pub fn Contacts.touch(edit self, key: KeyId, now: Time, bounce: Threshold) -> Co
 
 // Records a release, and returns what the press had come to, or none if the key wasn't down.
 pub fn Contacts.lift(edit self, key: KeyId, now: Time) -> Contact? {
+  claim result == (old self).contact(key)
+  claim every other: KeyId {
+    @contact(other) == if other == key { none } else { (old self).contact(other) }
+  }
+
   contact = copy try @down.get(key)
 
   // A brush doesn't start the bounce time, or it would block the real press that follows it. A

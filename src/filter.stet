@@ -4,7 +4,8 @@ part filter_terms
 import ./contacts { Contacts }
 import ./keys { Cue, KeyEvent, KeyId, Modifier, Output, RawEvent, Time, deadline }
 import ./latch { Latch, after_own_press, cue_for }
-import ./outbox { Outbox }
+import ./latch_rule { ModifierHistory, cues_in_turn }
+import ./outbox { Outbox, strokes_in, verdicts_in }
 import ./settings { Pause, Settings }
 
 // The key that will repeat if it's still held when it's due.
@@ -34,24 +35,41 @@ pub fn Filter.new(settings: Settings) -> Filter {
 // that's already down, such as the system's own repeat, is ignored, and so is an up for a key that
 // isn't.
 pub fn Filter.feed(edit self, event: RawEvent) -> Output {
-  claim if (old self).is_sound() { @sent() == (old self).sent() + result.events }
+  claim returns_all(old self, self, result)
   claim every key: KeyId {
     @is_pressed(key) == if key == event.key { event.is_down } else { (old self).is_pressed(key) }
   }
 
   claim every modifier: Modifier {
-    if (old self).is_sound() and not (event.is_down and event.key == :modifier(modifier)) {
-      keeps_latch_rule(old self, self, presses(result.events), modifier)
+    if (old self).is_sound() {
+      judged =
+        (old self).modifier_history(modifier).after_cues(verdicts_in(result.cues), @settings.sticky)
+      @modifier_history(modifier)
+        == if event.is_down { judged } else { judged.after_release(event.key) }
     }
   }
 
   // A call that accepts no key presses none, and leaves each latch as it was.
-  claim if (old self).is_sound() and acceptances(result.cues) == 0 {
+  claim if (old self).is_sound() and result.cues.all(cue => cue.kind is not :accepted) {
     presses(result.events) == [] and has_same_latches(old self, self)
   }
 
   @catch_up(event.at)
+  spec caught_up = self
   if event.is_down { @touch(event.key) } else { @lift(event.key) }
+  spec due = caught_up.verdicts_since(old self)
+  spec own = @verdicts_since(caught_up)
+  prove if (old self).is_sound() { verdicts_in(@outbox.output.cues) == due + own }
+  prove every modifier: Modifier {
+    if (old self).is_sound() {
+      judged = (old self).modifier_history(modifier).after_cues(due + own, @settings.sticky)
+      @modifier_history(modifier)
+        == if event.is_down { judged } else { judged.after_release(event.key) }
+    }
+  } by {
+    cues_in_turn((old self).modifier_history(modifier), due, own, @settings.sticky)
+  }
+
   @outbox.drain()
 }
 
@@ -63,12 +81,13 @@ pub fn Filter.next_deadline(self) -> Time? {
 
 // Does whatever is due by now.
 pub fn Filter.advance(edit self, now: Time) -> Output {
-  claim if (old self).is_sound() { @sent() == (old self).sent() + result.events }
+  claim returns_all(old self, self, result)
   claim every key: KeyId { @is_pressed(key) == (old self).is_pressed(key) }
 
   claim every modifier: Modifier {
     if (old self).is_sound() {
-      keeps_latch_rule(old self, self, presses(result.events), modifier)
+      @modifier_history(modifier) == (old self).modifier_history(modifier)
+        .after_cues(verdicts_in(result.cues), @settings.sticky)
     }
   }
 
@@ -91,39 +110,74 @@ pub fn Filter.replay(edit self, events: [RawEvent]) -> Output {
 // Does whatever was due under the old settings, and then switches to the new ones. Keys that are
 // held stay down until they're released, and latches stay unless the new settings rule them out.
 pub fn Filter.change_settings(edit self, now: Time, settings: Settings) -> Output {
-  claim if (old self).is_sound() { @sent() == (old self).sent() + result.events }
+  claim returns_all(old self, self, result)
   claim every key: KeyId { @is_pressed(key) == (old self).is_pressed(key) }
   claim @settings == settings
 
-  claim every modifier: Modifier {
-    if (old self).is_sound() and settings.sticky is not :off {
-      keeps_latch_rule(old self, self, presses(result.events), modifier)
+  // The presses that were due come before the change, and the rest after it.
+  claim if (old self).is_sound() {
+    verdicts = verdicts_in(result.cues)
+    any due in 0..=verdicts.size {
+      every modifier: Modifier {
+        @modifier_history(modifier)
+          == (old self).modifier_history(modifier)
+            .after_cues(verdicts[..due], old @settings.sticky)
+            .after_change(settings.sticky)
+            .after_cues(verdicts[due..], settings.sticky)
+      }
     }
   }
 
   @catch_up(now)
+  spec caught_up = self
   before = replace(edit @settings, settings)
   @change_latches(latch => latch.under(settings.sticky))
   if settings.repeat != before.repeat and @repeating is some(repeating) {
     @schedule_repeat(repeating.code, settings.repeat?.delay)
   }
 
+  spec changed = self
+  prove if (old self).is_sound() { @is_in_step() }
+  prove every modifier: Modifier {
+    @modifier_history(modifier)
+      == caught_up.modifier_history(modifier).after_change(settings.sticky)
+  }
+
   // A press that's waiting may have been held long enough for the new threshold.
   @catch_up(now)
+  spec due = caught_up.verdicts_since(old self)
+  spec verdicts = verdicts_in(@outbox.output.cues)
+  prove if (old self).is_sound() { verdicts == due + @verdicts_since(changed) }
+  prove if (old self).is_sound() {
+    verdicts[..due.size] == due and verdicts[due.size..] == @verdicts_since(changed)
+  }
+
   @outbox.drain()
 }
 
 // Lets go of every key, latch and lock, and presses nothing. Call it when key events may be missed,
 // as when a window loses the focus or the keyboard is unplugged.
 pub fn Filter.release_all(edit self, now: Time) -> Output {
-  claim if (old self).is_sound() { @sent() == (old self).sent() + result.events }
+  claim returns_all(old self, self, result)
+  claim if (old self).is_sound() { presses(result.events) == [] }
   claim every key: KeyId { not @is_pressed(key) }
+  claim every modifier: Modifier { not @is_latched(modifier) and not @is_locked(modifier) }
   claim if (old self).is_sound() {
     every key: KeyId { not @is_down(key) }
   }
 
   @now = max(@now, now)
-  for key in @contacts.keys() { @lift(key) }
+  keys = @contacts.keys()
+  for index, key in keys {
+    invariant if (old self).is_sound() { @is_in_step() }
+    invariant @outbox.strokes() == (old self).outbox.strokes()
+    invariant every other: KeyId {
+      if @is_pressed(other) { keys[index..].has(other) }
+    }
+
+    @lift(key)
+  }
+
   @change_latches(_ => :off)
   @outbox.drain()
 }
@@ -143,29 +197,13 @@ fn Filter.latch(self, modifier: Modifier) -> Latch { @latches[Int(modifier)] }
 fn Filter.catch_up(edit self, time: Time) {
   claim if (old self).is_in_step() { @is_in_step() }
   claim every key: KeyId { @is_pressed(key) == (old self).is_pressed(key) }
-
-  claim @presses_so_far() == (old self).presses_so_far() + @presses_since(old self)
-  claim every modifier: Modifier {
-    if (old self).is_in_step() {
-      keeps_latch_rule(old self, self, @presses_since(old self), modifier)
-    }
-  }
-
-  claim @acceptances_so_far() >= (old self).acceptances_so_far()
-  claim if @acceptances_so_far() == (old self).acceptances_so_far() {
-    @presses_so_far() == (old self).presses_so_far() and has_same_latches(old self, self)
-  }
+  claim if (old self).is_in_step() { follows(old self, self, @verdicts_since(old self)) }
 
   end = max(@now, time)
   while @contacts.next_candidate(@settings.slow) is some(candidate) and candidate.due <= end {
     invariant if (old self).is_in_step() { @is_in_step() }
     invariant every key: KeyId { @is_pressed(key) == (old self).is_pressed(key) }
-    invariant @presses_so_far() == (old self).presses_so_far() + @presses_since(old self)
-    invariant every modifier: Modifier {
-      if (old self).is_in_step() {
-        keeps_latch_rule(old self, self, @presses_since(old self), modifier)
-      }
-    }
+    invariant if (old self).is_in_step() { follows(old self, self, @verdicts_since(old self)) }
 
     @now = max(@now, candidate.due)
     @accept(candidate.key)
@@ -192,6 +230,10 @@ fn Filter.schedule_repeat(edit self, code: u32, pause: Pause?) {
 }
 
 fn Filter.touch(edit self, key: KeyId) {
+  claim if (old self).is_in_step() {
+    @is_in_step() and follows(old self, self, @verdicts_since(old self))
+  }
+
   contact = @contacts.touch(key, @now, @settings.bounce) else return
   if contact is :bounced { return @outbox.cue(@now, key, :bounced) }
   if @settings.slow == 0s { @accept(key) } else { @outbox.cue(@now, key, :waiting) }
@@ -199,32 +241,12 @@ fn Filter.touch(edit self, key: KeyId) {
 
 fn Filter.accept(edit self, key: KeyId) {
   claim if (old self).is_in_step() { @is_in_step() }
-  claim @acceptances_so_far() == (old self).acceptances_so_far() + 1
-
-  claim @presses_so_far() == (old self).presses_so_far() + @presses_since(old self)
-
-  // An ordinary key is given every latch, and uses them all up.
-  claim if key is :code(_) and (old self).is_in_step() and not (old self).is_down(key) {
-    @presses_so_far().last() is some(press)
-      and @presses_so_far() == (old self).presses_so_far() + [press]
-      and every modifier: Modifier {
-        press.modifiers.has(modifier)
-          == ((old self).is_latched(modifier)
-            or (old self).is_locked(modifier)
-            or @contacts.is_held(:modifier(modifier)))
-      }
-  }
-
-  claim if key is :modifier(_) { @presses_so_far() == (old self).presses_so_far() }
+  claim @outbox.verdicts()
+    == (old self).outbox.verdicts() + [Cue { at: @now, key, kind: :accepted }]
   claim every modifier: Modifier {
-    if key == :modifier(modifier) {
-      @is_latched(modifier)
-        == (@settings.sticky is not :off
-          and not (old self).is_latched(modifier)
-          and not (old self).is_locked(modifier))
-    } else {
-      @is_latched(modifier) == ((old self).is_latched(modifier) and key is :modifier(_))
-        and @is_locked(modifier) == (old self).is_locked(modifier)
+    if (old self).is_in_step() and not (old self).contacts.is_held(key) {
+      @modifier_history(modifier)
+        == (old self).modifier_history(modifier).after_accepting(key, @settings.sticky)
     }
   }
 
@@ -233,16 +255,7 @@ fn Filter.accept(edit self, key: KeyId) {
 
   // The modifiers that the previous key had must come up before this one goes down.
   @change_latches(latch => latch.after_press(key))
-  spec before = self
   @sync(key)
-  prove if key is :code(_) and not (old self).is_down(key) {
-    @outbox.output.events.last() is some(press)
-      and @outbox.output.events == before.outbox.output.events + [press]
-      and @presses_so_far() == before.presses_so_far() + [press]
-      and every modifier: Modifier {
-        press.modifiers.has(modifier) == before.is_down(:modifier(modifier))
-      }
-  }
 
   match key {
     :modifier(modifier) => {
@@ -254,8 +267,20 @@ fn Filter.accept(edit self, key: KeyId) {
 }
 
 fn Filter.lift(edit self, key: KeyId) {
-  claim accepts_nothing(old self, self) and has_same_latches(old self, self)
+  claim has_same_latches(old self, self) and @outbox.strokes() == (old self).outbox.strokes()
+  claim @outbox.verdicts()
+    == (old self).outbox.verdicts()
+      + if (old self).contacts.contact(key) is some(:waiting(_)) {
+        [Cue { at: @now, key, kind: :too_brief }]
+      } else {
+        []
+      }
+
   claim if (old self).is_in_step() { @is_in_step() }
+
+  claim every other: KeyId {
+    @contacts.contact(other) == if other == key { none } else { (old self).contacts.contact(other) }
+  }
 
   contact = @contacts.lift(key, @now) else return
   match contact {
@@ -276,7 +301,7 @@ fn Filter.change_latches(edit self, change: pure fn(Latch) -> Latch) {
 
   claim every code: u32 { @is_down(:code(code)) == (old self).is_down(:code(code)) }
   claim @repeating is none or @repeating == old @repeating
-  claim accepts_nothing(old self, self)
+  claim is_quiet(old self, self)
 
   for modifier in Modifier.all { @set_latch(modifier, change(@latch(modifier))) }
 }
@@ -292,7 +317,7 @@ fn Filter.set_latch(edit self, modifier: Modifier, latch: Latch) {
 
   claim every code: u32 { @is_down(:code(code)) == (old self).is_down(:code(code)) }
   claim @repeating is none or @repeating == old @repeating
-  claim accepts_nothing(old self, self)
+  claim is_quiet(old self, self)
 
   before = replace(edit @latches[Int(modifier)], latch)
   if latch == before { return }
@@ -306,6 +331,17 @@ fn Filter.should_be_down(self, key: KeyId) -> Bool {
 
 // Tells the receiver if a key is no longer in the position that it should be.
 fn Filter.sync(edit self, key: KeyId) {
+  claim every other: KeyId {
+    @is_down(other) == if other == key { @should_be_down(key) } else { (old self).is_down(other) }
+  }
+
+  claim @outbox.verdicts() == (old self).outbox.verdicts()
+  claim if key is :code(_) and @is_down(key) and not (old self).is_down(key) {
+    @outbox.has_added(old @outbox, @now, key, :down)
+  } else {
+    @outbox.strokes() == (old self).outbox.strokes()
+  }
+
   is_down = @should_be_down(key)
   if is_down == @outbox.is_down(key) { return }
   @outbox.set_down(@now, key, is_down)

@@ -7,6 +7,9 @@ pub spec fn Filter.sent(self) -> [KeyEvent] { @outbox.drained }
 // Whether the keyboard's last word was that the key is down.
 pub spec fn Filter.is_pressed(self, key: KeyId) -> Bool { @contacts.has(key) }
 
+// Whether the key is down, and its press was accepted.
+pub spec fn Filter.is_held(self, key: KeyId) -> Bool { @contacts.is_held(key) }
+
 // This holds of every filter between calls.
 pub spec fn Filter.is_sound(self) -> Bool {
   @is_in_step() and @outbox.output.events == [] and @outbox.output.cues == []
@@ -31,35 +34,40 @@ spec fn Filter.has_reason(self, latch: Latch) -> Bool {
 }
 
 // The presses of ordinary keys, without their repeats.
-spec fn presses(events: [KeyEvent]) -> [KeyEvent] {
-  events.filter(event => event.key is :code(_) and event.action is :down)
+pub spec fn presses(events: [KeyEvent]) -> [KeyEvent] {
+  strokes_in(events).filter(stroke => stroke.action is :down)
 }
 
-spec fn acceptances(cues: [Cue]) -> Int { cues.count(cue => cue.kind is :accepted) }
-
-spec fn Filter.presses_so_far(self) -> [KeyEvent] { presses(@outbox.output.events) }
-
-spec fn Filter.presses_since(self, before: Filter) -> [KeyEvent] {
-  @presses_so_far()[min(before.presses_so_far().size, @presses_so_far().size)..]
+spec fn Filter.presses(self) -> [KeyEvent] {
+  @outbox.strokes().filter(stroke => stroke.action is :down)
 }
 
-spec fn Filter.acceptances_so_far(self) -> Int { acceptances(@outbox.output.cues) }
+spec fn Filter.verdicts_since(self, before: Filter) -> [Cue] {
+  @outbox.verdicts()[min(before.outbox.verdicts().size, @outbox.verdicts().size)..]
+}
 
-// A latched modifier applies to the first key that's typed, and to no other, and it stays latched
-// until then. A modifier that's locked, or whose own key is down, has other reasons to apply.
-spec fn keeps_latch_rule(
-  before: Filter,
-  after: Filter,
-  typed: [KeyEvent],
-  modifier: Modifier,
-) -> Bool {
-  if not before.is_locked(modifier) and not before.is_pressed(:modifier(modifier)) {
-    not after.is_locked(modifier)
-      and after.is_latched(modifier) == (before.is_latched(modifier) and typed.size == 0)
-      and every index, press in typed {
-        press.modifiers.has(modifier) == (before.is_latched(modifier) and index == 0)
-      }
+spec fn Filter.modifier_history(self, modifier: Modifier) -> ModifierHistory {
+  ModifierHistory {
+    modifier,
+    is_held: @contacts.is_held(:modifier(modifier)),
+    is_latched: @is_latched(modifier),
+    is_locked: @is_locked(modifier),
+    applied: @presses().map(press => press.modifiers.has(modifier)),
   }
+}
+
+// Whether a call has returned all that it sent.
+spec fn returns_all(before: Filter, after: Filter, output: Output) -> Bool {
+  if before.is_sound() {
+    after.sent() == before.sent() + output.events
+      and after.presses() == before.presses() + presses(output.events)
+  }
+}
+
+// Whether no key was typed, and no press was judged.
+spec fn is_quiet(before: Filter, after: Filter) -> Bool {
+  after.outbox.strokes() == before.outbox.strokes()
+    and after.outbox.verdicts() == before.outbox.verdicts()
 }
 
 spec fn has_same_latches(before: Filter, after: Filter) -> Bool {
@@ -69,7 +77,10 @@ spec fn has_same_latches(before: Filter, after: Filter) -> Bool {
   }
 }
 
-spec fn accepts_nothing(before: Filter, after: Filter) -> Bool {
-  after.presses_so_far() == before.presses_so_far()
-    and after.acceptances_so_far() == before.acceptances_so_far()
+// Whether these verdicts were given in between, and each modifier has followed its rule.
+spec fn follows(before: Filter, after: Filter, verdicts: [Cue]) -> Bool {
+  after.outbox.verdicts() == before.outbox.verdicts() + verdicts and every modifier: Modifier {
+    after.modifier_history(modifier)
+      == before.modifier_history(modifier).after_cues(verdicts, before.settings.sticky)
+  }
 }

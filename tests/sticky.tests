@@ -1,4 +1,4 @@
-import keyfilter { Filter, Settings }
+import keyfilter { Filter, RawEvent, Settings }
 import ./helpers { cues, events, key, play }
 
 fn sticky_filter() -> Filter { Filter.new(Settings { sticky: :latch_or_lock }) }
@@ -53,6 +53,19 @@ test "a modifier that bounces isn't locked, and one that's brushed isn't latched
   _ = play(edit filter, "0+left_shift 30-left_shift 40+left_shift 90-left_shift")
   _ = play(edit filter, "100+left_alt 110-left_alt")
   expect filter.is_latched(:left_shift) and not filter.is_down(key("left_alt"))
+}
+
+test "a modifier whose bounce is still down applies to one key, and isn't held" {
+  var filter = Filter.new(Settings { sticky: :latch_or_lock, bounce: 200ms })
+  output = play(edit filter, "0+left_shift 30-left_shift 40+left_shift 50+a 60-a 70+b 80-b")
+  expect events(output) == "0+left_shift 50+a 60-a 60-left_shift 70+b 80-b"
+}
+
+test "a modifier is latched for the next key, even if one late call accepts it among others" {
+  var filter = Filter.new(Settings { sticky: :latch, slow: 100ms })
+  _ = play(edit filter, "0+a 10+left_shift")
+  expect events(filter.feed(RawEvent.up(500ms, key("left_shift")))) == "100+a 110+left_shift"
+  expect events(play(edit filter, "600+b 700-b")) == "700+b 700-b 700-left_shift"
 }
 
 test "a second press locks a modifier, and a third lets it go" {
