@@ -133,3 +133,52 @@ pub fn latch_applies_once(
     },
   )
 }
+
+// A press is typed once, as soon as it has lasted for the slow-key time, unless it's a bounce. A
+// briefer one types nothing. It makes no difference what other keys do in the meantime, or whether
+// the caller wakes at the deadline.
+pub fn press_counts_if_meant(
+  take start: Filter,
+  code: u32,
+  down: Time,
+  meanwhile: [Call],
+  up: Time,
+) -> ProofOnly<Bool> {
+  proved require start.is_sound()
+    and not start.is_pressed(:code(code))
+    and start.time() <= down <= up
+  proved require every call in meanwhile {
+    call is :advance(now) and now <= up
+      or call is :feed(event) and event.at <= up and (event.key != :code(code) or event.is_down)
+  }
+
+  claim result
+
+  key: KeyId = :code(code)
+  settings = start.settings
+  spec typed = start.typed_at(key)
+  spec released = start.released_at(key)
+  spec is_bounce = released is some(at) and down - at < settings.bounce
+  spec is_brief = up - down < settings.slow
+
+  var filter = start
+  _ = filter.feed(RawEvent.down(down, key))
+  for call in meanwhile {
+    invariant filter.is_sound() and filter.settings == settings and down <= filter.time() <= up
+    invariant filter.is_pressed(key) and filter.released_at(key) == released
+    invariant filter.is_held(key) == (not is_bounce and filter.time() - down >= settings.slow)
+    invariant filter.waiting_since(key)
+      == if is_bounce or filter.is_held(key) { none } else { down }
+    invariant filter.typed_at(key)
+      == if filter.is_held(key) { typed + [down + settings.slow] } else { typed }
+
+    _ = perform(edit filter, call)
+  }
+
+  _ = filter.feed(RawEvent.up(up, key))
+  proof_only(
+    filter.typed_at(key)
+        == (if is_bounce or is_brief { typed } else { typed + [down + settings.slow] })
+      and filter.released_at(key) == if is_brief and not is_bounce { released } else { up }
+  )
+}

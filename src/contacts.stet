@@ -23,8 +23,31 @@ pub fn Contacts.is_held(self, key: KeyId) -> Bool { @down.get(key) == :accepted 
 
 pub spec fn Contacts.contact(self, key: KeyId) -> Contact? { @down.get(key) }
 
+pub spec fn Contacts.released_at(self, key: KeyId) -> Time? { @released.get(key) }
+
+// Whether the waiting presses are in the order of their times, and none is later than now.
+pub spec fn Contacts.is_in_order(self, now: Time) -> Bool {
+  opaque
+
+  every later, entry in @down.entry_list() {
+    if entry.value is :waiting(since) {
+      since <= now and every earlier in 0..later {
+        if @down.entry_list()[earlier].value is :waiting(before) { before <= since }
+      }
+    }
+  }
+}
+
+pub proof fn stays_in_order(contacts: Contacts, now: Time, later: Time) {
+  about contacts.is_in_order(now), contacts.is_in_order(later)
+
+  claim if contacts.is_in_order(now) and now <= later { contacts.is_in_order(later) }
+}
+
 // Records a press, and returns what it is so far, or none if the key was already down.
 pub fn Contacts.touch(edit self, key: KeyId, now: Time, bounce: Threshold) -> Contact? {
+  claim if (old self).is_in_order(now) { @is_in_order(now) }
+
   if @down.has(key) { return none }
   is_bounce = @released.get(key) is some(released) and now - released < bounce
   contact: Contact = if is_bounce { :bounced } else { :waiting(now) }
@@ -34,6 +57,7 @@ pub fn Contacts.touch(edit self, key: KeyId, now: Time, bounce: Threshold) -> Co
 
 // Records a release, and returns what the press had come to, or none if the key wasn't down.
 pub fn Contacts.lift(edit self, key: KeyId, now: Time) -> Contact? {
+  claim if (old self).is_in_order(now) { @is_in_order(now) }
   claim result == (old self).contact(key)
   claim every other: KeyId {
     @contact(other) == if other == key { none } else { (old self).contact(other) }
@@ -52,7 +76,17 @@ pub fn Contacts.lift(edit self, key: KeyId, now: Time) -> Contact? {
 
 // The press that has waited longest. All wait for the same time, so it's the first to be due.
 pub fn Contacts.next_candidate(self, slow: Threshold) -> Candidate? {
-  claim if result is some(candidate) { @has(candidate.key) and not @is_held(candidate.key) }
+  claim if result is some(candidate) {
+    @contact(candidate.key) is some(:waiting(since)) and candidate.due == deadline(since, slow)
+  }
+
+  claim every now: Time, key: KeyId {
+    if @is_in_order(now)
+        and @contact(key) is some(:waiting(since))
+        and deadline(since, slow) is some(due) {
+      result is some(candidate) and candidate.due <= due
+    }
+  }
 
   for key, contact in @down {
     if contact is :waiting(since) { return Candidate { key, due: try deadline(since, slow) } }
@@ -61,4 +95,14 @@ pub fn Contacts.next_candidate(self, slow: Threshold) -> Candidate? {
   none
 }
 
-pub fn Contacts.accept(edit self, key: KeyId) { @down[key] = :accepted }
+pub fn Contacts.accept(edit self, key: KeyId) {
+  claim every now: Time {
+    if (old self).is_in_order(now) { @is_in_order(now) }
+  }
+
+  claim every other: KeyId {
+    @contact(other) == if other == key { :accepted } else { (old self).contact(other) }
+  }
+
+  @down[key] = :accepted
+}

@@ -1,11 +1,12 @@
 // Turns raw key events into clean events and cues.
-part filter_terms
+part filter_proofs, filter_terms
 
 import ./contacts { Contacts }
 import ./keys { Cue, KeyEvent, KeyId, Modifier, Output, RawEvent, Time, deadline }
 import ./latch { Latch, after_own_press, cue_for }
 import ./latch_rule { ModifierHistory, cues_in_turn }
 import ./outbox { Outbox, strokes_in, verdicts_in }
+import ./press_rule { KeyHistory }
 import ./settings { Pause, Settings }
 
 // The key that will repeat if it's still held when it's due.
@@ -38,6 +39,12 @@ pub fn Filter.feed(edit self, event: RawEvent) -> Output {
   claim returns_all(old self, self, result)
   claim every key: KeyId {
     @is_pressed(key) == if key == event.key { event.is_down } else { (old self).is_pressed(key) }
+  }
+
+  claim every key: KeyId {
+    if (old self).is_sound() {
+      @key_history(key) == (old self).key_history(key).after_event(event, @settings)
+    }
   }
 
   claim every modifier: Modifier {
@@ -84,6 +91,12 @@ pub fn Filter.advance(edit self, now: Time) -> Output {
   claim returns_all(old self, self, result)
   claim every key: KeyId { @is_pressed(key) == (old self).is_pressed(key) }
 
+  claim every key: KeyId {
+    if (old self).is_sound() {
+      @key_history(key) == (old self).key_history(key).after_wait(now, @settings.slow)
+    }
+  }
+
   claim every modifier: Modifier {
     if (old self).is_sound() {
       @modifier_history(modifier) == (old self).modifier_history(modifier)
@@ -113,6 +126,15 @@ pub fn Filter.change_settings(edit self, now: Time, settings: Settings) -> Outpu
   claim returns_all(old self, self, result)
   claim every key: KeyId { @is_pressed(key) == (old self).is_pressed(key) }
   claim @settings == settings
+
+  claim every key: KeyId {
+    if (old self).is_sound() {
+      @key_history(key)
+        == (old self).key_history(key)
+          .after_wait(now, old @settings.slow)
+          .after_wait(now, settings.slow)
+    }
+  }
 
   // The presses that were due come before the change, and the rest after it.
   claim if (old self).is_sound() {
@@ -166,13 +188,28 @@ pub fn Filter.release_all(edit self, now: Time) -> Output {
     every key: KeyId { not @is_down(key) }
   }
 
+  claim every key: KeyId {
+    if (old self).is_sound() {
+      @key_history(key)
+        == KeyHistory { ..(old self).key_history(key), now: max(old @now, now) }.after_up()
+    }
+  }
+
   @now = max(@now, now)
+  spec before = self
   keys = @contacts.keys()
   for index, key in keys {
     invariant if (old self).is_sound() { @is_in_step() }
     invariant @outbox.strokes() == (old self).outbox.strokes()
     invariant every other: KeyId {
       if @is_pressed(other) { keys[index..].has(other) }
+    }
+
+    invariant every other: KeyId {
+      if (old self).is_sound() {
+        history = before.key_history(other)
+        @key_history(other) == if keys[..index].has(other) { history.after_up() } else { history }
+      }
     }
 
     @lift(key)
@@ -199,11 +236,25 @@ fn Filter.catch_up(edit self, time: Time) {
   claim every key: KeyId { @is_pressed(key) == (old self).is_pressed(key) }
   claim if (old self).is_in_step() { follows(old self, self, @verdicts_since(old self)) }
 
+  claim every key: KeyId {
+    if (old self).is_in_step() {
+      @key_history(key) == (old self).key_history(key).after_wait(time, @settings.slow)
+    }
+  }
+
   end = max(@now, time)
   while @contacts.next_candidate(@settings.slow) is some(candidate) and candidate.due <= end {
     invariant if (old self).is_in_step() { @is_in_step() }
     invariant every key: KeyId { @is_pressed(key) == (old self).is_pressed(key) }
     invariant if (old self).is_in_step() { follows(old self, self, @verdicts_since(old self)) }
+
+    invariant @now <= end
+    invariant every key: KeyId {
+      if (old self).is_in_step() {
+        @key_history(key).after_wait(end, @settings.slow)
+          == (old self).key_history(key).after_wait(end, @settings.slow)
+      }
+    }
 
     @now = max(@now, candidate.due)
     @accept(candidate.key)
@@ -234,28 +285,42 @@ fn Filter.touch(edit self, key: KeyId) {
     @is_in_step() and follows(old self, self, @verdicts_since(old self))
   }
 
+  claim every other: KeyId {
+    if (old self).is_in_step() {
+      history = (old self).key_history(other)
+      @key_history(other) == if other == key { history.after_down(@settings) } else { history }
+    }
+  }
+
   contact = @contacts.touch(key, @now, @settings.bounce) else return
   if contact is :bounced { return @outbox.cue(@now, key, :bounced) }
   if @settings.slow == 0s { @accept(key) } else { @outbox.cue(@now, key, :waiting) }
 }
 
 fn Filter.accept(edit self, key: KeyId) {
+  spec is_new = (old self).is_in_step() and not (old self).is_held(key)
+
   claim if (old self).is_in_step() { @is_in_step() }
-  claim @outbox.verdicts()
-    == (old self).outbox.verdicts() + [Cue { at: @now, key, kind: :accepted }]
-  claim every modifier: Modifier {
-    if (old self).is_in_step() and not (old self).contacts.is_held(key) {
-      @modifier_history(modifier)
-        == (old self).modifier_history(modifier).after_accepting(key, @settings.sticky)
-    }
-  }
+  claim if is_new { has_accepted(old self, self, key) }
 
   @contacts.accept(key)
   @outbox.cue(@now, key, :accepted)
 
   // The modifiers that the previous key had must come up before this one goes down.
   @change_latches(latch => latch.after_press(key))
+  spec before = self
+  prove if is_new {
+    @is_down(key) == (old self).is_down(key) or key is :modifier(_)
+  }
+
+  prove every modifier: Modifier {
+    if is_new and key is :code(_) {
+      @is_down(:modifier(modifier)) == (old self).applies(modifier)
+    }
+  }
+
   @sync(key)
+  prove if is_new and key is :code(_) { @outbox.has_added(before.outbox, @now, key, :down) }
 
   match key {
     :modifier(modifier) => {
@@ -264,6 +329,9 @@ fn Filter.accept(edit self, key: KeyId) {
     }
     :code(code) => @schedule_repeat(code, @settings.repeat?.delay)
   }
+
+  prove if is_new { is_acceptance(old self, self, key) }
+  proof accepting_follows_rules(old self, self, key)
 }
 
 fn Filter.lift(edit self, key: KeyId) {
@@ -280,6 +348,13 @@ fn Filter.lift(edit self, key: KeyId) {
 
   claim every other: KeyId {
     @contacts.contact(other) == if other == key { none } else { (old self).contacts.contact(other) }
+  }
+
+  claim every other: KeyId {
+    if (old self).is_in_step() {
+      history = (old self).key_history(other)
+      @key_history(other) == if other == key { history.after_up() } else { history }
+    }
   }
 
   contact = @contacts.lift(key, @now) else return

@@ -10,6 +10,22 @@ pub spec fn Filter.is_pressed(self, key: KeyId) -> Bool { @contacts.has(key) }
 // Whether the key is down, and its press was accepted.
 pub spec fn Filter.is_held(self, key: KeyId) -> Bool { @contacts.is_held(key) }
 
+// When the key went down, if it's waiting to be accepted.
+pub spec fn Filter.waiting_since(self, key: KeyId) -> Time? {
+  if @contacts.contact(key) is some(:waiting(since)) { since } else { none }
+}
+
+// When the key's bounce time last began.
+pub spec fn Filter.released_at(self, key: KeyId) -> Time? { @contacts.released_at(key) }
+
+// The times of the :down events that have been returned for an ordinary key.
+pub spec fn Filter.typed_at(self, key: KeyId) -> [Time] {
+  @presses().filter(press => press.key == key).map(press => press.at)
+}
+
+// The latest time that the filter has been told.
+pub spec fn Filter.time(self) -> Time { @now }
+
 // This holds of every filter between calls.
 pub spec fn Filter.is_sound(self) -> Bool {
   @is_in_step() and @outbox.output.events == [] and @outbox.output.cues == []
@@ -19,6 +35,7 @@ pub spec fn Filter.is_sound(self) -> Bool {
 spec fn Filter.is_in_step(self) -> Bool {
   (every key: KeyId { @is_synced(key) })
     and (every modifier: Modifier { @has_reason(@latch(modifier)) })
+    and @contacts.is_in_order(@now)
     and (if @repeating is some(repeating) { @contacts.is_held(:code(repeating.code)) })
 }
 
@@ -56,10 +73,22 @@ spec fn Filter.modifier_history(self, modifier: Modifier) -> ModifierHistory {
   }
 }
 
+spec fn Filter.key_history(self, key: KeyId) -> KeyHistory {
+  KeyHistory {
+    key,
+    now: @now,
+    contact: @contacts.contact(key),
+    released: @contacts.released_at(key),
+    verdicts: @outbox.verdicts().filter(cue => cue.key == key),
+    typed: @typed_at(key),
+  }
+}
+
 // Whether a call has returned all that it sent.
 spec fn returns_all(before: Filter, after: Filter, output: Output) -> Bool {
   if before.is_sound() {
     after.sent() == before.sent() + output.events
+      and after.outbox.verdicts() == before.outbox.verdicts() + verdicts_in(output.cues)
       and after.presses() == before.presses() + presses(output.events)
   }
 }
@@ -83,4 +112,22 @@ spec fn follows(before: Filter, after: Filter, verdicts: [Cue]) -> Bool {
     after.modifier_history(modifier)
       == before.modifier_history(modifier).after_cues(verdicts, before.settings.sticky)
   }
+}
+
+spec fn Filter.applies(self, modifier: Modifier) -> Bool {
+  @is_held(:modifier(modifier)) or @is_latched(modifier) or @is_locked(modifier)
+}
+
+// Whether a press of this key was accepted in between, and nothing else happened.
+spec fn has_accepted(before: Filter, after: Filter, key: KeyId) -> Bool {
+  after.outbox.verdicts()
+      == before.outbox.verdicts() + [Cue { at: before.now, key, kind: :accepted }]
+    and (every modifier: Modifier {
+      after.modifier_history(modifier)
+        == before.modifier_history(modifier).after_accepting(key, before.settings.sticky)
+    })
+    and every other: KeyId {
+      history = before.key_history(other)
+      after.key_history(other) == if other == key { history.accepted(before.now) } else { history }
+    }
 }
