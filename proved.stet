@@ -2,7 +2,8 @@
 import ./src/filter { Filter, presses }
 import ./src/keys { KeyEvent, KeyId, Modifier, Output, RawEvent, Time }
 import ./src/latch_rule { accepts }
-import ./src/outbox { leaves_down }
+import ./src/outbox { leaves_down, strokes_in }
+import ./src/repeat_rule { is_paced }
 import ./src/settings { Settings }
 
 pub type Call = feed(RawEvent) | advance(Time) | change_settings(Time, Settings) | release_all(Time)
@@ -180,5 +181,39 @@ pub fn press_counts_if_meant(
     filter.typed_at(key)
         == (if is_bounce or is_brief { typed } else { typed + [down + settings.slow] })
       and filter.released_at(key) == if is_brief and not is_bounce { released } else { up }
+  )
+}
+
+// For as long as the person keeps their pace, no repeat comes sooner than the delay after its
+// press, or the interval after the repeat before it, however late the calls are and however they're
+// stamped.
+pub fn repeats_keep_their_pace(settings: Settings, calls: [Call]) -> ProofOnly<Bool> {
+  proved require every call in calls {
+    if call is :change_settings(_, changed) { changed.repeat == settings.repeat }
+  }
+
+  claim result
+
+  var filter = Filter.new(settings), received = List<KeyEvent>()
+  for call in calls {
+    invariant filter.is_sound() and filter.sent() == received
+    invariant filter.settings.repeat == settings.repeat and filter.pace_set_at == 0s
+    invariant is_paced(strokes_in(received), 0, settings.repeat, 0s)
+
+    received += perform(edit filter, call).events
+  }
+
+  spec strokes = strokes_in(received)
+  proof_only(
+    every index,
+    stroke in strokes {
+      if stroke.action is :repeat {
+        settings.repeat is some(pace)
+          and index > 0
+          and stroke.key == strokes[index - 1].key
+          and stroke.at - strokes[index - 1].at
+            >= if strokes[index - 1].action is :down { pace.delay } else { pace.interval }
+      }
+    },
   )
 }

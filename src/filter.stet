@@ -7,6 +7,7 @@ import ./latch { Latch, after_own_press, cue_for }
 import ./latch_rule { ModifierHistory, cues_in_turn }
 import ./outbox { Outbox, strokes_in, verdicts_in }
 import ./press_rule { KeyHistory }
+import ./repeat_rule { is_paced, repeat_due }
 import ./settings { Pause, Settings }
 
 // The key that will repeat if it's still held when it's due.
@@ -20,6 +21,8 @@ pub type Filter {
   latches: [Latch; 8],  // One for each Modifier, in order.
   repeating: Repeating? = none,
   outbox: Outbox,
+  // When `settings.repeat` last changed.
+  pub readonly pace_set_at: ProofOnly<Time> = proof_only(0s),
 }
   claim every pub method {
     if (old self).is_sound() { @is_sound() }
@@ -37,6 +40,7 @@ pub fn Filter.new(settings: Settings) -> Filter {
 // isn't.
 pub fn Filter.feed(edit self, event: RawEvent) -> Output {
   claim returns_all(old self, self, result)
+  claim if (old self).is_sound() { keeps_pace(old self, self) }
   claim every key: KeyId {
     @is_pressed(key) == if key == event.key { event.is_down } else { (old self).is_pressed(key) }
   }
@@ -77,11 +81,28 @@ pub fn Filter.feed(edit self, event: RawEvent) -> Output {
     cues_in_turn((old self).modifier_history(modifier), due, own, @settings.sticky)
   }
 
+  // Any modifier's history has an entry for each press.
+  prove if (old self).is_sound() and @outbox.output.cues.all(cue => cue.kind is not :accepted) {
+    @modifier_history(:left_shift).applied == (old self).modifier_history(:left_shift).applied
+      and @presses().size == (old self).presses().size
+  }
+
   @outbox.drain()
 }
 
 // When to call `advance` if no event comes first, or none if the filter isn't waiting for anything.
 pub fn Filter.next_deadline(self) -> Time? {
+  // A caller who wakes then is never late for a press or a repeat.
+  claim every key: KeyId {
+    if @is_sound()
+        and @waiting_since(key) is some(since)
+        and deadline(since, @settings.slow) is some(due) {
+      result is some(wake) and wake <= due
+    }
+  }
+
+  claim if @repeating is some(repeating) { result is some(wake) and wake <= repeating.due }
+
   candidate = @contacts.next_candidate(@settings.slow) else return @repeating?.due
   if @repeating is some(repeating) { min(candidate.due, repeating.due) } else { candidate.due }
 }
@@ -89,6 +110,7 @@ pub fn Filter.next_deadline(self) -> Time? {
 // Does whatever is due by now.
 pub fn Filter.advance(edit self, now: Time) -> Output {
   claim returns_all(old self, self, result)
+  claim if (old self).is_sound() { keeps_pace(old self, self) }
   claim every key: KeyId { @is_pressed(key) == (old self).is_pressed(key) }
 
   claim every key: KeyId {
@@ -124,8 +146,11 @@ pub fn Filter.replay(edit self, events: [RawEvent]) -> Output {
 // held stay down until they're released, and latches stay unless the new settings rule them out.
 pub fn Filter.change_settings(edit self, now: Time, settings: Settings) -> Output {
   claim returns_all(old self, self, result)
+  claim if (old self).is_sound() { keeps_pace(old self, self) }
   claim every key: KeyId { @is_pressed(key) == (old self).is_pressed(key) }
   claim @settings == settings
+  claim @pace_set_at
+    == if settings.repeat == old @settings.repeat { old @pace_set_at } else { @now }
 
   claim every key: KeyId {
     if (old self).is_sound() {
@@ -154,8 +179,9 @@ pub fn Filter.change_settings(edit self, now: Time, settings: Settings) -> Outpu
   spec caught_up = self
   before = replace(edit @settings, settings)
   @change_latches(latch => latch.under(settings.sticky))
-  if settings.repeat != before.repeat and @repeating is some(repeating) {
-    @schedule_repeat(repeating.code, settings.repeat?.delay)
+  if settings.repeat != before.repeat {
+    @pace_set_at = proof_only(@now)
+    if @repeating is some(repeating) { @schedule_repeat(repeating.code, settings.repeat?.delay) }
   }
 
   spec changed = self
@@ -181,7 +207,7 @@ pub fn Filter.change_settings(edit self, now: Time, settings: Settings) -> Outpu
 // as when a window loses the focus or the keyboard is unplugged.
 pub fn Filter.release_all(edit self, now: Time) -> Output {
   claim returns_all(old self, self, result)
-  claim if (old self).is_sound() { presses(result.events) == [] }
+  claim if (old self).is_sound() { strokes_in(result.events) == [] }
   claim every key: KeyId { not @is_pressed(key) }
   claim every modifier: Modifier { not @is_latched(modifier) and not @is_locked(modifier) }
   claim if (old self).is_sound() {
@@ -235,6 +261,8 @@ fn Filter.catch_up(edit self, time: Time) {
   claim if (old self).is_in_step() { @is_in_step() }
   claim every key: KeyId { @is_pressed(key) == (old self).is_pressed(key) }
   claim if (old self).is_in_step() { follows(old self, self, @verdicts_since(old self)) }
+  claim if (old self).is_in_step() { keeps_pace(old self, self) }
+  claim @now == max(old @now, time)
 
   claim every key: KeyId {
     if (old self).is_in_step() {
@@ -248,7 +276,8 @@ fn Filter.catch_up(edit self, time: Time) {
     invariant every key: KeyId { @is_pressed(key) == (old self).is_pressed(key) }
     invariant if (old self).is_in_step() { follows(old self, self, @verdicts_since(old self)) }
 
-    invariant @now <= end
+    invariant if (old self).is_in_step() { adds_only_presses(old self, self) }
+    invariant old @now <= @now <= end
     invariant every key: KeyId {
       if (old self).is_in_step() {
         @key_history(key).after_wait(end, @settings.slow)
@@ -266,6 +295,9 @@ fn Filter.catch_up(edit self, time: Time) {
 
 // Repeats that were missed are skipped, so a program that stalls doesn't get a burst of them.
 fn Filter.repeat_if_due(edit self) {
+  claim if (old self).is_in_step() { @is_in_step() and keeps_pace(old self, self) }
+  claim @presses() == (old self).presses() and @outbox.verdicts() == (old self).outbox.verdicts()
+
   if @repeating is some(repeating) and repeating.due <= @now {
     code = repeating.code
     @outbox.repeat(@now, :code(code))
@@ -281,6 +313,7 @@ fn Filter.schedule_repeat(edit self, code: u32, pause: Pause?) {
 }
 
 fn Filter.touch(edit self, key: KeyId) {
+  claim if (old self).is_in_step() { adds_only_presses(old self, self) }
   claim if (old self).is_in_step() {
     @is_in_step() and follows(old self, self, @verdicts_since(old self))
   }
@@ -300,8 +333,10 @@ fn Filter.touch(edit self, key: KeyId) {
 fn Filter.accept(edit self, key: KeyId) {
   spec is_new = (old self).is_in_step() and not (old self).is_held(key)
 
-  claim if (old self).is_in_step() { @is_in_step() }
-  claim if is_new { has_accepted(old self, self, key) }
+  claim if is_new { @is_in_step() }
+  claim if is_new {
+    has_accepted(old self, self, key) and adds_only_presses(old self, self)
+  }
 
   @contacts.accept(key)
   @outbox.cue(@now, key, :accepted)
@@ -375,7 +410,7 @@ fn Filter.change_latches(edit self, change: pure fn(Latch) -> Latch) {
   }
 
   claim every code: u32 { @is_down(:code(code)) == (old self).is_down(:code(code)) }
-  claim @repeating is none or @repeating == old @repeating
+  claim keeps_repeat(old self, self)
   claim is_quiet(old self, self)
 
   for modifier in Modifier.all { @set_latch(modifier, change(@latch(modifier))) }
@@ -391,7 +426,7 @@ fn Filter.set_latch(edit self, modifier: Modifier, latch: Latch) {
   }
 
   claim every code: u32 { @is_down(:code(code)) == (old self).is_down(:code(code)) }
-  claim @repeating is none or @repeating == old @repeating
+  claim keeps_repeat(old self, self)
   claim is_quiet(old self, self)
 
   before = replace(edit @latches[Int(modifier)], latch)
@@ -416,6 +451,8 @@ fn Filter.sync(edit self, key: KeyId) {
   } else {
     @outbox.strokes() == (old self).outbox.strokes()
   }
+
+  claim keeps_repeat(old self, self)
 
   is_down = @should_be_down(key)
   if is_down == @outbox.is_down(key) { return }

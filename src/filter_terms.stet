@@ -28,6 +28,8 @@ pub spec fn Filter.time(self) -> Time { @now }
 
 // This holds of every filter between calls.
 pub spec fn Filter.is_sound(self) -> Bool {
+  opaque
+
   @is_in_step() and @outbox.output.events == [] and @outbox.output.cues == []
 }
 
@@ -36,7 +38,23 @@ spec fn Filter.is_in_step(self) -> Bool {
   (every key: KeyId { @is_synced(key) })
     and (every modifier: Modifier { @has_reason(@latch(modifier)) })
     and @contacts.is_in_order(@now)
-    and (if @repeating is some(repeating) { @contacts.is_held(:code(repeating.code)) })
+    and @is_on_pace()
+}
+
+// Only the latest stroke can repeat, and only while its key and its modifiers are as they were.
+spec fn Filter.is_on_pace(self) -> Bool {
+  @pace_set_at <= @now
+    and if @repeating is some(repeating) {
+      @is_held(:code(repeating.code))
+        and @settings.repeat is some(pace)
+        and @outbox.strokes().last() is some(stroke)
+        and stroke.key == :code(repeating.code)
+        and stroke.at <= @now
+        and repeating.due.micros() == repeat_due(stroke, pace, @pace_set_at)
+        and every modifier: Modifier {
+          stroke.modifiers.has(modifier) == @is_down(:modifier(modifier))
+        }
+    }
 }
 
 spec fn Filter.is_synced(self, key: KeyId) -> Bool { @is_down(key) == @should_be_down(key) }
@@ -89,8 +107,29 @@ spec fn returns_all(before: Filter, after: Filter, output: Output) -> Bool {
   if before.is_sound() {
     after.sent() == before.sent() + output.events
       and after.outbox.verdicts() == before.outbox.verdicts() + verdicts_in(output.cues)
+      and after.outbox.strokes() == before.outbox.strokes() + strokes_in(output.events)
       and after.presses() == before.presses() + presses(output.events)
   }
+}
+
+// Whether each repeat in between kept to the pace, and was of a key that was still down.
+spec fn keeps_pace(before: Filter, after: Filter) -> Bool {
+  first = before.outbox.strokes().size
+  before.outbox.strokes().is_prefix_of(after.outbox.strokes())
+    and is_paced(after.outbox.strokes(), first, before.settings.repeat, before.pace_set_at)
+    and every index, stroke in after.outbox.strokes() {
+      if index >= first and stroke.action is :repeat {
+        before.is_pressed(stroke.key) and stroke.at <= after.now
+      }
+    }
+}
+
+// A repeat only goes on while the same modifiers are down.
+spec fn keeps_repeat(before: Filter, after: Filter) -> Bool {
+  after.repeating is none
+    or after.repeating == before.repeating and every modifier: Modifier {
+      after.is_down(:modifier(modifier)) == before.is_down(:modifier(modifier))
+    }
 }
 
 // Whether no key was typed, and no press was judged.
@@ -129,5 +168,12 @@ spec fn has_accepted(before: Filter, after: Filter, key: KeyId) -> Bool {
     and every other: KeyId {
       history = before.key_history(other)
       after.key_history(other) == if other == key { history.accepted(before.now) } else { history }
+    }
+}
+
+spec fn adds_only_presses(before: Filter, after: Filter) -> Bool {
+  before.outbox.strokes().is_prefix_of(after.outbox.strokes())
+    and every index, stroke in after.outbox.strokes() {
+      index < before.outbox.strokes().size or stroke.action is :down
     }
 }
