@@ -1,50 +1,81 @@
 // Laws about several calls. This file is only here for its proofs.
-import ./src/filter { Filter, presses }
+import ./src/filter {
+  Filter, keeps_latch_rule, keeps_pace, latch_is_on_first_press, leaves_pressed, presses,
+  returns_all,
+}
 import ./src/keys { KeyEvent, KeyId, Modifier, Output, RawEvent, Time }
 import ./src/latch_rule { accepts }
-import ./src/outbox { leaves_down, strokes_in }
-import ./src/repeat_rule { is_paced }
-import ./src/settings { Settings }
+import ./src/outbox { is_clean, leaves_down, strokes_in, verdicts_in }
+import ./src/repeat_rule { is_paced, stays_paced }
+import ./src/settings { Repeat, Settings }
 
-pub type Call = feed(RawEvent) | advance(Time) | change_settings(Time, Settings) | release_all(Time)
+pub type Call =
+  | feed(RawEvent)
+  | advance(Time)
+  | replay(List<RawEvent>)
+  | change_settings(Time, Settings)
+  | release_all(Time)
 
-// A latched modifier applies to the first key that's typed, and to no other, and it stays latched
-// until then. One that's held applies to every key, but not one whose key is a bounce or a brush.
-spec fn keeps_latch_rule(
-  before: Filter,
-  after: Filter,
-  output: Output,
-  modifier: Modifier,
-) -> Bool {
-  own: KeyId = :modifier(modifier)
-  typed = presses(output.events)
-  if before.is_sound() and not before.is_locked(modifier) and not accepts(output.cues, own) {
-    not after.is_locked(modifier)
-      and after.is_held(own) == (before.is_held(own) and after.is_pressed(own))
-      and after.is_latched(modifier) == (before.is_latched(modifier) and typed.size == 0)
-      and every index, press in typed {
-        press.modifiers.has(modifier)
-          == (before.is_held(own) or before.is_latched(modifier) and index == 0)
-      }
-  }
-}
-
+// Makes a call, and says what the laws need to know of it, whichever it is.
 fn perform(edit filter: Filter, call: Call) -> Output {
-  claim if (old filter).is_sound() { filter.is_sound() }
-  claim every modifier: Modifier {
-    if keeps_latches(call) { keeps_latch_rule(old filter, filter, result, modifier) }
+  claim returns_all(old filter, filter, result)
+  claim if (old filter).is_sound() { filter.is_sound() and keeps_pace(old filter, filter) }
+
+  claim if call is :change_settings(_, settings) and settings.repeat != old filter.settings.repeat {
+    filter.settings.repeat == settings.repeat and filter.pace_set_at == filter.time()
+  } else {
+    filter.settings.repeat == old filter.settings.repeat
+      and filter.pace_set_at == old filter.pace_set_at
   }
 
-  match call {
+  claim every modifier: Modifier {
+    if (old filter).is_sound() and leaves_alone(old filter, call, result, modifier) {
+      keeps_latch_rule(old filter, filter, modifier)
+        and filter.is_held(:modifier(modifier))
+          == ((old filter).is_held(:modifier(modifier)) and not releases(call, :modifier(modifier)))
+    }
+  } by {
+    cases call
+  }
+
+  output = match call {
     :feed(event) => filter.feed(event)
     :advance(now) => filter.advance(now)
+    :replay(events) => filter.replay(events)
     :change_settings(now, settings) => filter.change_settings(now, settings)
     :release_all(now) => filter.release_all(now)
   }
+
+  prove every key: KeyId {
+    if not accepts(output.cues, key) { not accepts(verdicts_in(output.cues), key) }
+  }
+
+  output
+}
+
+spec fn leaves_alone(before: Filter, call: Call, output: Output, modifier: Modifier) -> Bool {
+  keeps_latches(call)
+    and not before.is_locked(modifier)
+    and not accepts(output.cues, :modifier(modifier))
+    and not (before.is_held(:modifier(modifier)) and call is :replay(_))
+}
+
+spec fn releases(call: Call, key: KeyId) -> Bool {
+  call is :feed(event) and event.key == key and not event.is_down
 }
 
 fn keeps_latches(call: Call) -> Bool {
   not (call is :release_all(_) or call is :change_settings(_, settings) and settings.sticky is :off)
+}
+
+fn note_presses(edit pressed: Set<KeyId>, events: [RawEvent]) {
+  claim every key: KeyId {
+    pressed.has(key) == leaves_pressed(events, key, (old pressed).has(key))
+  }
+
+  for event in events {
+    if event.is_down { pressed.add(event.key) } else { pressed.swap_remove(event.key) }
+  }
 }
 
 // No key is ever stuck. After any calls at all, if the person's hands are off the keyboard, then
@@ -60,10 +91,14 @@ pub fn no_key_is_stuck(first_settings: Settings, calls: [Call]) -> ProofOnly<Boo
 
     output = match call {
       :feed(event) => {
-        if event.is_down { pressed.add(event.key) } else { pressed.swap_remove(event.key) }
+        note_presses(edit pressed, [event])
         filter.feed(event)
       }
       :advance(now) => filter.advance(now)
+      :replay(events) => {
+        note_presses(edit pressed, events)
+        filter.replay(events)
+      }
       :change_settings(now, changed) => {
         settings = changed
         filter.change_settings(now, changed)
@@ -78,7 +113,7 @@ pub fn no_key_is_stuck(first_settings: Settings, calls: [Call]) -> ProofOnly<Boo
   }
 
   proof_only(
-    every key: KeyId {
+    is_clean(received) and every key: KeyId {
       if leaves_down(received, key) and not pressed.has(key) {
         key is :modifier(modifier)
           and (not pressed.is_empty()
@@ -99,11 +134,16 @@ pub fn latch_applies_once(
 ) -> ProofOnly<Bool> {
   proved require start.is_sound() and not start.is_locked(modifier)
 
+  // A replay's output doesn't show when in it a held modifier came up.
+  proved require not start.is_held(:modifier(modifier))
+    or every call in calls { call is not :replay(_) }
+
   claim result
 
   own: KeyId = :modifier(modifier)
   spec was_latched = start.is_latched(modifier)
-  spec var is_held = start.is_held(own)
+  spec start_was_held = start.is_held(own)
+  spec var is_held = start_was_held
   spec var typed = List<KeyEvent>()
   spec var typed_while_held = 0
   var filter = start
@@ -111,28 +151,37 @@ pub fn latch_applies_once(
     invariant filter.is_sound()
       and not filter.is_locked(modifier)
       and filter.is_held(own) == is_held
+    invariant if is_held { start_was_held }
     invariant filter.is_latched(modifier) == (was_latched and typed.size == 0)
     invariant typed_while_held <= typed.size and if is_held { typed_while_held == typed.size }
-    invariant every index, press in typed {
-      press.modifiers.has(modifier) == (was_latched and index == 0 or index < typed_while_held)
-    }
+    invariant has_modifier_once(typed, modifier, was_latched, typed_while_held)
 
     if not keeps_latches(call) { break }
+    spec before = filter
     output = perform(edit filter, call)
     if output.cues.any(cue => cue.key == own and cue.kind is :accepted) { return proof_only(true) }
 
+    proof latch_is_on_first_press(before, filter, output, modifier)
     spec typed += presses(output.events)
     spec typed_while_held = if is_held { typed.size } else { typed_while_held }
-    spec is_held = is_held and not (call is :feed(event) and event.key == own and not event.is_down)
+    spec is_held = is_held and not releases(call, own)
   }
 
   proof_only(
     filter.is_latched(modifier) == (was_latched and typed.size == 0)
-      and every index,
-    press in typed {
-      press.modifiers.has(modifier) == (was_latched and index == 0 or index < typed_while_held)
-    },
+      and has_modifier_once(typed, modifier, was_latched, typed_while_held)
   )
+}
+
+spec fn has_modifier_once(
+  typed: [KeyEvent],
+  modifier: Modifier,
+  was_latched: Bool,
+  typed_while_held: Int,
+) -> Bool {
+  every index, press in typed {
+    press.modifiers.has(modifier) == (was_latched and index == 0 or index < typed_while_held)
+  }
 }
 
 // A press is typed once, as soon as it has lasted for the slow-key time, unless it's a bounce. A
@@ -173,7 +222,8 @@ pub fn press_counts_if_meant(
     invariant filter.typed_at(key)
       == if filter.is_held(key) { typed + [down + settings.slow] } else { typed }
 
-    _ = perform(edit filter, call)
+    if call is :feed(event) { _ = filter.feed(event) }
+    if call is :advance(now) { _ = filter.advance(now) }
   }
 
   _ = filter.feed(RawEvent.up(up, key))
@@ -196,24 +246,27 @@ pub fn repeats_keep_their_pace(settings: Settings, calls: [Call]) -> ProofOnly<B
 
   var filter = Filter.new(settings), received = List<KeyEvent>()
   for call in calls {
-    invariant filter.is_sound() and filter.sent() == received
+    invariant filter.is_sound()
     invariant filter.settings.repeat == settings.repeat and filter.pace_set_at == 0s
-    invariant is_paced(strokes_in(received), 0, settings.repeat, 0s)
+    invariant filter.strokes() == strokes_in(received)
+    invariant is_paced(filter.strokes(), 0, settings.repeat, 0s)
 
+    spec earlier = filter.strokes()
     received += perform(edit filter, call).events
+    proof stays_paced(earlier, filter.strokes(), 0, settings.repeat, 0s)
   }
 
-  spec strokes = strokes_in(received)
-  proof_only(
-    every index,
-    stroke in strokes {
-      if stroke.action is :repeat {
-        settings.repeat is some(pace)
-          and index > 0
-          and stroke.key == strokes[index - 1].key
-          and stroke.at - strokes[index - 1].at
-            >= if strokes[index - 1].action is :down { pace.delay } else { pace.interval }
-      }
-    },
-  )
+  proof_only(is_never_early(strokes_in(received), settings.repeat))
+}
+
+spec fn is_never_early(strokes: [KeyEvent], pace: Repeat?) -> Bool {
+  every index, stroke in strokes {
+    if stroke.action is :repeat {
+      pace is some(chosen)
+        and index > 0
+        and stroke.key == strokes[index - 1].key
+        and stroke.at - strokes[index - 1].at
+          >= if strokes[index - 1].action is :down { chosen.delay } else { chosen.interval }
+    }
+  }
 }

@@ -4,7 +4,7 @@ part filter_proofs, filter_terms
 import ./contacts { Contacts }
 import ./keys { Cue, KeyEvent, KeyId, Modifier, Output, RawEvent, Time, deadline }
 import ./latch { Latch, after_own_press, cue_for }
-import ./latch_rule { ModifierHistory, cues_in_turn }
+import ./latch_rule { ModifierHistory, accepts, cues_in_turn, uses_latch_once }
 import ./outbox { Outbox, strokes_in, verdicts_in }
 import ./press_rule { KeyHistory }
 import ./repeat_rule { is_paced, repeat_due }
@@ -40,7 +40,7 @@ pub fn Filter.new(settings: Settings) -> Filter {
 // isn't.
 pub fn Filter.feed(edit self, event: RawEvent) -> Output {
   claim returns_all(old self, self, result)
-  claim if (old self).is_sound() { keeps_pace(old self, self) }
+  claim if (old self).is_sound() { repeats_held_keys(old self, self) }
   claim every key: KeyId {
     @is_pressed(key) == if key == event.key { event.is_down } else { (old self).is_pressed(key) }
   }
@@ -110,7 +110,7 @@ pub fn Filter.next_deadline(self) -> Time? {
 // Does whatever is due by now.
 pub fn Filter.advance(edit self, now: Time) -> Output {
   claim returns_all(old self, self, result)
-  claim if (old self).is_sound() { keeps_pace(old self, self) }
+  claim if (old self).is_sound() { repeats_held_keys(old self, self) }
   claim every key: KeyId { @is_pressed(key) == (old self).is_pressed(key) }
 
   claim every key: KeyId {
@@ -133,10 +133,58 @@ pub fn Filter.advance(edit self, now: Time) -> Output {
 // Feeds a recording, calling `advance` at each deadline as a live caller would. It stops at the
 // time of the last event.
 pub fn Filter.replay(edit self, events: [RawEvent]) -> Output {
+  claim returns_all(old self, self, result)
+  claim if (old self).is_sound() { keeps_pace(old self, self) }
+  claim if (old self).is_sound() { follows_recording(old self, self, result.cues) }
+  claim every key: KeyId {
+    @is_pressed(key) == leaves_pressed(events, key, (old self).is_pressed(key))
+  }
+
+  claim every key: KeyId {
+    if (old self).is_sound() {
+      @key_history(key) == (old self).key_history(key).after_events(events, @settings)
+    }
+  }
+
   var output = Output {}
-  for event in events {
-    while @next_deadline() is some(due) and due < event.at { output.append(@advance(due)) }
-    output.append(@feed(event))
+  for index, event in events {
+    invariant if (old self).is_sound() { @is_sound() and keeps_pace(old self, self) }
+    invariant returns_all(old self, self, output)
+    invariant if (old self).is_sound() { follows_recording(old self, self, output.cues) }
+    invariant every key: KeyId {
+      @is_pressed(key) == leaves_pressed(events[..index], key, (old self).is_pressed(key))
+    }
+
+    invariant every key: KeyId {
+      if (old self).is_sound() {
+        @key_history(key) == (old self).key_history(key).after_events(events[..index], @settings)
+      }
+    }
+
+    spec before = self
+    while @next_deadline() is some(due) and due < event.at {
+      invariant if (old self).is_sound() { @is_sound() and keeps_pace(old self, self) }
+      invariant returns_all(old self, self, output)
+      invariant if (old self).is_sound() { follows_recording(old self, self, output.cues) }
+      invariant every key: KeyId { @is_pressed(key) == before.is_pressed(key) }
+      invariant every key: KeyId {
+        if (old self).is_sound() {
+          @key_history(key).after_wait(event.at, @settings.slow)
+            == before.key_history(key).after_wait(event.at, @settings.slow)
+        }
+      }
+
+      spec middle = self
+      step = @advance(due)
+      proof recording_goes_on(old self, middle, self, output.cues, step.cues)
+      output.append(step)
+    }
+
+    spec middle = self
+    step = @feed(event)
+    prove if (old self).is_sound() { follows_recording(middle, self, step.cues) }
+    proof recording_goes_on(old self, middle, self, output.cues, step.cues)
+    output.append(step)
   }
 
   output
@@ -146,7 +194,7 @@ pub fn Filter.replay(edit self, events: [RawEvent]) -> Output {
 // held stay down until they're released, and latches stay unless the new settings rule them out.
 pub fn Filter.change_settings(edit self, now: Time, settings: Settings) -> Output {
   claim returns_all(old self, self, result)
-  claim if (old self).is_sound() { keeps_pace(old self, self) }
+  claim if (old self).is_sound() { repeats_held_keys(old self, self) }
   claim every key: KeyId { @is_pressed(key) == (old self).is_pressed(key) }
   claim @settings == settings
   claim @pace_set_at
@@ -226,7 +274,7 @@ pub fn Filter.release_all(edit self, now: Time) -> Output {
   keys = @contacts.keys()
   for index, key in keys {
     invariant if (old self).is_sound() { @is_in_step() }
-    invariant @outbox.strokes() == (old self).outbox.strokes()
+    invariant @strokes() == (old self).strokes()
     invariant every other: KeyId {
       if @is_pressed(other) { keys[index..].has(other) }
     }
@@ -261,7 +309,7 @@ fn Filter.catch_up(edit self, time: Time) {
   claim if (old self).is_in_step() { @is_in_step() }
   claim every key: KeyId { @is_pressed(key) == (old self).is_pressed(key) }
   claim if (old self).is_in_step() { follows(old self, self, @verdicts_since(old self)) }
-  claim if (old self).is_in_step() { keeps_pace(old self, self) }
+  claim if (old self).is_in_step() { repeats_held_keys(old self, self) }
   claim @now == max(old @now, time)
 
   claim every key: KeyId {
@@ -295,7 +343,7 @@ fn Filter.catch_up(edit self, time: Time) {
 
 // Repeats that were missed are skipped, so a program that stalls doesn't get a burst of them.
 fn Filter.repeat_if_due(edit self) {
-  claim if (old self).is_in_step() { @is_in_step() and keeps_pace(old self, self) }
+  claim if (old self).is_in_step() { @is_in_step() and repeats_held_keys(old self, self) }
   claim @presses() == (old self).presses() and @outbox.verdicts() == (old self).outbox.verdicts()
 
   if @repeating is some(repeating) and repeating.due <= @now {
@@ -370,7 +418,7 @@ fn Filter.accept(edit self, key: KeyId) {
 }
 
 fn Filter.lift(edit self, key: KeyId) {
-  claim has_same_latches(old self, self) and @outbox.strokes() == (old self).outbox.strokes()
+  claim has_same_latches(old self, self) and @strokes() == (old self).strokes()
   claim @outbox.verdicts()
     == (old self).outbox.verdicts()
       + if (old self).contacts.contact(key) is some(:waiting(_)) {
@@ -449,7 +497,7 @@ fn Filter.sync(edit self, key: KeyId) {
   claim if key is :code(_) and @is_down(key) and not (old self).is_down(key) {
     @outbox.has_added(old @outbox, @now, key, :down)
   } else {
-    @outbox.strokes() == (old self).outbox.strokes()
+    @strokes() == (old self).strokes()
   }
 
   claim keeps_repeat(old self, self)

@@ -25,13 +25,57 @@ spec fn is_acceptance(before: Filter, after: Filter, key: KeyId) -> Bool {
     })
     and (every modifier: Modifier { before.has_reason(before.latch(modifier)) })
     and if key is :modifier(_) {
-      after.outbox.strokes() == before.outbox.strokes()
+      after.strokes() == before.strokes()
     } else {
-      after.outbox.strokes().last() is some(press)
-        and after.outbox.strokes() == before.outbox.strokes() + [press]
+      after.strokes().last() is some(press)
+        and after.strokes() == before.strokes() + [press]
         and press.at == before.now
         and press.key == key
         and press.action is :down
         and every modifier: Modifier { press.modifiers.has(modifier) == before.applies(modifier) }
     }
+}
+
+// One more call, which took the filter from `middle` to `after`, adds its cues to a recording's.
+proof fn recording_goes_on(
+  before: Filter,
+  middle: Filter,
+  after: Filter,
+  earlier: [Cue],
+  cues: [Cue],
+) {
+  spec sticky = before.settings.sticky
+  spec is_next = middle.settings.sticky == sticky
+    and follows_recording(before, middle, earlier)
+    and follows_recording(middle, after, cues)
+
+  claim if is_next { follows_recording(before, after, earlier + cues) }
+
+  prove verdicts_in(earlier + cues) == verdicts_in(earlier) + verdicts_in(cues)
+  prove every modifier: Modifier {
+    history = before.modifier_history(modifier)
+    history.after_cues(verdicts_in(earlier + cues), sticky)
+      == history.after_cues(verdicts_in(earlier), sticky).after_cues(verdicts_in(cues), sticky)
+  } by {
+    cues_in_turn(before.modifier_history(modifier), verdicts_in(earlier), verdicts_in(cues), sticky)
+  }
+}
+
+// What `keeps_latch_rule` means in terms of the events that a call returned.
+pub proof fn latch_is_on_first_press(
+  before: Filter,
+  after: Filter,
+  output: Output,
+  modifier: Modifier,
+) {
+  require before.is_sound() and returns_all(before, after, output)
+  require keeps_latch_rule(before, after, modifier) and not before.is_locked(modifier)
+
+  spec typed = presses(output.events)
+
+  claim after.is_latched(modifier) == (before.is_latched(modifier) and typed.size == 0)
+  claim every index, press in typed {
+    press.modifiers.has(modifier)
+      == (before.is_held(:modifier(modifier)) or before.is_latched(modifier) and index == 0)
+  }
 }

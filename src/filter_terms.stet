@@ -4,6 +4,9 @@ part of filter
 // Every event that the filter has returned.
 pub spec fn Filter.sent(self) -> [KeyEvent] { @outbox.drained }
 
+// Those of them that press or repeat an ordinary key.
+pub spec fn Filter.strokes(self) -> [KeyEvent] { @outbox.strokes() }
+
 // Whether the keyboard's last word was that the key is down.
 pub spec fn Filter.is_pressed(self, key: KeyId) -> Bool { @contacts.has(key) }
 
@@ -47,7 +50,7 @@ spec fn Filter.is_on_pace(self) -> Bool {
     and if @repeating is some(repeating) {
       @is_held(:code(repeating.code))
         and @settings.repeat is some(pace)
-        and @outbox.strokes().last() is some(stroke)
+        and @strokes().last() is some(stroke)
         and stroke.key == :code(repeating.code)
         and stroke.at <= @now
         and repeating.due.micros() == repeat_due(stroke, pace, @pace_set_at)
@@ -73,9 +76,7 @@ pub spec fn presses(events: [KeyEvent]) -> [KeyEvent] {
   strokes_in(events).filter(stroke => stroke.action is :down)
 }
 
-spec fn Filter.presses(self) -> [KeyEvent] {
-  @outbox.strokes().filter(stroke => stroke.action is :down)
-}
+spec fn Filter.presses(self) -> [KeyEvent] { @strokes().filter(stroke => stroke.action is :down) }
 
 spec fn Filter.verdicts_since(self, before: Filter) -> [Cue] {
   @outbox.verdicts()[min(before.outbox.verdicts().size, @outbox.verdicts().size)..]
@@ -102,26 +103,64 @@ spec fn Filter.key_history(self, key: KeyId) -> KeyHistory {
   }
 }
 
+// Whether the keyboard's last word in these events is that the key is down, if it has one.
+pub spec fn leaves_pressed(events: [RawEvent], key: KeyId, was_pressed: Bool) -> Bool {
+  last = events.last() else return was_pressed
+  if last.key == key {
+    last.is_down
+  } else {
+    leaves_pressed(events[..events.size - 1], key, was_pressed)
+  }
+}
+
 // Whether a call has returned all that it sent.
-spec fn returns_all(before: Filter, after: Filter, output: Output) -> Bool {
+pub spec fn returns_all(before: Filter, after: Filter, output: Output) -> Bool {
   if before.is_sound() {
     after.sent() == before.sent() + output.events
       and after.outbox.verdicts() == before.outbox.verdicts() + verdicts_in(output.cues)
-      and after.outbox.strokes() == before.outbox.strokes() + strokes_in(output.events)
+      and after.strokes() == before.strokes() + strokes_in(output.events)
       and after.presses() == before.presses() + presses(output.events)
   }
 }
 
-// Whether each repeat in between kept to the pace, and was of a key that was still down.
-spec fn keeps_pace(before: Filter, after: Filter) -> Bool {
-  first = before.outbox.strokes().size
-  before.outbox.strokes().is_prefix_of(after.outbox.strokes())
-    and is_paced(after.outbox.strokes(), first, before.settings.repeat, before.pace_set_at)
-    and every index, stroke in after.outbox.strokes() {
-      if index >= first and stroke.action is :repeat {
-        before.is_pressed(stroke.key) and stroke.at <= after.now
+// Whether a latch was kept for the first key that was typed in between, and used up by it.
+pub spec fn keeps_latch_rule(before: Filter, after: Filter, modifier: Modifier) -> Bool {
+  history = before.modifier_history(modifier)
+  uses_latch_once(history, ModifierHistory {
+    ..after.modifier_history(modifier),
+    is_held: history.is_held,
+  })
+}
+
+// Whether each modifier has followed its rule over many calls, where the cues don't show when a
+// modifier's own key came up. So this says which keys it applied to only if that key was never
+// held.
+spec fn follows_recording(before: Filter, after: Filter, cues: [Cue]) -> Bool {
+  every modifier: Modifier {
+    history = before.modifier_history(modifier)
+    expected = history.after_cues(verdicts_in(cues), before.settings.sticky)
+    after.modifier_history(modifier).has_latch_of(expected)
+      and if not history.is_held and not accepts(cues, :modifier(modifier)) {
+        after.modifier_history(modifier) == expected
       }
+  }
+}
+
+// Whether each repeat in between kept to the pace.
+pub spec fn keeps_pace(before: Filter, after: Filter) -> Bool {
+  first = before.strokes().size
+  before.strokes().is_prefix_of(after.strokes())
+    and is_paced(after.strokes(), first, before.settings.repeat, before.pace_set_at)
+}
+
+// The same, and each was of a key that was still down.
+spec fn repeats_held_keys(before: Filter, after: Filter) -> Bool {
+  first = before.strokes().size
+  keeps_pace(before, after) and every index, stroke in after.strokes() {
+    if index >= first and stroke.action is :repeat {
+      before.is_pressed(stroke.key) and stroke.at <= after.now
     }
+  }
 }
 
 // A repeat only goes on while the same modifiers are down.
@@ -134,8 +173,7 @@ spec fn keeps_repeat(before: Filter, after: Filter) -> Bool {
 
 // Whether no key was typed, and no press was judged.
 spec fn is_quiet(before: Filter, after: Filter) -> Bool {
-  after.outbox.strokes() == before.outbox.strokes()
-    and after.outbox.verdicts() == before.outbox.verdicts()
+  after.strokes() == before.strokes() and after.outbox.verdicts() == before.outbox.verdicts()
 }
 
 spec fn has_same_latches(before: Filter, after: Filter) -> Bool {
@@ -172,8 +210,7 @@ spec fn has_accepted(before: Filter, after: Filter, key: KeyId) -> Bool {
 }
 
 spec fn adds_only_presses(before: Filter, after: Filter) -> Bool {
-  before.outbox.strokes().is_prefix_of(after.outbox.strokes())
-    and every index, stroke in after.outbox.strokes() {
-      index < before.outbox.strokes().size or stroke.action is :down
-    }
+  before.strokes().is_prefix_of(after.strokes()) and every index, stroke in after.strokes() {
+    index < before.strokes().size or stroke.action is :down
+  }
 }

@@ -39,7 +39,7 @@ pub spec fn ModifierHistory.after_cues(self, cues: [Cue], sticky: Sticky) -> Mod
 }
 
 // A latch applies to the first key that's typed and no other, and is kept until then.
-spec fn uses_latch_once(before: ModifierHistory, after: ModifierHistory) -> Bool {
+pub spec fn uses_latch_once(before: ModifierHistory, after: ModifierHistory) -> Bool {
   first = before.applied.size
   after.applied.size >= first
     and after.is_held == before.is_held
@@ -53,6 +53,24 @@ spec fn uses_latch_once(before: ModifierHistory, after: ModifierHistory) -> Bool
           before.is_held or before.is_locked or before.is_latched and index == first
         }
     }
+}
+
+// Whether a modifier is held makes no difference to its latch or its lock.
+pub proof fn holding_is_ignored(
+  a: ModifierHistory,
+  b: ModifierHistory,
+  cues: [Cue],
+  sticky: Sticky,
+) {
+  about a.after_cues(cues, sticky), b.after_cues(cues, sticky)
+
+  claim if a.has_latch_of(b) {
+    a.after_cues(cues, sticky).has_latch_of(b.after_cues(cues, sticky))
+  }
+}
+
+pub spec fn ModifierHistory.has_latch_of(self, other: ModifierHistory) -> Bool {
+  @modifier == other.modifier and @is_latched == other.is_latched and @is_locked == other.is_locked
 }
 
 pub proof fn cues_in_turn(start: ModifierHistory, first: [Cue], second: [Cue], sticky: Sticky) {

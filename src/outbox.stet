@@ -10,11 +10,24 @@ pub type Outbox {
   claim every key: KeyId {
     @down.has(key) == leaves_down(@drained + @output.events, key)
   }
+  claim is_clean(@drained + @output.events)
 
 // Whether a receiver that has been sent these events believes that the key is down.
 pub spec fn leaves_down(events: [KeyEvent], key: KeyId) -> Bool {
   last = events.last() else return false
   if last.key == key { last.action is not :up } else { leaves_down(events[..events.size - 1], key) }
+}
+
+// Whether each key's downs and ups alternate, it only repeats in between, and each event lists the
+// modifiers that are down.
+pub spec fn is_clean(events: [KeyEvent]) -> Bool {
+  last = events.last() else return true
+  before = events[..events.size - 1]
+  is_clean(before)
+    and leaves_down(before, last.key) == (last.action is not :down)
+    and every modifier: Modifier {
+      last.modifiers.has(modifier) == leaves_down(events, :modifier(modifier))
+    }
 }
 
 // The presses and repeats of ordinary keys, which are the events that type something.

@@ -29,6 +29,11 @@ pub spec fn KeyHistory.after_event(self, event: RawEvent, settings: Settings) ->
   if event.is_down { waited.after_down(settings) } else { waited.after_up() }
 }
 
+pub spec fn KeyHistory.after_events(self, events: [RawEvent], settings: Settings) -> KeyHistory {
+  last = events.last() else return self
+  @after_events(events[..events.size - 1], settings).after_event(last, settings)
+}
+
 pub spec fn KeyHistory.after_down(self, settings: Settings) -> KeyHistory {
   if @contact is not none { return self }
   if @released is some(released) and @now - released < settings.bounce {

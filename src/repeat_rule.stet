@@ -32,3 +32,16 @@ pub spec fn may_follow(
       repeat.modifiers.has(modifier) == previous.modifiers.has(modifier)
     }
 }
+
+pub proof fn stays_paced(
+  earlier: [KeyEvent],
+  strokes: [KeyEvent],
+  first: Int,
+  pace: Repeat?,
+  pace_set_at: Time,
+) {
+  require earlier.is_prefix_of(strokes) and is_paced(earlier, first, pace, pace_set_at)
+  require is_paced(strokes, earlier.size, pace, pace_set_at)
+
+  claim is_paced(strokes, first, pace, pace_set_at)
+}
