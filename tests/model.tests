@@ -1,5 +1,5 @@
-// Compares the filter with a plain model, which counts each millisecond and has no deadlines.
-import keyfilter { Filter, KeyId, Modifier, Output, RawEvent, Repeat, Settings, Sticky }
+// Compares the filter with a plain model, which counts each millisecond instead of waiting.
+import keyfilter { CueKind, Filter, KeyId, Modifier, Output, RawEvent, Repeat, Settings, Sticky }
 import random
 
 // With so few keys and such short times, presses often overlap and tie with thresholds.
@@ -46,6 +46,16 @@ type Model {
   strokes: List<Stroke> = [],
 }
 
+fn strokes_of(output: Output) -> List<Stroke> {
+  typed = output.events.filter(it => it.key is :code(_) and it.action is not :up)
+  typed.map(it => Stroke {
+    at: it.at,
+    key: it.key,
+    is_repeat: it.action is :repeat,
+    modifiers: it.modifiers,
+  })
+}
+
 fn Model.modifiers(self) -> List<Modifier> {
   Modifier.all.filter(
     it => @held.has(:modifier(it)) or @latched.has(it) or @locked.has(it) or @given.has(it)
@@ -54,6 +64,12 @@ fn Model.modifiers(self) -> List<Modifier> {
 
 fn Model.is_down(self, key: KeyId) -> Bool {
   if key is :modifier(modifier) { @modifiers().has(modifier) } else { @held.has(key) }
+}
+
+fn Model.next_deadline(self) -> Duration? {
+  var times = @waiting.map(press => press.1 + @settings.slow)
+  if @repeat is some(stroke) { times.push(stroke.at) }
+  times.min()
 }
 
 fn Model.accept(edit self, key: KeyId) {
@@ -160,27 +176,48 @@ fn perform(edit filter: Filter, step: Step, now: Duration, is_punctual: Bool) ->
 test "the filter agrees with the model" (seed: u64) {
   var rng = random.new(seed)
   settings = any_settings(edit rng)
-  var filter = Filter.new(settings), model = Model { settings }
+  var filter = Filter.new(settings), model = Model { settings }, heard = Map<KeyId, CueKind>()
   for _ in 0..300 {
     step = any_step(edit rng)
     model.strokes.clear()
     model.perform(step)
-    typed = perform(edit filter, step, model.now, true).events
-      .filter(it => it.key is :code(_) and it.action is not :up)
+    output = perform(edit filter, step, model.now, true)
+    expect strokes_of(output) == model.strokes
 
-    expect model.strokes == typed.map(it => Stroke {
-      at: it.at,
-      key: it.key,
-      is_repeat: it.action is :repeat,
-      modifiers: it.modifiers,
-    })
+    // Someone who only hears the cues knows what's latched and locked, and is never told twice.
+    for cue in output.cues.filter(it => it.kind is :latched | :locked | :unlatched) {
+      expect cue.kind != (heard.put(cue.key, cue.kind) else :unlatched)
+    }
+
+    // A caller that sleeps until the deadline is woken neither late nor for nothing.
+    expect filter.next_deadline() == model.next_deadline()
 
     for key in keys { expect filter.is_down(key) == model.is_down(key) }
     for modifier in Modifier.all {
       expect filter.is_latched(modifier) == model.latched.has(modifier)
       expect filter.is_locked(modifier) == model.locked.has(modifier)
+      expect filter.is_latched(modifier) == (heard.get(:modifier(modifier)) == :latched)
+      expect filter.is_locked(modifier) == (heard.get(:modifier(modifier)) == :locked)
     }
   }
+}
+
+test "a recording that's replayed, in two parts, types what the model does" (seed: u64) {
+  var rng = random.new(seed), recording = List<RawEvent>()
+  settings = any_settings(edit rng)
+  var filter = Filter.new(settings), model = Model { settings }
+  for _ in 0..200 {
+    model.perform(:wait(max(rng.between(-3, 5), 0)))
+    event = RawEvent { at: model.now, key: keys[rng.below(keys.size)], is_down: rng.chance(0.45) }
+    model.perform(if event.is_down { :down(event.key) } else { :up(event.key) })
+    recording.push(event)
+  }
+
+  cut = rng.between(0, recording.size)
+  var output = filter.replay(recording[..cut])
+  output.append(filter.replay(recording[cut..]))
+  expect strokes_of(output) == model.strokes
+  for key in keys { expect filter.is_down(key) == model.is_down(key) }
 }
 
 test "a caller that stalls, and stamps events out of order, still gets clean events" (seed: u64) {
