@@ -23,6 +23,11 @@ test "the margin stops short of a double letter that's still down when the recor
   expect advice.settings == Settings { bounce: 90ms } and advice.after.typed == "all"
 }
 
+test "there's no margin if a double letter comes just a millisecond later than a bounce" {
+  advice = session("all", "0+a 100-a 179+a 279-a 600+l 700-l 780+l 880-l").recommend(Settings {})
+  expect advice.settings == Settings { bounce: 80ms } and advice.after.typed == "all"
+}
+
 test "a bounce or a long hold is mended even if its key is still down when the recording stops" {
   expect session("a", "0+a 100-a 130+a").recommend(Settings {}).settings
     == Settings { bounce: 51ms }
@@ -98,6 +103,35 @@ test "the margin doesn't take the bounce time past the time per character" {
   script = "0+a 100-a 500+a 600-a 700+b 800-b 1300+b 1400-b 1500+c 1600-c 1700+d 1800-d"
   advice = session("abcd", script).recommend(Settings {})
   expect advice.settings == Settings { bounce: 450ms } and advice.after.typed == "abbcd"
+}
+
+test "a bounce time can reach the time per character, counted from the first event" {
+  // The three presses take 900 ms, so with a target of two characters each has 450 ms.
+  practice = session("ab", "5000+a 5100-a 5549+a 5650-a 5800+b 5900-b")
+  expect practice.recommend(Settings {}).settings == Settings { bounce: 450ms }
+
+  later = session("ab", "5000+a 5100-a 5550+a 5650-a 5800+b 5900-b")
+  expect later.recommend(Settings {}).settings == Settings {}
+}
+
+test "characters that were never reached don't shorten the time per character" {
+  // The four presses take 1200 ms.
+  practice = session("abcdefgh", "0+a 100-a 300+a 400-a 600+b 700-b 1100+c 1200-c")
+  expect practice.recommend(Settings {}).settings == Settings { bounce: 300ms }
+}
+
+test "thresholds are whole milliseconds, even if the clock is finer" {
+  // The key is struck again after 10.4 ms, or after 200.4 ms, where the margin is cut short.
+  (again, bounce) = each((50_400us, 31ms), (240_400us, 280ms))
+  a: KeyId = :code(30)
+  events = [
+    RawEvent.down(0s, a),
+    RawEvent.up(40ms, a),
+    RawEvent.down(again, a),
+    RawEvent.up(again + 40ms, a),
+  ]
+  expect Practice.new("a", events, Layout.us()).recommend(Settings {}).settings
+    == Settings { bounce }
 }
 
 test "a longer bounce time that the person chose is left alone" {

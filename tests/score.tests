@@ -1,4 +1,4 @@
-import keyfilter { Layout, Practice, Repeat, Score, Settings }
+import keyfilter { Layout, Practice, PracticeError, Repeat, Score, Settings }
 import ./helpers { raw, session }
 
 test "a session is scored by what each of the settings would have typed" {
@@ -31,6 +31,13 @@ test "a session that would give bad advice is refused" {
   expect session("", "0+a 10-a") fails :empty_target
   expect session("a", "10+a 9-a") fails :out_of_order(1)
   expect session("ab", "0+x 5-x 10+a 30000+a 60011+b") fails :held_too_long(2, 1m)
+}
+
+test "a refusal says which event or limit is at fault" {
+  expect "{PracticeError.empty_target}" == "the target text is empty"
+  expect "{PracticeError.out_of_order(3)}" == "event 3 is earlier than the one before it"
+  expect "{PracticeError.held_too_long(2, 1m)}"
+    == "the key that event 2 presses is held for longer than max_hold, which is 60s"
 }
 
 test "a modifier may be held for any time, and max_hold can be raised" {
