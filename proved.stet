@@ -34,8 +34,6 @@ fn perform(edit filter: Filter, call: Call) -> Output {
         and filter.is_held(:modifier(modifier))
           == ((old filter).is_held(:modifier(modifier)) and not releases(call, :modifier(modifier)))
     }
-  } by {
-    cases call
   }
 
   output = match call {
@@ -152,9 +150,11 @@ pub fn latch_applies_once(
       and not filter.is_locked(modifier)
       and filter.is_held(own) == is_held
     invariant if is_held { start_was_held }
-    invariant filter.is_latched(modifier) == (was_latched and typed.size == 0)
     invariant typed_while_held <= typed.size and if is_held { typed_while_held == typed.size }
-    invariant has_modifier_once(typed, modifier, was_latched, typed_while_held)
+
+    // The law holds after each call.
+    invariant filter.is_latched(modifier) == (was_latched and typed.size == 0)
+      and has_modifier_once(typed, modifier, was_latched, typed_while_held)
 
     if not keeps_latches(call) { break }
     spec before = filter
@@ -246,13 +246,16 @@ pub fn repeats_keep_their_pace(settings: Settings, calls: [Call]) -> ProofOnly<B
 
   var filter = Filter.new(settings), received = List<KeyEvent>()
   for call in calls {
-    invariant filter.is_sound()
     invariant filter.settings.repeat == settings.repeat and filter.pace_set_at == 0s
     invariant filter.strokes() == strokes_in(received)
-    invariant is_paced(filter.strokes(), 0, settings.repeat, 0s)
+
+    // Each call keeps the pace from where the one before it left off.
+    invariant filter.is_sound() and is_paced(filter.strokes(), 0, settings.repeat, 0s)
 
     spec earlier = filter.strokes()
     received += perform(edit filter, call).events
+
+    // Without this step the search takes over a minute.
     proof stays_paced(earlier, filter.strokes(), 0, settings.repeat, 0s)
   }
 

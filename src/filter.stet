@@ -1,4 +1,5 @@
-// Turns raw key events into clean events and cues.
+// Turns raw key events into clean events and cues. The claims hold it to the rules in
+// press_rule.stet, latch_rule.stet and repeat_rule.stet, and proved.stet draws laws from those.
 part filter_proofs, filter_terms
 
 import ./contacts { Contacts }
@@ -21,6 +22,7 @@ pub type Filter {
   latches: [Latch; 8],  // One for each Modifier, in order.
   repeating: Repeating? = none,
   outbox: Outbox,
+
   // When `settings.repeat` last changed.
   pub readonly pace_set_at: ProofOnly<Time> = proof_only(0s),
 }
@@ -29,8 +31,11 @@ pub type Filter {
   }
 
 pub fn Filter.new(settings: Settings) -> Filter {
-  claim result.is_sound() and result.sent() == []
-  claim every key: KeyId { not result.is_pressed(key) }
+  claim result.is_sound() and result.sent() == [] and result.settings == settings
+  claim result.time() == 0s
+  claim every key: KeyId {
+    not result.is_pressed(key) and result.released_at(key) is none
+  }
 
   Filter { settings, now: 0s, contacts: Contacts.new(), latches: [:off; 8], outbox: Outbox.new() }
 }
@@ -148,9 +153,7 @@ pub fn Filter.replay(edit self, events: [RawEvent]) -> Output {
 
   var output = Output {}
   for index, event in events {
-    invariant if (old self).is_sound() { @is_sound() and keeps_pace(old self, self) }
-    invariant returns_all(old self, self, output)
-    invariant if (old self).is_sound() { follows_recording(old self, self, output.cues) }
+    invariant is_replaying(old self, self, output)
     invariant every key: KeyId {
       @is_pressed(key) == leaves_pressed(events[..index], key, (old self).is_pressed(key))
     }
@@ -163,9 +166,7 @@ pub fn Filter.replay(edit self, events: [RawEvent]) -> Output {
 
     spec before = self
     while @next_deadline() is some(due) and due < event.at {
-      invariant if (old self).is_sound() { @is_sound() and keeps_pace(old self, self) }
-      invariant returns_all(old self, self, output)
-      invariant if (old self).is_sound() { follows_recording(old self, self, output.cues) }
+      invariant is_replaying(old self, self, output)
       invariant every key: KeyId { @is_pressed(key) == before.is_pressed(key) }
       invariant every key: KeyId {
         if (old self).is_sound() {
@@ -323,7 +324,6 @@ fn Filter.catch_up(edit self, time: Time) {
     invariant if (old self).is_in_step() { @is_in_step() }
     invariant every key: KeyId { @is_pressed(key) == (old self).is_pressed(key) }
     invariant if (old self).is_in_step() { follows(old self, self, @verdicts_since(old self)) }
-
     invariant if (old self).is_in_step() { adds_only_presses(old self, self) }
     invariant old @now <= @now <= end
     invariant every key: KeyId {

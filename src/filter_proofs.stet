@@ -5,6 +5,7 @@ proof fn accepting_follows_rules(before: Filter, after: Filter, key: KeyId) {
   claim if is_acceptance(before, after, key) { has_accepted(before, after, key) }
 }
 
+// What accepting a key does to each field, which is easier to prove of the code than the rules are.
 spec fn is_acceptance(before: Filter, after: Filter, key: KeyId) -> Bool {
   after.now == before.now
     and after.outbox.verdicts()
@@ -33,6 +34,21 @@ spec fn is_acceptance(before: Filter, after: Filter, key: KeyId) -> Bool {
         and press.key == key
         and press.action is :down
         and every modifier: Modifier { press.modifiers.has(modifier) == before.applies(modifier) }
+    }
+}
+
+// Whether the next ordinary key would have the modifier.
+spec fn Filter.applies(self, modifier: Modifier) -> Bool {
+  @is_held(:modifier(modifier)) or @is_latched(modifier) or @is_locked(modifier)
+}
+
+// What holds between the calls that `replay` makes, given their output so far.
+spec fn is_replaying(before: Filter, after: Filter, output: Output) -> Bool {
+  returns_all(before, after, output)
+    and if before.is_sound() {
+      after.is_sound()
+        and keeps_pace(before, after)
+        and follows_recording(before, after, output.cues)
     }
 }
 

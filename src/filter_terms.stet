@@ -113,7 +113,7 @@ pub spec fn leaves_pressed(events: [RawEvent], key: KeyId, was_pressed: Bool) ->
   }
 }
 
-// Whether a call has returned all that it sent.
+// Whether a call returned just the events and verdicts that it added to the histories above.
 pub spec fn returns_all(before: Filter, after: Filter, output: Output) -> Bool {
   if before.is_sound() {
     after.sent() == before.sent() + output.events
@@ -191,10 +191,6 @@ spec fn follows(before: Filter, after: Filter, verdicts: [Cue]) -> Bool {
   }
 }
 
-spec fn Filter.applies(self, modifier: Modifier) -> Bool {
-  @is_held(:modifier(modifier)) or @is_latched(modifier) or @is_locked(modifier)
-}
-
 // Whether a press of this key was accepted in between, and nothing else happened.
 spec fn has_accepted(before: Filter, after: Filter, key: KeyId) -> Bool {
   after.outbox.verdicts()
@@ -209,6 +205,7 @@ spec fn has_accepted(before: Filter, after: Filter, key: KeyId) -> Bool {
     }
 }
 
+// Whether nothing repeated in between.
 spec fn adds_only_presses(before: Filter, after: Filter) -> Bool {
   before.strokes().is_prefix_of(after.strokes()) and every index, stroke in after.strokes() {
     index < before.strokes().size or stroke.action is :down
