@@ -193,12 +193,29 @@ fn Practice.turning_points(self, settings: Settings, knob: Knob) -> List<Duratio
   lengths = match knob {
     :slow => @presses.map(press => press.hold)
     :bounce => @presses.filter_map(press => press.gap)
-    :repeat_delay => @presses.map(press => press.hold - settings.slow)
+    :repeat_delay =>
+      @presses.map(press => press.hold - settings.slow) + @interrupted_holds(settings)
   }
 
   var points = lengths.map(length => length.round_down(1ms) + 1ms).sorted()
   points.dedup()
   points
+}
+
+// How long keys had been down when another key, or a change of modifiers, stopped them repeating.
+fn Practice.interrupted_holds(self, settings: Settings) -> List<Duration> {
+  var filter = Filter.new(Settings { ..settings, repeat: none })
+  var holds = List<Duration>(), latest: KeyEvent? = none
+  for event in filter.replay(@events).events {
+    if event.key is :code(_) and event.action is :up {
+      if latest?.key == event.key { latest = none }
+    } else {
+      if latest is some(press) { holds.push(event.at - press.at) }
+      latest = if event.key is :code(_) { event } else { none }
+    }
+  }
+
+  holds
 }
 
 // A second strike that comes later than the average time per character is a typo and not a bounce.

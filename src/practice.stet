@@ -3,7 +3,7 @@ part advice
 
 import ./distance { distance_up_to, edit_distance }
 import ./filter { Filter }
-import ./keys { KeyId, RawEvent, Time }
+import ./keys { KeyEvent, KeyId, RawEvent, Time }
 import ./layout { Layout }
 import ./settings { Settings, Threshold }
 

@@ -49,6 +49,17 @@ test "the repeat delay is measured from when slow keys accept the press" {
     == Settings { slow: 100ms, repeat: Repeat { delay: 900ms, interval: 50ms } }
 }
 
+test "a key that's left down needs no more delay than until its repeats would stop anyway" {
+  // H is held for 5 s, but another key or a modifier's release ends its repeats at 599 ms.
+  current = Settings { repeat: Repeat { delay: 300ms, interval: 50ms } }
+  practice = each(
+    session("hi", "0+h 599+i 700-i 5000-h"),
+    session("ih", "0+i 10+h 20-i 609+left_shift 5000-h"),
+    session("H", "0+left_shift 10+h 609-left_shift 5000-h"),
+  )
+  expect practice.recommend(current).settings.repeat?.delay == 900ms
+}
+
 test "thresholds that drop real presses are lowered, without letting keys repeat" {
   current = Settings { slow: 500ms, bounce: 2s, repeat: Repeat { delay: 200ms, interval: 10ms } }
   advice = session("all", "0+x 20-x 100+a 400-a 700+l 1300-l 1600+l 1900-l").recommend(current)
