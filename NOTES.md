@@ -8,6 +8,8 @@
   holding Z after latching Control repeats Control+Z, and never types "zzz".
 - **Which thresholds may be recommended?** Here the slow-key time, the bounce time and the repeat
   delay. Sticky modifiers and the pace of repeats are matters of taste, and are left alone.
+- **Should a bounce time that's longer than the time per character be lowered?** Here the person's
+  own is left alone unless lowering it mends errors. Only one that's newly chosen has that limit.
 
 ## Rules that must always hold
 1. A modifier that I latch applies to exactly one accepted key.
@@ -33,8 +35,10 @@
 - In practice, a press that's still waiting when the recording stops is accepted, and a shortcut
   such as Control+C types nothing.
 - A recommendation leaves alone a threshold whose change wouldn't help. One that it does change is
-  the lowest that does best, plus a margin of half as much again (at least 20 ms), but no more than
-  halfway to where errors would rise.
+  the lowest whole millisecond that does best in its search, plus a margin of half as much again
+  (at least 20 ms), but no more than halfway to where errors would rise.
+- The slow-key time and the bounce time are searched for with repeats off.
+- A press that's still down when a practice recording stops counts as held until then.
 - The repeat delay is never recommended shorter, nor turned on or off.
 - A second strike that comes later than the person's average time per character is taken for a
   typo, and no bounce time is chosen to stop it, even with its margin.

@@ -83,22 +83,53 @@ corrected still counts.
   and 7 s on 4,500.
 
 ## What's proved
-- **No key is stuck down.** After any run of `feed`, `advance`, `change_settings` and `release_all`,
-  once every key has been let go, the events have left nothing down but latches and locks that the
-  latest settings allow (proved.stet). After `release_all`, they've left nothing down at all.
-- **A latch applies to exactly one accepted key.** If a modifier is latched and its own key is up,
-  it's on the next press of an ordinary key, stays latched until then, and is on no later press.
-  That holds unless it's pressed again, sticky modifiers are turned off or `release_all` is called.
-- **A rejected press never uses up a latch.** A `feed` that gives no `:accepted` cue presses no
-  ordinary key, and leaves every latch and lock as it was.
-- **Recommended settings never make more errors on the session than the current ones,** as `score`
-  counts them. `recommend` checks this on every call, and keeps the current settings unless it has
-  found better ones. What's proved is that no answer skips that check.
+The rules are written out in src/press_rule.stet, src/latch_rule.stet and src/repeat_rule.stet, and
+the laws about whole runs of calls are in proved.stet. They hold however late the calls are, and
+however their events are stamped. They say nothing of a call that panics or never returns.
+
+- **No key is stuck down.** After any run of calls, `replay` included, once every key has been let
+  go, the events have left nothing down but latches and locks that the latest settings allow. After
+  `release_all`, they've left nothing down at all.
+- **The events are clean.** A key's downs and ups alternate, it repeats only in between, and each
+  event lists the modifiers that are down.
+- **A press counts if it lasts long enough and isn't a bounce, and otherwise it doesn't.** One that
+  counts is typed once, at the time when it has lasted long enough, whatever other keys do. Every
+  call, `replay` and `change_settings` included, gives each press just the `:waiting`, `:accepted`,
+  `:too_brief` and `:bounced` cues that the rule says.
+- **An accepted press of a modifier latches it,** or locks it or lets it go, as `sticky` says. A
+  press of an ordinary key has a modifier just when that's latched, locked or held. A modifier whose
+  key is down as a bounce, or is still waiting, isn't held.
+- **A latch applies to exactly one accepted key.** Over any run of calls, it's on the next press of
+  an ordinary key, stays latched until then, and is on no later press unless it's still held. That
+  lasts until another press of it is accepted, sticky modifiers are turned off or `release_all` is
+  called.
+- **A rejected press types nothing, and never uses up a latch or a lock.**
+- **A key repeats only while it's held, and never too fast.** A repeat has the key and modifiers of
+  the press or repeat before it. It comes no sooner than `delay` after the press, or `interval`
+  after the last repeat, or the new `delay` after a change of pace. `next_deadline` is never later
+  than a press or a repeat is due.
+- **Recommended settings never make more errors on the session than the current ones,** and putting
+  back any one threshold that was changed would add errors. `recommend` checks both on every call,
+  counting as `score` does. What's proved is that no answer skips those checks.
+- **Advice changes only thresholds,** and never shortens the repeat delay. A bounce time that it
+  changes is at most the session's length, divided by the number of characters in the target, or
+  of presses if that's fewer. Counting the presses is only tested.
+
+These proofs stop short in two places:
+- For `replay`, which presses have a modifier is proved only if that modifier is never held during
+  the call. Its latches and locks are proved in every case.
+- When one `change_settings` accepts several presses, the modifiers follow the old `sticky` for the
+  first ones and the new for the rest, but the proof doesn't say where it switches.
 
 ## What's only tested
-- Which presses are accepted and when, and the timing and modifiers of repeats. These are compared
-  with a plain model, on random typing with changes of settings.
-- That events stay clean and repeats keep their pace when the caller stalls or is out of order.
-- Which cues are given, `replay`, and layouts.
+These are compared with a plain model, on random typing:
+- That a held key does repeat, on time, and that `next_deadline` isn't early.
+- The order in which different keys are accepted, and the two cases above.
+- The `:latched`, `:locked` and `:unlatched` cues, and just when a used latch comes up.
+
+These have tests of their own:
+- That events and cues are in order of time, even if the caller stalls or is out of order.
+- Layouts, and which sessions `Practice.new` refuses.
 - The count of errors, which is compared with the textbook edit distance.
-- That the search finds good thresholds, which is tried on simulated typists and not on real ones.
+- That the search finds good thresholds and margins, which is tried on examples and simulated
+  typists, and not on real ones.
