@@ -75,6 +75,12 @@ fn Knob.set_in(self, settings: Settings, value: Threshold) -> Settings {
 }
 
 fn Knob.put_back(self, settings: Settings, current: Settings) -> Settings {
+  // `recommend`'s claim is written in terms of this.
+  claim result.sticky == settings.sticky
+  claim result.slow == if self is :slow { current.slow } else { settings.slow }
+  claim result.bounce == if self is :bounce { current.bounce } else { settings.bounce }
+  claim result.repeat == if self is :repeat_delay { current.repeat } else { settings.repeat }
+
   match self {
     :slow => Settings { ..settings, slow: current.slow }
     :bounce => Settings { ..settings, bounce: current.bounce }
