@@ -28,6 +28,13 @@ test "there's no margin if a double letter comes just a millisecond later than a
   expect advice.settings == Settings { bounce: 80ms } and advice.after.typed == "all"
 }
 
+test "the margin stops short of a capital whose Shift comes up before its letter does" {
+  // A slow-key time of more than 75 ms would accept H after Shift has come up.
+  script = "0+g 60-g 200+left_shift 400+h 475-left_shift 600-h 800+i 1000-i"
+  advice = session("Hi", script).recommend(Settings {})
+  expect advice.settings == Settings { slow: 68ms } and advice.after.typed == "Hi"
+}
+
 test "a bounce or a long hold is mended even if its key is still down when the recording stops" {
   expect session("a", "0+a 100-a 130+a").recommend(Settings {}).settings
     == Settings { bounce: 51ms }
