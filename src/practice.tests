@@ -1,0 +1,72 @@
+// Checks the search's shortcuts against trying every millisecond.
+import random
+import ./settings { Repeat, Sticky }
+
+const some_keys: List<KeyId> = [
+  :code(30),
+  :code(48),
+  :code(58),
+  :modifier(:left_shift),
+  :modifier(:left_control),
+]
+
+// With so few keys and such short times, presses often overlap and tie with thresholds.
+fn any_session(edit rng: random.Rng) -> Practice {
+  var events = List<RawEvent>(), down = Set<KeyId>(), now = 0s
+  for _ in 0..rng.below(24) {
+    now += rng.below(8) * 500us
+    key = if rng.chance(0.4) and rng.choice(down.keys()) is some(held) {
+      held
+    } else {
+      some_keys[rng.below(some_keys.size)]
+    }
+
+    is_down = not down.swap_remove(key)
+    if is_down { down.add(key) }
+    events.push(RawEvent { at: now, key, is_down })
+  }
+
+  Practice.new("aAbab"[..rng.between(1, 5)], events, Layout.us())
+}
+
+fn any_settings(edit rng: random.Rng) -> Settings {
+  Settings {
+    sticky: Sticky.all[rng.below(3)],
+    slow: rng.below(4) * 1ms,
+    bounce: rng.below(4) * 1ms,
+  }
+}
+
+// Each whole millisecond after `low`, until just past the session's end.
+fn Practice.values_above(self, low: Duration) -> List<Duration> {
+  end = @events.last()?.at else 0s
+  List.filled_by(max(end.ms() + 1 - low.ms(), 0), i => low + (i + 1) * 1ms)
+}
+
+test "what's typed changes only at a threshold's turning points" (seed: u64) {
+  var rng = random.new(seed)
+  practice = any_session(edit rng)
+  settings = any_settings(edit rng)
+  for knob in [Knob.slow, Knob.bounce] {
+    points = practice.turning_points(settings, knob)
+    var typed = practice.type_with(settings)
+    for value in practice.values_above(knob.value_in(settings)) {
+      below = replace(edit typed, practice.type_with(knob.set_in(settings, value)))
+      expect typed == below or points.has(value)
+    }
+  }
+}
+
+test "a margin goes no more than halfway to where errors would rise" (seed: u64) {
+  var rng = random.new(seed)
+  practice = any_session(edit rng)
+  settings = any_settings(edit rng)
+  errors = practice.errors(settings)
+  for knob in [Knob.slow, Knob.bounce] {
+    low = knob.value_in(settings)
+    margin = knob.value_in(practice.add_margin(settings, knob)) - low
+    for value in practice.values_above(low).filter(it => it <= low + margin * 2) {
+      expect practice.errors(knob.set_in(settings, value)) <= errors
+    }
+  }
+}
