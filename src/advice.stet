@@ -194,10 +194,10 @@ fn Practice.add_margin(self, settings: Settings, knob: Knob) -> Settings {
   knob.set_in(settings, if knob is :bounce { min(raised, @longest_bounce()) } else { raised })
 }
 
-// The whole milliseconds, in order, at which a threshold starts to stop one more press or repeat.
+// The whole milliseconds, in order, at which raising a threshold can change what's typed.
 fn Practice.turning_points(self, settings: Settings, knob: Knob) -> List<Duration> {
   lengths = match knob {
-    :slow => @presses.map(press => press.hold)
+    :slow => @presses.map(press => press.hold) + @modifier_overlaps()
     :bounce => @presses.filter_map(press => press.gap)
     :repeat_delay =>
       @presses.map(press => press.hold - settings.slow) + @interrupted_holds(settings)
@@ -206,6 +206,23 @@ fn Practice.turning_points(self, settings: Settings, knob: Knob) -> List<Duratio
   var points = lengths.map(length => length.round_down(1ms) + 1ms).sorted()
   points.dedup()
   points
+}
+
+// How long ordinary keys had been down when a modifier came up. A longer slow-key time accepts them
+// without it.
+fn Practice.modifier_overlaps(self) -> List<Duration> {
+  var overlaps = List<Duration>(), down = Map<KeyId, Time>()
+  for event in @events {
+    if event.is_down {
+      if not down.has(event.key) { down[event.key] = event.at }
+    } else if down.swap_remove(event.key) is not none and event.key is :modifier(_) {
+      for key, since in down {
+        if key is :code(_) { overlaps.push(event.at - since) }
+      }
+    }
+  }
+
+  overlaps
 }
 
 // How long keys had been down when another key, or a change of modifiers, stopped them repeating.
