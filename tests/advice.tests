@@ -67,6 +67,20 @@ test "a key that's left down needs no more delay than until its repeats would st
   expect practice.recommend(current).settings.repeat?.delay == 900ms
 }
 
+test "nor does one whose repeats end when its latched modifier is pressed again" {
+  // Shift is still down for H, so its second press at 699 ms sends no event.
+  current = Settings { sticky: :latch, repeat: Repeat { delay: 300ms, interval: 50ms } }
+  script = "0+left_shift 50-left_shift 100+h 699+left_shift 750-left_shift 5000-h 5100+i 5200-i"
+  expect session("HI", script).recommend(current).settings.repeat?.delay == 900ms
+}
+
+test "the delay's margin stops short of a repeat that was meant" {
+  // A delay of 311 ms stops the second A, and one of 441 ms would stop the third Z.
+  current = Settings { repeat: Repeat { delay: 300ms, interval: 200ms } }
+  advice = session("azzz", "0+a 310-a 1000+z 1640-z").recommend(current)
+  expect advice.settings.repeat?.delay == 375ms and advice.after.typed == "azzz"
+}
+
 test "thresholds that drop real presses are lowered, without letting keys repeat" {
   current = Settings { slow: 500ms, bounce: 2s, repeat: Repeat { delay: 200ms, interval: 10ms } }
   advice = session("all", "0+x 20-x 100+a 400-a 700+l 1300-l 1600+l 1900-l").recommend(current)
