@@ -29,11 +29,14 @@ fn any_session(edit rng: random.Rng) -> Practice {
   Practice.new("aAbab"[..rng.between(1, 5)], events, Layout.us())
 }
 
-fn any_settings(edit rng: random.Rng) -> Settings {
+// As in the search, keys only repeat while the delay is being tuned.
+fn any_settings(edit rng: random.Rng, knob: Knob) -> Settings {
+  pace = Repeat { delay: rng.between(1, 4) * 1ms, interval: rng.between(1, 8) * 500us }
   Settings {
     sticky: Sticky.all[rng.below(3)],
     slow: rng.below(4) * 1ms,
     bounce: rng.below(4) * 1ms,
+    repeat: if knob is :repeat_delay { pace } else { none },
   }
 }
 
@@ -46,8 +49,8 @@ fn Practice.values_above(self, low: Duration) -> List<Duration> {
 test "what's typed changes only at a threshold's turning points" (seed: u64) {
   var rng = random.new(seed)
   practice = any_session(edit rng)
-  settings = any_settings(edit rng)
-  for knob in [Knob.slow, Knob.bounce] {
+  for knob in Knob.all {
+    settings = any_settings(edit rng, knob)
     points = practice.turning_points(settings, knob)
     var typed = practice.type_with(settings)
     for value in practice.values_above(knob.value_in(settings)) {
@@ -59,10 +62,13 @@ test "what's typed changes only at a threshold's turning points" (seed: u64) {
 
 test "a margin goes no more than halfway to where errors would rise" (seed: u64) {
   var rng = random.new(seed)
-  practice = any_session(edit rng)
-  settings = any_settings(edit rng)
-  errors = practice.errors(settings)
-  for knob in [Knob.slow, Knob.bounce] {
+  var practice = any_session(edit rng)
+  for knob in Knob.all {
+    settings = any_settings(edit rng, knob)
+
+    // A margin has the most to lose where all that's typed was meant.
+    if rng.chance(0.5) { practice.target = practice.type_with(settings) + ['z'] }
+    errors = practice.errors(settings)
     low = knob.value_in(settings)
     margin = knob.value_in(practice.add_margin(settings, knob)) - low
     for value in practice.values_above(low).filter(it => it <= low + margin * 2) {
