@@ -158,7 +158,7 @@ fn Practice.lowest_best(self, settings: Settings, knob: Knob, least: Threshold) 
   claim result.bounce == settings.bounce or knob is :bounce and @is_within_pace(result.bounce)
 
   var best = settings, limit = @errors(settings)
-  for value in [least] + @turning_points(settings, knob).filter(point => point > least) {
+  for value in [least] + @trial_values(settings, knob).filter(point => point > least) {
     if knob is :bounce and value > @longest_bounce() { break }
     trial = knob.set_in(settings, value)
     typed = @type_with(trial)
@@ -194,15 +194,27 @@ fn Practice.add_margin(self, settings: Settings, knob: Knob) -> Settings {
   knob.set_in(settings, if knob is :bounce { min(raised, @longest_bounce()) } else { raised })
 }
 
+// The values that the search tries. A delay is only tried where it stops all of a key's repeats,
+// since one long hold would otherwise cost a replay for each of them.
+fn Practice.trial_values(self, settings: Settings, knob: Knob) -> List<Duration> {
+  if knob is :repeat_delay {
+    just_past(@repeat_spans(settings))
+  } else {
+    @turning_points(settings, knob)
+  }
+}
+
 // The whole milliseconds, in order, at which raising a threshold can change what's typed.
 fn Practice.turning_points(self, settings: Settings, knob: Knob) -> List<Duration> {
-  lengths = match knob {
+  just_past(match knob {
     :slow => @presses.map(press => press.hold) + @modifier_overlaps()
     :bounce => @presses.filter_map(press => press.gap)
-    :repeat_delay =>
-      @presses.map(press => press.hold - settings.slow) + @interrupted_holds(settings)
-  }
+    :repeat_delay => @last_chances(settings)
+  })
+}
 
+// The first whole millisecond after each length, in order.
+fn just_past(lengths: [Duration]) -> List<Duration> {
   var points = lengths.map(length => length.round_down(1ms) + 1ms).sorted()
   points.dedup()
   points
@@ -225,20 +237,53 @@ fn Practice.modifier_overlaps(self) -> List<Duration> {
   overlaps
 }
 
-// How long keys had been down when another key, or a change of modifiers, stopped them repeating.
-fn Practice.interrupted_holds(self, settings: Settings) -> List<Duration> {
-  var filter = Filter.new(Settings { ..settings, repeat: none })
-  var holds = List<Duration>(), latest: KeyEvent? = none
-  for event in filter.replay(@events).events {
-    if event.key is :code(_) and event.action is :up {
-      if latest?.key == event.key { latest = none }
-    } else {
-      if latest is some(press) { holds.push(event.at - press.at) }
-      latest = if event.key is :code(_) { event } else { none }
+// For each repeat that these settings type, the longest delay that would still type it.
+fn Practice.last_chances(self, settings: Settings) -> List<Duration> {
+  pace = settings.repeat else panic("the delay is only tuned if keys repeat")
+  var delays = List<Duration>()
+  for span in @repeat_spans(settings) {
+    var delay = span
+    while delay >= pace.delay {
+      delays.push(delay)
+      delay -= pace.interval
     }
   }
 
-  holds
+  delays
+}
+
+// For each accepted press of an ordinary key, how long after that it could still repeat.
+fn Practice.repeat_spans(self, settings: Settings) -> List<Duration> {
+  end = @events.last()?.at else return []
+  var filter = Filter.new(Settings { ..settings, repeat: none })
+  output = filter.replay(@events)
+
+  // Any event ends a key's repeats, but for the release of an earlier key.
+  var spans = List<Duration>(), latest: KeyEvent? = none
+  for event in output.events {
+    is_ordinary = event.key is :code(_)
+    if is_ordinary and event.action is :up and event.key != latest?.key { continue }
+    if latest is some(press) { spans.push(event.at - press.at) }
+    latest = if is_ordinary and event.action is :down { event } else { none }
+  }
+
+  if latest is some(press) { spans.push(end - press.at) }
+
+  // So does the next accepted press, even of a modifier that's down already, which sends no event.
+  // One that has waited for slow keys goes ahead of a repeat that's due at the same time.
+  accepted = output.cues.filter(cue => cue.kind is :accepted)
+  lead = if settings.slow > 0s { 1us } else { 0s }
+  var press_count = 0
+  for index, cue in accepted {
+    if cue.key is :modifier(_) { continue }
+    if accepted.get(index + 1) is some(next) {
+      spans[press_count] = min(spans[press_count], next.at - lead - cue.at)
+    }
+
+    press_count += 1
+  }
+
+  spans
 }
 
 // A second strike that comes later than the average time per character is a typo and not a bounce.
