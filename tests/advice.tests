@@ -8,6 +8,23 @@ test "brushes are stopped by a slow-key time between them and the real presses" 
   expect advice.before.typed == "ghi" and advice.after.typed == "hi"
 }
 
+test "a brush of a sticky modifier is stopped, though it turns a letter into a shortcut" {
+  modifier = each("left_control", "left_alt", "left_meta")
+  advice = session("hi", "0+{modifier} 20-{modifier} 300+h 500-h 800+i 1000-i")
+    .recommend(Settings { sticky: :latch })
+  expect advice.before.typed == "i" and advice.after.typed == "hi"
+  expect advice.settings == Settings { sticky: :latch, slow: 41ms }
+}
+
+test "a bounce that locks a modifier is stopped, though no letter is typed after it" {
+  // Control+S is meant, and types nothing.
+  script = "0+left_control 90-left_control 100+left_control 190-left_control 300+s 390-s"
+  advice =
+    session("hi", "{script} 600+h 690-h 900+i 990-i").recommend(Settings { sticky: :latch_or_lock })
+  expect advice.before.typed == "" and advice.after.typed == "hi"
+  expect advice.settings == Settings { sticky: :latch_or_lock, bounce: 31ms }
+}
+
 test "bounces are stopped, and a double letter is kept" {
   practice = session("all", "0+a 100-a 179+a 279-a 600+l 700-l 1000+l 1100-l")
   expect practice.recommend(Settings {}).settings == Settings { bounce: 120ms }
