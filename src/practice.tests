@@ -76,3 +76,16 @@ test "a margin goes no more than halfway to where errors would rise" (seed: u64)
     }
   }
 }
+
+test "from no filtering, the advice does as well as any slow-key or bounce time" (seed: u64) {
+  var rng = random.new(seed)
+  practice = any_session(edit rng)
+  current = Settings { sticky: Sticky.all[rng.below(3)] }
+  errors = practice.recommend(current).after.errors
+  for value in practice.values_above(0s) {
+    expect errors <= practice.score(Settings { ..current, slow: value }).errors
+    if value <= practice.longest_bounce() {
+      expect errors <= practice.score(Settings { ..current, bounce: value }).errors
+    }
+  }
+}
