@@ -161,17 +161,23 @@ fn Practice.lowest_best(self, settings: Settings, knob: Knob, least: Threshold) 
   for value in [least] + @trial_values(settings, knob).filter(point => point > least) {
     if knob is :bounce and value > @longest_bounce() { break }
     trial = knob.set_in(settings, value)
-    typed = @type_with(trial)
-    if distance_up_to(typed, @target, limit) is some(errors) {
+    events = @events_with(trial)
+    if distance_up_to(@layout.characters(events), @target, limit) is some(errors) {
       best = trial
       limit = errors - 1
     }
 
-    // Too much is missing already, and a higher value would only drop more.
-    if max(@target.size - typed.size, 0) > limit { break }
+    // Too few strokes are left already, and a higher value would only drop more.
+    if max(@target.size - count_strokes(events), 0) > limit { break }
   }
 
   best
+}
+
+// The presses and repeats of ordinary keys. A shortcut counts, since it would type a character if a
+// higher threshold stopped its modifier.
+fn count_strokes(events: [KeyEvent]) -> Size {
+  events.count(event => event.key is :code(_) and event.action is not :up)
 }
 
 // A threshold that only just stops today's mistakes would miss tomorrow's. This raises it by half,

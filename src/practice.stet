@@ -88,6 +88,10 @@ pub fn Practice.score(self, settings: Settings) -> Score {
 }
 
 fn Practice.type_with(self, settings: Settings) -> List<Char> {
+  @layout.characters(@events_with(settings))
+}
+
+fn Practice.events_with(self, settings: Settings) -> List<KeyEvent> {
   var filter = Filter.new(settings)
   var output = filter.replay(@events)
 
@@ -97,5 +101,5 @@ fn Practice.type_with(self, settings: Settings) -> List<Char> {
     output.append(filter.change_settings(last.at, Settings { ..settings, slow: 0s }))
   }
 
-  @layout.characters(output.events)
+  output.events
 }

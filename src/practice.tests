@@ -60,6 +60,17 @@ test "what's typed changes only at a threshold's turning points" (seed: u64) {
   }
 }
 
+test "a higher threshold never adds a stroke, so the search may stop early" (seed: u64) {
+  var rng = random.new(seed)
+  practice = any_session(edit rng)
+  for knob in Knob.all {
+    settings = any_settings(edit rng, knob)
+    counts = practice.values_above(knob.value_in(settings) - 1ms)
+      .map(value => count_strokes(practice.events_with(knob.set_in(settings, value))))
+    expect counts.reversed().is_sorted()
+  }
+}
+
 test "a margin goes no more than halfway to where errors would rise" (seed: u64) {
   var rng = random.new(seed)
   var practice = any_session(edit rng)
