@@ -52,6 +52,14 @@ test "a press that was due before the change is accepted" {
   expect events(filter.change_settings(150ms, Settings { slow: 1s })) == "100+a"
 }
 
+test "a press that was due before the change gets its latch, and one that wasn't gets no lock" {
+  var filter = Filter.new(Settings { sticky: :latch_or_lock, slow: 100ms })
+  _ = play(edit filter, "0+left_alt 100-left_alt 200+left_alt 300-left_alt")
+  _ = play(edit filter, "400+left_shift 500-left_shift 600+a 690+b")
+  expect events(filter.change_settings(750ms, Settings {}))
+    == "700+a 750-left_alt 750-left_shift 750+b"
+}
+
 test "a rejected press stays rejected when bounce rejection is turned off" {
   var filter = Filter.new(Settings { bounce: 100ms })
   _ = play(edit filter, "0+a 10-a 20+a")

@@ -202,6 +202,32 @@ test "the filter agrees with the model" (seed: u64) {
   }
 }
 
+// Repeats are off, since a late caller misses some.
+test "a caller that never wakes at a deadline types what the model does" (seed: u64) {
+  var rng = random.new(seed), output = Output {}
+  settings = Settings { ..any_settings(edit rng), repeat: none }
+  var filter = Filter.new(settings), model = Model { settings }
+  for _ in 0..300 {
+    var step = if rng.chance(0.1) {
+      Step.change(any_settings(edit rng))
+    } else {
+      any_step(edit rng)
+    }
+
+    if edit step is :change(changed) { changed.repeat = none }
+    model.perform(step)
+    if step is :wait(_) { continue }
+
+    // This is the one call that drops a press which is overdue.
+    if step is :release_all { output.append(filter.advance(model.now)) }
+    output.append(perform(edit filter, step, model.now, false))
+    for key in keys { expect filter.is_down(key) == model.is_down(key) }
+  }
+
+  output.append(filter.advance(model.now))
+  expect strokes_of(output) == model.strokes
+}
+
 test "a recording that's replayed, in two parts, types what the model does" (seed: u64) {
   var rng = random.new(seed), recording = List<RawEvent>()
   settings = any_settings(edit rng)
