@@ -102,7 +102,8 @@ however their events are stamped. They say nothing of a call that panics or neve
 - **A latch applies to exactly one accepted key.** Over any run of calls, it's on the next press of
   an ordinary key, stays latched until then, and is on no later press unless it's still held. That
   lasts until another press of it is accepted, sticky modifiers are turned off or `release_all` is
-  called.
+  called. In `change_settings`, the presses that were already due follow the old `sticky`, and the
+  rest follow the new.
 - **A rejected press types nothing, and never uses up a latch or a lock.**
 - **A key repeats only while it's held, and never too fast.** A repeat has the key and modifiers of
   the press or repeat before it. It comes no sooner than `delay` after the press, or `interval`
@@ -115,16 +116,13 @@ however their events are stamped. They say nothing of a call that panics or neve
   changes is at most the session's length, divided by the number of characters in the target, or
   of presses if that's fewer. Counting the presses is only tested.
 
-These proofs stop short in two places:
-- For `replay`, which presses have a modifier is proved only if that modifier is never held during
-  the call. Its latches and locks are proved in every case.
-- When one `change_settings` accepts several presses, the modifiers follow the old `sticky` for the
-  first ones and the new for the rest, but the proof doesn't say where it switches.
+These proofs stop short for `replay`: which presses have a modifier is proved only if that modifier
+is never held during the call. Its latches and locks are proved in every case.
 
 ## What's only tested
 These are compared with a plain model, on random typing:
 - That a held key does repeat, on time, and that `next_deadline` isn't early.
-- The order in which different keys are accepted, and the two cases above.
+- The order in which different keys are accepted, and the case above.
 - The `:latched`, `:locked` and `:unlatched` cues, and just when a used latch comes up.
 
 These have tests of their own:

@@ -214,13 +214,14 @@ pub fn Filter.change_settings(edit self, now: Time, settings: Settings) -> Outpu
   claim if (old self).is_sound() {
     verdicts = verdicts_in(result.cues)
     any due in 0..=verdicts.size {
-      every modifier: Modifier {
-        @modifier_history(modifier)
-          == (old self).modifier_history(modifier)
-            .after_cues(verdicts[..due], old @settings.sticky)
-            .after_change(settings.sticky)
-            .after_cues(verdicts[due..], settings.sticky)
-      }
+      (every index, cue in verdicts { (index < due) == (old self).is_due(cue.key, now) })
+        and every modifier: Modifier {
+          @modifier_history(modifier)
+            == (old self).modifier_history(modifier)
+              .after_cues(verdicts[..due], old @settings.sticky)
+              .after_change(settings.sticky)
+              .after_cues(verdicts[due..], settings.sticky)
+        }
     }
   }
 
@@ -247,6 +248,14 @@ pub fn Filter.change_settings(edit self, now: Time, settings: Settings) -> Outpu
   prove if (old self).is_sound() { verdicts == due + @verdicts_since(changed) }
   prove if (old self).is_sound() {
     verdicts[..due.size] == due and verdicts[due.size..] == @verdicts_since(changed)
+  }
+
+  prove every key: KeyId {
+    if (old self).is_sound() and changed.is_due(key, now) { not (old self).is_due(key, now) }
+  }
+
+  prove if (old self).is_sound() {
+    every index, cue in verdicts { (index < due.size) == (old self).is_due(cue.key, now) }
   }
 
   @outbox.drain()
@@ -312,6 +321,9 @@ fn Filter.catch_up(edit self, time: Time) {
   claim if (old self).is_in_step() { follows(old self, self, @verdicts_since(old self)) }
   claim if (old self).is_in_step() { repeats_held_keys(old self, self) }
   claim @now == max(old @now, time)
+  claim if (old self).is_in_step() {
+    every cue in @verdicts_since(old self) { (old self).is_due(cue.key, time) }
+  }
 
   claim every key: KeyId {
     if (old self).is_in_step() {
@@ -326,6 +338,16 @@ fn Filter.catch_up(edit self, time: Time) {
     invariant if (old self).is_in_step() { follows(old self, self, @verdicts_since(old self)) }
     invariant if (old self).is_in_step() { adds_only_presses(old self, self) }
     invariant old @now <= @now <= end
+    invariant if (old self).is_in_step() {
+      every cue in @verdicts_since(old self) { (old self).is_due(cue.key, time) }
+    }
+
+    invariant every key: KeyId {
+      if (old self).is_in_step() and @waiting_since(key) is not none {
+        @waiting_since(key) == (old self).waiting_since(key)
+      }
+    }
+
     invariant every key: KeyId {
       if (old self).is_in_step() {
         @key_history(key).after_wait(end, @settings.slow)

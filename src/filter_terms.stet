@@ -18,6 +18,11 @@ pub spec fn Filter.waiting_since(self, key: KeyId) -> Time? {
   if @contacts.contact(key) is some(:waiting(since)) { since } else { none }
 }
 
+// Whether the key is waiting, and has lasted for the present slow-key time by then.
+spec fn Filter.is_due(self, key: KeyId, time: Time) -> Bool {
+  @waiting_since(key) is some(since) and max(@now, time) - since >= @settings.slow
+}
+
 // When the key's bounce time last began.
 pub spec fn Filter.released_at(self, key: KeyId) -> Time? { @contacts.released_at(key) }
 
