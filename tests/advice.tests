@@ -189,6 +189,27 @@ test "a longer bounce time that the person chose is left alone" {
     == Settings { slow: 31ms, bounce: 600ms }
 }
 
+test "advice can be given at the first and last times that there are" {
+  end = Duration.from_ms(Int.max_value())
+  key = each(KeyId.code(30), KeyId.modifier(:left_shift))
+  events = [
+    RawEvent.down(0s, key),
+    RawEvent.up(each(0s, end - 1ms), key),
+    RawEvent.down(end - 1ms, key),
+    RawEvent.up(end, key),
+    RawEvent.down(end, :code(30)),
+  ]
+
+  advice = Practice.new(each("a", "Aa"), events, Layout.us(), max_hold: end).recommend(Settings {
+    sticky: each(Sticky.all),
+    slow: each(0s, 1us, end),
+    bounce: each(0s, end),
+    repeat: Repeat { delay: each(end / 2, end), interval: end },
+  })
+
+  expect advice.after.errors <= advice.before.errors
+}
+
 fn tap(edit events: List<RawEvent>, key: KeyId, pause_ms: Int, hold_ms: Int) {
   start = (events.last()?.at else 0s) + pause_ms * 1ms
   events.extend([RawEvent.down(start, key), RawEvent.up(start + hold_ms * 1ms, key)])
