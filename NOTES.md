@@ -1,6 +1,14 @@
 # Notes
 
 ## Open questions about the spec
+- **May a recommended bounce time stop a double letter that's typed at the person's usual pace?**
+  Here it may, if the practice has no such double letter. Its limit is the average time per
+  character, which includes holds and pauses, while a bounce is timed from the release. Someone who
+  takes 450 ms a character and holds each for 100 ms can be given 450 ms, which turns "ll" into "l".
+  The alternative is a limit of their usual gap between keys, which would stop fewer slow bounces.
+- **Should the slow-key time allow for repeats that were meant?** Here it doesn't. It makes repeats
+  start later, so it or its margin can cost the last of a run such as "zzz", and the person may then
+  get no advice about their brushes. The alternative is to shorten the repeat delay by as much.
 - **Does a mistake that was corrected count as an error in practice?** Here it does: Backspace is
   ignored. Otherwise a setting that stopped the mistake would look worse, since the recorded
   Backspace would then erase a good letter.
@@ -27,18 +35,19 @@
 - A modifier latches when its press is accepted. Left and right modifiers latch separately.
 - A latch that has been used stays down until its key comes up or another key is accepted.
 - A repeat stops when another key is accepted or the modifiers change, and doesn't resume.
-- If the caller is late, it gets one repeat, and the ones that it missed are skipped.
+- If the caller is late, it gets at most one repeat, and the ones that it missed are skipped.
 - When the settings change, held keys stay down, waiting presses are judged by the new slow-key
   time, and a new repeat setting starts the delay again. Latches and locks that the new settings
-  don't allow are let go.
-- `release_all` drops a press that's still waiting.
+  don't allow are let go. Turning repeats on doesn't make a key that's already held repeat.
 - In practice, a press that's still waiting when the recording stops is accepted, and a shortcut
-  such as Control+C types nothing.
+  such as Control+C types nothing. Caps Lock affects only a key whose shifted character is the usual
+  capital of its plain one, so not a Turkish i.
 - A recommendation leaves alone a threshold whose change wouldn't help. One that it does change is
   the lowest whole millisecond that does best in its search, plus a margin of half as much again
   (at least 20 ms), but no more than halfway to where errors would rise.
-- The slow-key time and the bounce time are searched for with repeats off.
+- The slow-key time and the bounce time, and their margins, are chosen with repeats off. A longer
+  repeat delay is only tried where it stops all the repeats of some press.
 - A press that's still down when a practice recording stops counts as held until then.
 - The repeat delay is never recommended shorter, nor turned on or off.
-- A second strike that comes later than the person's average time per character is taken for a
-  typo, and no bounce time is chosen to stop it, even with its margin.
+- A second strike that comes later after the release than the person's average time per character
+  is taken for a typo, and no bounce time is chosen to stop it, even with its margin.

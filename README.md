@@ -95,7 +95,8 @@ however their events are stamped. They say nothing of a call that panics or neve
 - **A press counts if it lasts long enough and isn't a bounce, and otherwise it doesn't.** One that
   counts is typed once, at the time when it has lasted long enough, whatever other keys do. Every
   call, `replay` and `change_settings` included, gives each press just the `:waiting`, `:accepted`,
-  `:too_brief` and `:bounced` cues that the rule says.
+  `:too_brief` and `:bounced` cues that the rule says. The exception is that `release_all` drops a
+  press that's still waiting, even an overdue one, since its release may have been missed.
 - **An accepted press of a modifier latches it,** or locks it or lets it go, as `sticky` says. A
   press of an ordinary key has a modifier just when that's latched, locked or held. A modifier whose
   key is down as a bounce, or is still waiting, isn't held.
@@ -116,18 +117,23 @@ however their events are stamped. They say nothing of a call that panics or neve
   changes is at most the session's length, divided by the number of characters in the target, or
   of presses if that's fewer. Counting the presses is only tested.
 
-These proofs stop short for `replay`: which presses have a modifier is proved only if that modifier
-is never held during the call. Its latches and locks are proved in every case.
+These proofs stop short in two places, both in `replay`:
+- Which presses have a modifier is proved only if that modifier is never held during the call. Its
+  latches and locks are proved in every case.
+- A key's repeats are proved to end at its `:up` event, but not that this comes at the recorded
+  time.
 
 ## What's only tested
 These are compared with a plain model, on random typing:
 - That a held key does repeat, on time, and that `next_deadline` isn't early.
-- The order in which different keys are accepted, and the case above.
+- The order in which different keys are accepted, and the two cases above.
 - The `:latched`, `:locked` and `:unlatched` cues, and just when a used latch comes up.
 
 These have tests of their own:
 - That events and cues are in order of time, even if the caller stalls or is out of order.
 - Layouts, and which sessions `Practice.new` refuses.
 - The count of errors, which is compared with the textbook edit distance.
-- That the search finds good thresholds and margins, which is tried on examples and simulated
-  typists, and not on real ones.
+- That the search finds anything. The proofs would let it always keep the current settings. On small
+  random sessions, starting with no filtering, it's compared with trying every slow-key time and
+  every allowed bounce time by itself, and each margin is checked at every millisecond. The rest is
+  tried on examples and simulated typists, and not on real ones.

@@ -19,7 +19,7 @@ pub fn Practice.recommend(self, current: Settings) -> Advice {
     }
   }
 
-  // A bounce time that it chooses never stops a strike that comes at the person's usual pace.
+  // A bounce time that it chooses is no longer than the person's average time per character.
   claim result.settings.bounce == current.bounce or @is_within_pace(result.settings.bounce)
 
   // Repeats are left out at first. A shorter slow-key time makes a key start to repeat sooner, and
