@@ -1,0 +1,43 @@
+// The limit on a bounce time that's newly chosen.
+import keyfilter { Score, Settings }
+import ./helpers { session }
+
+// "lamp" with a usual gap of 350 ms, so that the limit is 262 ms. L is struck again at `again` ms.
+fn lamp(again: Int) -> Text {
+  "0+l 100-l {again}+l {again + 100}-l 900+a 1000-a 1350+m 1450-m 1800+p 1900-p"
+}
+
+test "a letter that's typed twice at the usual pace is a typo, and the settings are kept" {
+  advice = session("lamp", lamp(450)).recommend(Settings {})
+  expect advice.settings == Settings {} and advice.after == Score { typed: "llamp", errors: 1 }
+}
+
+test "the person's own bounce time may be past the limit" {
+  advice = session("lamp", lamp(450)).recommend(Settings { bounce: 600ms })
+  expect advice.settings == Settings { bounce: 600ms } and advice.after.typed == "lamp"
+}
+
+test "a bounce time can reach three quarters of the usual gap, rounded down" {
+  advice = session("lamp", lamp(361)).recommend(Settings {})
+  expect advice.settings == Settings { bounce: 262ms } and advice.after.typed == "lamp"
+  expect session("lamp", lamp(362)).recommend(Settings {}).settings == Settings {}
+}
+
+test "the usual gap is the longer of the two middle ones, so a rest doesn't stretch it" {
+  // The gaps are 200, 400, 20,000 and 300 ms.
+  script = "0+l 100-l 350+l 450-l 650+a 750-a 1150+m 1250-m 21250+p 21350-p 21650+s 21750-s"
+  advice = session("lamps", script).recommend(Settings {})
+  expect advice.settings == Settings { bounce: 300ms } and advice.after.typed == "lamps"
+}
+
+test "a gap runs past a modifier" {
+  script = "0+l 100-l 350+l 450-l 550+left_shift 650-left_shift 850+a 950-a"
+  advice = session("lA", script).recommend(Settings { sticky: :latch })
+  expect advice.settings == Settings { sticky: :latch, bounce: 300ms }
+  expect advice.after.typed == "lA"
+}
+
+test "someone whose keys all overlap has no usual gap, and still gets a bounce time" {
+  script = "0+l 100-l 140+l 230+a 240-l 320+m 330-a 410+p 420-m 510-p"
+  expect session("lamp", script).recommend(Settings {}).settings == Settings { bounce: 61ms }
+}
