@@ -19,7 +19,8 @@ pub fn Practice.recommend(self, current: Settings) -> Advice {
     }
   }
 
-  // A bounce time that it chooses is no longer than the person's average time per character.
+  // A bounce time that it chooses is no longer than the person's average time per character, nor
+  // than three quarters of their usual gap between keys.
   claim result.settings.bounce == current.bounce or @is_within_pace(result.settings.bounce)
 
   // Repeats are left out at first. A shorter slow-key time makes a key start to repeat sooner, and
@@ -44,12 +45,13 @@ spec fn changes_only_thresholds(current: Settings, advised: Settings) -> Bool {
     and if advised.repeat is some(pace) and current.repeat is some(was) { pace.delay >= was.delay }
 }
 
-// Whether a time is no longer than the person's average for one character.
+// Whether a time is within both the person's average for one character and their gap's limit.
 spec fn Practice.is_within_pace(self, time: Duration) -> Bool {
   time == 0s
     or @events.first() is some(first)
       and @events.last() is some(last)
       and time.micros() * min(@target.size, @presses.size) <= last.at.micros() - first.at.micros()
+      and is_within_usual_gap(time, @events)
 }
 
 // A threshold that the search can move. Raising one stops more from being typed.

@@ -3,6 +3,7 @@ part advice
 
 import ./distance { distance_up_to, edit_distance }
 import ./filter { Filter }
+import ./gap_rule { is_within_usual_gap }
 import ./keys { KeyEvent, KeyId, RawEvent, Time }
 import ./layout { Layout }
 import ./settings { Settings, Threshold }

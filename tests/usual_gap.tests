@@ -1,5 +1,6 @@
 // The limit on a bounce time that's newly chosen.
 import keyfilter { Score, Settings }
+import random
 import ./helpers { session }
 
 // "lamp" with a usual gap of 350 ms, so that the limit is 262 ms. L is struck again at `again` ms.
@@ -40,4 +41,27 @@ test "a gap runs past a modifier" {
 test "someone whose keys all overlap has no usual gap, and still gets a bounce time" {
   script = "0+l 100-l 140+l 230+a 240-l 320+m 330-a 410+p 420-m 510-p"
   expect session("lamp", script).recommend(Settings {}).settings == Settings { bounce: 61ms }
+}
+
+test "whatever slips I make in practice, I can still type a double letter at my pace" (seed: u64) {
+  var rng = random.new(seed)
+  hold = rng.between(20, 400)
+  gap = rng.between(1, 900)
+
+  // Any letter may be struck again, soon or late, and there's a rest or two.
+  rests = [rng.below(8), rng.below(8)]
+  var script = "", now = 0
+  for index, letter in "dolphins".char_list() {
+    script += "{now}+{letter} {now + hold}-{letter} "
+    if rng.chance(0.2) {
+      now += hold + rng.below(3 * gap)
+      script += "{now}+{letter} {now + hold}-{letter} "
+    }
+
+    now += hold + gap + if rests.has(index) { rng.below(30_000) } else { 0 }
+  }
+
+  advice = session("dolphins", script).recommend(Settings { bounce: rng.below(gap) * 1ms })
+  double = session("ll", "0+l {hold}-l {hold + gap}+l {2 * hold + gap}-l")
+  expect double.score(advice.settings).typed == "ll"
 }
