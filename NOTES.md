@@ -1,11 +1,6 @@
 # Notes
 
 ## Open questions about the spec
-- **May a recommended bounce time stop a double letter that's typed at the person's usual pace?**
-  Here it may, if the practice has no such double letter. Its limit is the average time per
-  character, which includes holds and pauses, while a bounce is timed from the release. Someone who
-  takes 450 ms a character and holds each for 100 ms can be given 450 ms, which turns "ll" into "l".
-  The alternative is a limit of their usual gap between keys, which would stop fewer slow bounces.
 - **Should the slow-key time allow for repeats that were meant?** Here it doesn't. It makes repeats
   start later, so it or its margin can cost the last of a run such as "zzz", and the person may then
   get no advice about their brushes. The alternative is to shorten the repeat delay by as much.
@@ -26,6 +21,8 @@
 4. A press counts if I hold it long enough and it isn't a bounce, and otherwise it doesn't.
 5. A key repeats only while I hold it, and never faster than the pace that I chose.
 6. Recommended thresholds never make more errors on my practice session than my current ones.
+7. A bounce time that's newly chosen for me is never more than three quarters of my usual gap between
+   keys.
 
 ## Other rules
 - An event that's stamped before the latest time that the filter was told counts as happening then.
@@ -49,5 +46,5 @@
   repeat delay is only tried where it stops all the repeats of some press.
 - A press that's still down when a practice recording stops counts as held until then.
 - The repeat delay is never recommended shorter, nor turned on or off.
-- A second strike that comes later after the release than the person's average time per character
-  is taken for a typo, and no bounce time is chosen to stop it, even with its margin.
+- For gaps, events with the same time happen in the order that they were recorded. A gap of no
+  length counts.

@@ -75,6 +75,14 @@ corrected still counts.
 
 - Use a target of a sentence or more, with some double letters, and show the person
   `advice.after.typed`. If they typed some other text, the advice means nothing.
+- A newly chosen bounce time, with its margin, is at most three quarters of the person's usual gap,
+  and at most their average time per character. Each is rounded down to a whole millisecond. A
+  second strike that no such time stops is taken for a typo, though it may be a slow bounce. The
+  person's own bounce time is left alone, however long, unless lowering it mends errors.
+- A gap runs from the release of an ordinary key to the next press of one. It counts if the two keys
+  differ, and no ordinary key is down in between. Modifiers play no part, and nor do the downs and
+  ups that the filter ignores. The usual gap is the middle one in order of length, or the longer of
+  the two middle ones. If no gap counts, the time per character is the only limit.
 - A Layout says what each code types. `Layout.us()` goes by PC scan codes, and you can build others,
   with AltGr and Caps Lock. Dead keys aren't modeled.
 - `Practice.new` fails if the target is empty, if events are out of order, or if an ordinary key is
@@ -83,9 +91,10 @@ corrected still counts.
   and 7 s on 4,500.
 
 ## What's proved
-The rules are written out in src/press_rule.stet, src/latch_rule.stet and src/repeat_rule.stet, and
-the laws about whole runs of calls are in proved.stet. They hold however late the calls are, and
-however their events are stamped. They say nothing of a call that panics or never returns.
+The rules are written out in src/press_rule.stet, src/latch_rule.stet, src/repeat_rule.stet and
+src/gap_rule.stet, and the laws about whole runs of calls are in proved.stet. They hold however late
+the calls are, and however their events are stamped. They say nothing of a call that panics or never
+returns.
 
 - **No key is stuck down.** After any run of calls, `replay` included, once every key has been let
   go, the events have left nothing down but latches and locks that the latest settings allow. After
@@ -113,9 +122,11 @@ however their events are stamped. They say nothing of a call that panics or neve
 - **Recommended settings never make more errors on the session than the current ones,** and putting
   back any one threshold that was changed would add errors. `recommend` checks both on every call,
   counting as `score` does. What's proved is that no answer skips those checks.
-- **Advice changes only thresholds,** and never shortens the repeat delay. A bounce time that it
-  changes is at most the session's length, divided by the number of characters in the target, or
-  of presses if that's fewer. Counting the presses is only tested.
+- **Advice changes only thresholds,** and never shortens the repeat delay.
+- **A newly chosen bounce time is never more than three quarters of the usual gap** in the raw
+  recording, if any gap counts. It's also at most the session's length, divided by the number of
+  characters in the target, or of presses if that's fewer. Counting the presses is only tested, and
+  so is that a bounce time can go right up to these limits, in whole milliseconds.
 
 These proofs stop short in two places, both in `replay`:
 - Which presses have a modifier is proved only if that modifier is never held during the call. Its

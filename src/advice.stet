@@ -159,9 +159,10 @@ fn Practice.lowest_best(self, settings: Settings, knob: Knob, least: Threshold) 
   claim if knob is :repeat_delay and result != settings { knob.value_in(result) >= least }
   claim result.bounce == settings.bounce or knob is :bounce and @is_within_pace(result.bounce)
 
+  longest_bounce = @longest_bounce()
   var best = settings, limit = @errors(settings)
   for value in [least] + @trial_values(settings, knob).filter(point => point > least) {
-    if knob is :bounce and value > @longest_bounce() { break }
+    if knob is :bounce and value > longest_bounce { break }
     trial = knob.set_in(settings, value)
     events = @events_with(trial)
     if distance_up_to(@layout.characters(events), @target, limit) is some(errors) {
@@ -294,8 +295,8 @@ fn Practice.repeat_spans(self, settings: Settings) -> List<Duration> {
   spans
 }
 
-// A second strike that comes later than the average time per character is a typo and not a bounce.
-// A bounce time that stopped it would also stop double letters, even if this session has none.
+// A second strike that comes at about the person's usual pace is a typo and not a bounce. A bounce
+// time that stopped it would also stop double letters, even if this session has none.
 fn Practice.longest_bounce(self) -> Duration {
   claim every time: Threshold {
     if time <= result { @is_within_pace(time) }
@@ -303,7 +304,8 @@ fn Practice.longest_bounce(self) -> Duration {
 
   if @presses.is_empty() { return 0s }
   length = @events[@events.size - 1].at - @events[0].at
-  (length / min(@target.size, @presses.size)).round_down(1ms)
+  per_character = (length / min(@target.size, @presses.size)).round_down(1ms)
+  if gap_limit(@events) is some(limit) { min(limit, per_character) } else { per_character }
 }
 
 fn Practice.errors(self, settings: Settings) -> Int { edit_distance(@type_with(settings), @target) }

@@ -4,6 +4,7 @@ part advice
 import ./distance { distance_up_to, edit_distance }
 import ./filter { Filter }
 import ./gap_rule { is_within_usual_gap }
+import ./gaps { gap_limit }
 import ./keys { KeyEvent, KeyId, RawEvent, Time }
 import ./layout { Layout }
 import ./settings { Settings, Threshold }

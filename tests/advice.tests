@@ -31,8 +31,9 @@ test "bounces are stopped, and a double letter is kept" {
 }
 
 test "the margin stops short of a double letter, even a slow one" {
-  script = "0+a 50-a 250+a 300-a 500+b 550-b 700+c 750-c 900+d 950-d 1040+l 1090-l 1350+l 1400-l"
-  expect session("abcdll", script).recommend(Settings {}).settings == Settings { bounce: 230ms }
+  script = "0+a 50-a 250+a 300-a 800+b 850-b 1350+c 1400-c 1900+d 1950-d"
+  expect session("abcdll", "{script} 2450+l 2500-l 2760+l 2810-l").recommend(Settings {}).settings
+    == Settings { bounce: 230ms }
 }
 
 test "the margin stops short of a double letter that's still down when the recording stops" {
@@ -131,14 +132,15 @@ test "a bounce that outlasts a real press is left to bounce rejection" {
 
 test "a brief bounce is left to slow keys if a bounce time would cost a double letter" {
   // Tuned first, the bounce time would stop the second brush, and the second A with it.
-  advice = session("aa", "0+x 20-x 70+a 120-a 160+x 170-x 220+a 290-a").recommend(Settings {})
-  expect advice.settings == Settings { slow: 35ms } and advice.after.typed == "aa"
+  script = "0+x 20-x 70+a 120-a 160+x 170-x 220+a 290-a 600+b 700-b 1000+c 1100-c 1400+d 1500-d"
+  advice = session("aabcd", script).recommend(Settings {})
+  expect advice.settings == Settings { slow: 35ms } and advice.after.typed == "aabcd"
 }
 
 test "each threshold is tuned again once the other has moved" {
   // X and B are brushed, A and D bounce, and the first B is brief. This takes all four turns.
-  script = "0+x 20-x 70+a 130-a 190+a 310-a 360+x 390-x 440+b 480-b 610+b 630-b 760+b 940-b"
-  advice = session("abbd", "{script} 970+d 1170-d 1290+d 1360-d").recommend(Settings {})
+  script = "0+x 20-x 320+a 380-a 440+a 560-a 860+x 890-x 1190+b 1230-b 1360+b 1380-b 1510+b 1690-b"
+  advice = session("abbd", "{script} 1990+d 2190-d 2310+d 2380-d").recommend(Settings {})
   expect advice.settings == Settings { slow: 35ms, bounce: 125ms } and advice.after.typed == "abbd"
 }
 
@@ -148,24 +150,26 @@ test "a letter that's typed again much later isn't taken for a bounce" {
 }
 
 test "the margin doesn't take the bounce time past the time per character" {
-  // That's 450 ms here. The second A comes after 400 ms, and the second B after 500 ms.
-  script = "0+a 100-a 500+a 600-a 700+b 800-b 1300+b 1400-b 1500+c 1600-c 1700+d 1800-d"
+  // That's 450 ms here, and the only gap would allow 525 ms. The second A comes after 400 ms, and
+  // the second B after 500 ms.
+  script = "0+a 40-a 440+a 480-a 1180+b 1220-b 1720+b 1750+c 1760-b 1770+d 1780-c 1800-d"
   advice = session("abcd", script).recommend(Settings {})
   expect advice.settings == Settings { bounce: 450ms } and advice.after.typed == "abbcd"
 }
 
 test "a bounce time can reach the time per character, counted from the first event" {
-  // The three presses take 900 ms, so with a target of two characters each has 450 ms.
-  practice = session("ab", "5000+a 5100-a 5549+a 5650-a 5800+b 5900-b")
+  // The three presses take 900 ms, so with a target of two characters each has 450 ms. B
+  // overlaps A, so no gap counts.
+  practice = session("ab", "5000+a 5100-a 5549+a 5800+b 5850-a 5900-b")
   expect practice.recommend(Settings {}).settings == Settings { bounce: 450ms }
 
-  later = session("ab", "5000+a 5100-a 5550+a 5650-a 5800+b 5900-b")
+  later = session("ab", "5000+a 5100-a 5550+a 5800+b 5850-a 5900-b")
   expect later.recommend(Settings {}).settings == Settings {}
 }
 
 test "characters that were never reached don't shorten the time per character" {
   // The four presses take 1200 ms.
-  practice = session("abcdefgh", "0+a 100-a 300+a 400-a 600+b 700-b 1100+c 1200-c")
+  practice = session("abcdefgh", "0+a 100-a 300+a 400-a 900+b 1000-b 1100+c 1200-c")
   expect practice.recommend(Settings {}).settings == Settings { bounce: 300ms }
 }
 

@@ -38,6 +38,20 @@ test "a gap runs past a modifier" {
   expect advice.after.typed == "lA"
 }
 
+test "downs and ups that the filter ignores play no part in a gap" {
+  // The only gap is 400 ms. The system repeats L and A, and there are stray ups of L and X.
+  script = "0+l 100-l 350+l 400+l 450-l 500-l 600-x 850+a 900+a 920+a 950-a"
+  expect session("la", script).recommend(Settings {}).settings == Settings { bounce: 300ms }
+}
+
+test "no gap counts while another key is down, but one of no length does" {
+  // A is down from before L comes up until after M goes down, so the only gap is 400 ms.
+  script = "0+l 100-l 350+l 440+a 450-l 1000+m 1010-a 1100-m"
+  expect session("lamp", "{script} 1500+p 1600-p").recommend(Settings {}).settings
+    == Settings { bounce: 300ms }
+  expect session("lamp", "{script} 1100+p 1600-p").recommend(Settings {}).settings == Settings {}
+}
+
 test "someone whose keys all overlap has no usual gap, and still gets a bounce time" {
   script = "0+l 100-l 140+l 230+a 240-l 320+m 330-a 410+p 420-m 510-p"
   expect session("lamp", script).recommend(Settings {}).settings == Settings { bounce: 61ms }
