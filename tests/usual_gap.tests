@@ -79,3 +79,8 @@ test "whatever slips I make in practice, I can still type a double letter at my 
   double = session("ll", "0+l {hold}-l {hold + gap}+l {2 * hold + gap}-l")
   expect double.score(advice.settings).typed == "ll"
 }
+
+test "a brush is mended beside a slow bounce that only the person's own bounce time may stop" {
+  advice = session("lamp", "{lamp(450)} 2250+x 2270-x").recommend(Settings { bounce: 600ms })
+  expect advice.settings == Settings { slow: 41ms, bounce: 600ms } and advice.after.typed == "lamp"
+}
