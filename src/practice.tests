@@ -100,3 +100,19 @@ test "from no filtering, the advice does as well as any slow-key or bounce time"
     }
   }
 }
+
+test "with an own bounce time past the limit, it does as well as any slow-key time" (seed: u64) {
+  var rng = random.new(seed), practice = any_session(edit rng)
+  sticky = Sticky.all[rng.below(3)]
+  bounce = rng.between(1, 30) * 1ms
+
+  // That bounce time has the most to offer where all that it stops was a mistake.
+  meant = practice.type_with(Settings { sticky, bounce, slow: rng.below(4) * 1ms })
+  if not meant.is_empty() { practice.target = meant }
+  if bounce <= practice.longest_bounce() { return }
+
+  errors = practice.recommend(Settings { sticky, bounce }).after.errors
+  for slow in practice.values_above(0s) {
+    expect errors <= practice.score(Settings { sticky, bounce, slow }).errors
+  }
+}
