@@ -98,11 +98,26 @@ fn Practice.tune_contact(self, current: Settings) -> Settings {
   // work, perhaps at the cost of a real press. So each has a turn at going first.
   off = Settings { ..current, slow: 0s, bounce: 0s }
   tries = [@take_turns(off, :bounce, :slow), @take_turns(off, :slow, :bounce)]
-  var best = tries.min_by(settings => (@errors(settings), settings.slow + settings.bounce))
+  found = tries.min_by(settings => (@errors(settings), settings.slow + settings.bounce))
     else panic("there are two tries")
-  if @errors(best) >= @errors(current) { return current }
+  best = @settle_contact(found, current)
+  if current.bounce <= @longest_bounce() { return best }
 
-  // Each change is something to get used to, so one that doesn't help is taken back.
+  // Those tries can't reach a bounce time past the limit, but the person may keep their own.
+  with_own = @lowest_best(current, :slow, 0s)
+  if @errors(with_own) < @errors(best) { @settle_contact(with_own, current) } else { best }
+}
+
+// Each change is something to get used to, so one that doesn't help is taken back. The others get
+// their margins.
+fn Practice.settle_contact(self, found: Settings, current: Settings) -> Settings {
+  claim if found.sticky == current.sticky { result.sticky == current.sticky }
+  claim result.bounce == current.bounce
+    or result.bounce == found.bounce
+    or @is_within_pace(result.bounce)
+
+  if @errors(found) >= @errors(current) { return current }
+  var best = found
   for knob in [Knob.slow, Knob.bounce] {
     unchanged = knob.put_back(best, current)
     best = if @errors(unchanged) <= @errors(best) { unchanged } else { @add_margin(best, knob) }
