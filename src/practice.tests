@@ -29,9 +29,13 @@ fn any_session(edit rng: random.Rng) -> Practice {
   Practice.new("aAbab"[..rng.between(1, 5)], events, Layout.us())
 }
 
+fn any_pace(edit rng: random.Rng) -> Repeat {
+  Repeat { delay: rng.between(1, 4) * 1ms, interval: rng.between(1, 8) * 500us }
+}
+
 // As in the search, keys only repeat while the delay is being tuned.
 fn any_settings(edit rng: random.Rng, knob: Knob) -> Settings {
-  pace = Repeat { delay: rng.between(1, 4) * 1ms, interval: rng.between(1, 8) * 500us }
+  pace = any_pace(edit rng)
   Settings {
     sticky: Sticky.all[rng.below(3)],
     slow: rng.below(4) * 1ms,
@@ -50,7 +54,13 @@ test "what's typed changes only at a threshold's turning points" (seed: u64) {
   var rng = random.new(seed)
   practice = any_session(edit rng)
   for knob in Knob.all {
-    settings = any_settings(edit rng, knob)
+    var settings = any_settings(edit rng, knob)
+
+    // The slow-key margin is also tried with repeats on, from a time that's more than zero.
+    if knob is :slow and settings.slow > 0s and rng.chance(0.5) {
+      settings.repeat = any_pace(edit rng)
+    }
+
     points = practice.turning_points(settings, knob)
     var typed = practice.type_with(settings)
     for value in practice.values_above(knob.value_in(settings)) {
