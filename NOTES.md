@@ -1,9 +1,6 @@
 # Notes
 
 ## Open questions about the spec
-- **Should the slow-key time allow for repeats that were meant?** Here it doesn't. It makes repeats
-  start later, so it or its margin can cost the last of a run such as "zzz", and the person may then
-  get no advice about their brushes. The alternative is to shorten the repeat delay by as much.
 - **Does a mistake that was corrected count as an error in practice?** Here it does: Backspace is
   ignored. Otherwise a setting that stopped the mistake would look worse, since the recorded
   Backspace would then erase a good letter.
@@ -42,8 +39,10 @@
 - A recommendation leaves alone a threshold whose change wouldn't help. One that it does change is
   the lowest whole millisecond that does best in its search, plus a margin of half as much again
   (at least 20 ms), but no more than halfway to where errors would rise.
-- The slow-key time and the bounce time, and their margins, are chosen with repeats off. A longer
-  repeat delay is only tried where it stops all the repeats of some press.
+- The slow-key time and the bounce time, and their margins, are chosen with repeats off. The
+  slow-key margin is then also tried with the person's current repeat delay, where a repeat counts
+  as meant if the millisecond that loses it adds an error.
+- A longer repeat delay is only tried where it stops all the repeats of some press.
 - A press that's still down when a practice recording stops counts as held until then.
 - The repeat delay is never recommended shorter, nor turned on or off.
 - For gaps, events with the same time happen in the order that they were recorded. A gap of no

@@ -83,6 +83,10 @@ corrected still counts.
   differ, and no ordinary key is down in between. Modifiers play no part, and nor do the downs and
   ups that the filter ignores. The usual gap is the middle one in order of length, or the longer of
   the two middle ones. If no gap counts, the time per character is the only limit.
+- A slow-key time makes repeats start later. Its margin goes no more than halfway to where it would
+  add an error by costing a repeat that was meant, such as the last of "zzz". The repeat delay is
+  never shortened, so if the slow-key time costs such a repeat even without its margin, there may be
+  no advice.
 - A Layout says what each code types. `Layout.us()` goes by PC scan codes, and you can build others,
   with AltGr and Caps Lock. Dead keys aren't modeled.
 - `Practice.new` fails if the target is empty, if events are out of order, or if an ordinary key is
@@ -146,5 +150,8 @@ These have tests of their own:
 - The count of errors, which is compared with the textbook edit distance.
 - That the search finds anything. The proofs would let it always keep the current settings. On small
   random sessions, starting with no filtering, it's compared with trying every slow-key time and
-  every allowed bounce time by itself, and each margin is checked at every millisecond. The rest is
-  tried on examples and simulated typists, and not on real ones.
+  every allowed bounce time by itself. It's also compared with every slow-key time beside an own
+  bounce time that's past the limit. The rest is tried on examples and simulated typists, and not on
+  real ones.
+- The margins, including that the slow-key one stops short of a repeat that was meant. On small
+  random sessions, each is checked at every millisecond.

@@ -25,7 +25,7 @@ pub fn Practice.recommend(self, current: Settings) -> Advice {
 
   // Repeats are left out at first. A shorter slow-key time makes a key start to repeat sooner, and
   // those errors would hide the ones that it mends.
-  contact = @tune_contact(Settings { ..current, repeat: none })
+  contact = @tune_contact(Settings { ..current, repeat: none }, current.repeat)
   tuned = @tune_delay(Settings { ..contact, repeat: current.repeat })
   settings = @drop_needless_changes(tuned, current)
 
@@ -90,7 +90,8 @@ fn Knob.put_back(self, settings: Settings, current: Settings) -> Settings {
   }
 }
 
-fn Practice.tune_contact(self, current: Settings) -> Settings {
+// `current` has repeats off, and `pace` is the person's own, for the slow-key margin.
+fn Practice.tune_contact(self, current: Settings, pace: Repeat?) -> Settings {
   claim result.sticky == current.sticky
   claim result.bounce == current.bounce or @is_within_pace(result.bounce)
 
@@ -100,17 +101,17 @@ fn Practice.tune_contact(self, current: Settings) -> Settings {
   tries = [@take_turns(off, :bounce, :slow), @take_turns(off, :slow, :bounce)]
   found = tries.min_by(settings => (@errors(settings), settings.slow + settings.bounce))
     else panic("there are two tries")
-  best = @settle_contact(found, current)
+  best = @settle_contact(found, current, pace)
   if current.bounce <= @longest_bounce() { return best }
 
   // Those tries can't reach a bounce time past the limit, but the person may keep their own.
   with_own = @lowest_best(current, :slow, 0s)
-  if @errors(with_own) < @errors(best) { @settle_contact(with_own, current) } else { best }
+  if @errors(with_own) < @errors(best) { @settle_contact(with_own, current, pace) } else { best }
 }
 
 // Each change is something to get used to, so one that doesn't help is taken back. The others get
 // their margins.
-fn Practice.settle_contact(self, found: Settings, current: Settings) -> Settings {
+fn Practice.settle_contact(self, found: Settings, current: Settings, pace: Repeat?) -> Settings {
   claim if found.sticky == current.sticky { result.sticky == current.sticky }
   claim result.bounce == current.bounce
     or result.bounce == found.bounce
@@ -120,7 +121,11 @@ fn Practice.settle_contact(self, found: Settings, current: Settings) -> Settings
   var best = found
   for knob in [Knob.slow, Knob.bounce] {
     unchanged = knob.put_back(best, current)
-    best = if @errors(unchanged) <= @errors(best) { unchanged } else { @add_margin(best, knob) }
+    best = if @errors(unchanged) <= @errors(best) {
+      unchanged
+    } else {
+      @add_margin(best, knob, pace)
+    }
   }
 
   best
@@ -141,7 +146,7 @@ fn Practice.tune_delay(self, settings: Settings) -> Settings {
 
   pace = settings.repeat else return settings
   best = @lowest_best(settings, :repeat_delay, pace.delay)
-  if best == settings { settings } else { @add_margin(best, :repeat_delay) }
+  if best == settings { settings } else { @add_margin(best, :repeat_delay, pace) }
 }
 
 // A margin, or a change to a later threshold, can do the work that an earlier change was made for.
@@ -199,8 +204,9 @@ fn count_strokes(events: [KeyEvent]) -> Size {
 }
 
 // A threshold that only just stops today's mistakes would miss tomorrow's. This raises it by half,
-// or by 20 ms if that's more, but only halfway to where it would start to add errors.
-fn Practice.add_margin(self, settings: Settings, knob: Knob) -> Settings {
+// or by 20 ms if that's more, but only halfway to where it would start to add errors. For the
+// slow-key time, that includes losing a repeat that was meant, at the person's own `pace`.
+fn Practice.add_margin(self, settings: Settings, knob: Knob, pace: Repeat?) -> Settings {
   claim changes_only_thresholds(settings, result)
   claim result.bounce == settings.bounce or knob is :bounce and @is_within_pace(result.bounce)
 
@@ -214,9 +220,34 @@ fn Practice.add_margin(self, settings: Settings, knob: Knob) -> Settings {
     if 0s <= clear < room and @errors(knob.set_in(settings, point)) > errors { room = clear }
   }
 
+  if knob is :slow and pace is not none {
+    room = @room_for_repeats(Settings { ..settings, repeat: pace }, room)
+  }
+
   raised = low + (room / 2).round_down(1ms)
   knob.set_in(settings, if knob is :bounce { min(raised, @longest_bounce()) } else { raised })
 }
+
+// How far the slow-key time can rise, up to `room`, before it adds an error by losing a repeat.
+// Each step is compared with the one before, or stopping a stray repeat would hide that error.
+fn Practice.room_for_repeats(self, settings: Settings, room: Duration) -> Duration {
+  start = @events_with(settings)
+  var errors = edit_distance(@layout.characters(start), @target), repeats = count_repeats(start)
+  for point in @turning_points(settings, :slow) {
+    clear = point - 1ms - settings.slow
+    if not (0s <= clear < room) { continue }
+    events = @events_with(Settings { ..settings, slow: point })
+    typed = @layout.characters(events)
+    no_more_errors = distance_up_to(typed, @target, errors)
+    if no_more_errors is none and count_repeats(events) < repeats { return clear }
+    errors = no_more_errors else edit_distance(typed, @target)
+    repeats = count_repeats(events)
+  }
+
+  room
+}
+
+fn count_repeats(events: [KeyEvent]) -> Size { events.count(event => event.action is :repeat) }
 
 // The values that the search tries. A delay is only tried where it stops all of a key's repeats,
 // since one long hold would otherwise cost a replay for each of them.
@@ -231,7 +262,7 @@ fn Practice.trial_values(self, settings: Settings, knob: Knob) -> List<Duration>
 // The whole milliseconds, in order, at which raising a threshold can change what's typed.
 fn Practice.turning_points(self, settings: Settings, knob: Knob) -> List<Duration> {
   just_past(match knob {
-    :slow => @presses.map(press => press.hold) + @modifier_overlaps()
+    :slow => @presses.map(press => press.hold) + @modifier_overlaps() + @longest_waits(settings)
     :bounce => @presses.filter_map(press => press.gap)
     :repeat_delay => @last_chances(settings)
   })
@@ -261,11 +292,25 @@ fn Practice.modifier_overlaps(self) -> List<Duration> {
   overlaps
 }
 
+// For each repeat that could be typed, the longest slow-key time that would leave time for it,
+// before its key or a modifier comes up. The next press can end it too, but that waits just as
+// long.
+fn Practice.longest_waits(self, settings: Settings) -> List<Duration> {
+  pace = settings.repeat else return []
+  holds = @presses.filter(press => press.key is :code(_)).map(press => press.hold)
+  longest_delays(holds + @modifier_overlaps(), pace).map(delay => delay - pace.delay)
+}
+
 // For each repeat that these settings type, the longest delay that would still type it.
 fn Practice.last_chances(self, settings: Settings) -> List<Duration> {
   pace = settings.repeat else panic("the delay is only tuned if keys repeat")
+  longest_delays(@repeat_spans(settings), pace)
+}
+
+// For each repeat that fits in one of these spans, the longest delay with which it still would.
+fn longest_delays(spans: [Duration], pace: Repeat) -> List<Duration> {
   var delays = List<Duration>()
-  for span in @repeat_spans(settings) {
+  for span in spans {
     var delay = span
     while delay >= pace.delay {
       delays.push(delay)

@@ -7,7 +7,7 @@ import ./gap_rule { is_within_usual_gap }
 import ./gaps { gap_limit }
 import ./keys { KeyEvent, KeyId, RawEvent, Time }
 import ./layout { Layout }
-import ./settings { Settings, Threshold }
+import ./settings { Repeat, Settings, Threshold }
 
 pub type Practice {
   target: List<Char>,
@@ -17,7 +17,7 @@ pub type Practice {
 }
 
 // One contact with a key. `gap` is the time since the same key last came up, if it has.
-data Press { hold: Duration, gap: Duration? }
+data Press { key: KeyId, hold: Duration, gap: Duration? }
 
 // Why a session can't be used. `index` is a position in its list of events.
 pub type PracticeError =
@@ -67,7 +67,7 @@ fn find_presses(events: [RawEvent], max_hold: Duration) -> List<Press> fails Pra
     } else if down.swap_remove(event.key) is some(first) {
       start = events[first].at
       gap = released.put(event.key, event.at).map(previous => start - previous)
-      presses.push(Press { hold: event.at - start, gap })
+      presses.push(Press { key: event.key, hold: event.at - start, gap })
     }
   }
 
@@ -75,7 +75,7 @@ fn find_presses(events: [RawEvent], max_hold: Duration) -> List<Press> fails Pra
   for key, first in down {
     start = events[first].at
     gap = released.get(key).map(previous => start - previous)
-    presses.push(Press { hold: events[events.size - 1].at - start, gap })
+    presses.push(Press { key, hold: events[events.size - 1].at - start, gap })
   }
 
   presses

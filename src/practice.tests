@@ -91,11 +91,32 @@ test "a margin goes no more than halfway to where errors would rise" (seed: u64)
     if rng.chance(0.5) { practice.target = practice.type_with(settings) + ['z'] }
     errors = practice.errors(settings)
     low = knob.value_in(settings)
-    margin = knob.value_in(practice.add_margin(settings, knob)) - low
+    margin = knob.value_in(practice.add_margin(settings, knob, settings.repeat)) - low
     for value in practice.values_above(low).filter(it => it <= low + margin * 2) {
       expect practice.errors(knob.set_in(settings, value)) <= errors
     }
   }
+}
+
+test "the slow-key margin is cut short just where a lost repeat would add an error" (seed: u64) {
+  var rng = random.new(seed), practice = any_session(edit rng)
+  low = rng.between(1, 3) * 1ms
+  plain = Settings { ..any_settings(edit rng, :slow), slow: low }
+  repeating = Settings { ..plain, repeat: any_pace(edit rng) }
+
+  // The target has some of the repeats, so others are strays.
+  practice.target = practice.type_with(repeating).filter(_ => rng.chance(0.8)) + ['z']
+  var expected = practice.add_margin(plain, :slow, none).slow
+  for slow in practice.values_above(low) {
+    above = Settings { ..repeating, slow }
+    below = Settings { ..repeating, slow: slow - 1ms }
+    if count_repeats(practice.events_with(above)) < count_repeats(practice.events_with(below))
+        and practice.errors(above) > practice.errors(below) {
+      expected = min(expected, ((low + below.slow) / 2).round_down(1ms))
+    }
+  }
+
+  expect practice.add_margin(plain, :slow, repeating.repeat).slow == expected
 }
 
 test "from no filtering, the advice does as well as any slow-key or bounce time" (seed: u64) {
