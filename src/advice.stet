@@ -135,8 +135,15 @@ fn Practice.take_turns(self, start: Settings, first: Knob, second: Knob) -> Sett
   claim result.sticky == start.sticky
   claim if @is_within_pace(start.bounce) { @is_within_pace(result.bounce) }
 
-  var settings = start
-  for knob in [first, second, first, second] { settings = @lowest_best(settings, knob, 0s) }
+  var settings = @lowest_best(start, first, 0s)
+  for knob in [second, first, second] {
+    tuned = @lowest_best(settings, knob, 0s)
+
+    // Each is now at its best for the other, so more turns would change nothing.
+    if tuned == settings { break }
+    settings = tuned
+  }
+
   settings
 }
 
