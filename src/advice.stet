@@ -152,8 +152,22 @@ fn Practice.tune_delay(self, settings: Settings) -> Settings {
   claim changes_only_thresholds(settings, result) and result.bounce == settings.bounce
 
   pace = settings.repeat else return settings
-  best = @lowest_best(settings, :repeat_delay, pace.delay)
+  best = @lowest_best(settings, :repeat_delay, @least_useful_delay(settings, pace.delay))
   if best == settings { settings } else { @add_margin(best, :repeat_delay, pace) }
+}
+
+// Where the search for a delay can start. A shorter one types so much that it's bound to make more
+// errors than stopping every repeat would.
+fn Practice.least_useful_delay(self, settings: Settings, delay: Threshold) -> Threshold {
+  claim result >= delay
+
+  most = @target.size + @errors(Settings { ..settings, repeat: none })
+  values = @trial_values(settings, :repeat_delay).filter(point => point > delay)
+  useless = values.partition_point(value => {
+    @type_with(Knob.repeat_delay.set_in(settings, value)).size > most
+  })
+
+  values[..useless].last() else delay
 }
 
 // A margin, or a change to a later threshold, can do the work that an earlier change was made for.

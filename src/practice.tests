@@ -81,6 +81,15 @@ test "a higher threshold never adds a stroke, so the search may stop early" (see
   }
 }
 
+test "skipping the delays that type too much doesn't change which is best" (seed: u64) {
+  var rng = random.new(seed)
+  practice = any_session(edit rng)
+  settings = any_settings(edit rng, :repeat_delay)
+  delay = Knob.repeat_delay.value_in(settings)
+  expect practice.lowest_best(settings, :repeat_delay, practice.least_useful_delay(settings, delay))
+    == practice.lowest_best(settings, :repeat_delay, delay)
+}
+
 test "a margin goes no more than halfway to where errors would rise" (seed: u64) {
   var rng = random.new(seed)
   var practice = any_session(edit rng)
