@@ -259,8 +259,12 @@ fn Practice.room_for_repeats(self, settings: Settings, room: Duration) -> Durati
     if not (0s <= clear < room) { continue }
     events = @events_with(Settings { ..settings, slow: point })
     typed = @layout.characters(events)
-    no_more_errors = distance_up_to(typed, @target, errors)
-    if no_more_errors is none and count_repeats(events) < repeats { return clear }
+    lost = repeats - count_repeats(events)
+
+    // Usually all that were lost were strays, and a lower limit is quicker to check.
+    no_more_errors = distance_up_to(typed, @target, errors - max(lost, 0))
+      else distance_up_to(typed, @target, errors)
+    if no_more_errors is none and lost > 0 { return clear }
     errors = no_more_errors else edit_distance(typed, @target)
     repeats = count_repeats(events)
   }
