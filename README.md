@@ -54,6 +54,13 @@ Each returns an Output, and you should deliver all of it:
 - Its `cues` are `:waiting`, `:accepted`, `:too_brief`, `:bounced`, `:latched`, `:locked` and
   `:unlatched`. For an indicator, there are also `is_latched`, `is_locked` and `is_down`.
 
+**Never pass a time that's far in the future.** The filter's clock doesn't go back, and an earlier
+time counts as the latest one so far. So one bad time stalls it: slow keys accept nothing, no key
+repeats, and with a bounce time, each key works once at most. To recover, call `release_all` on the
+stalled filter and deliver its output, which leaves no key down, though it has the bad time. Only
+then replace the filter with `Filter.new(filter.settings)`. The person has to set their latches and
+locks again.
+
 ## Recommending timings
 
     import access/keyfilter { Layout, Practice, RawEvent, Settings }
@@ -146,6 +153,7 @@ These are compared with a plain model, on random typing:
 
 These have tests of their own:
 - That events and cues are in order of time, even if the caller stalls or is out of order.
+- That a new filter recovers from a stalled clock.
 - Layouts, and which sessions `Practice.new` refuses.
 - The count of errors, which is compared with the textbook edit distance.
 - That the search finds anything. The proofs would let it always keep the current settings. On small

@@ -34,3 +34,17 @@ test "release_all lets go of every key, and their real releases are then ignored
   expect not filter.is_down(key("a"))
   expect events(play(edit filter, "30-a 40-left_alt")) == ""
 }
+
+test "a time far in the future stalls the clock, and a new filter recovers with no key down" {
+  var filter = Filter.new(Settings { sticky: :latch_or_lock, slow: 50ms })
+  _ = play(edit filter, "0+left_alt 100-left_alt 200+left_alt 300-left_alt 400+a")
+  _ = filter.advance(1000h)
+  expect events(play(edit filter, "600+b 900-b")) == ""
+
+  // A is still held and Alt is locked. Letting go of them doesn't start the clock again.
+  expect events(filter.release_all(1s)) == "3600000000-a 3600000000-left_alt"
+  expect events(play(edit filter, "1100+b 1400-b")) == ""
+
+  filter = Filter.new(filter.settings)
+  expect events(play(edit filter, "1500-a 1600+b 1900-b")) == "1650+b 1900-b"
+}
