@@ -1,15 +1,15 @@
 # Notes
 
 ## Open questions about the spec
-- **Does a mistake that was corrected count as an error in practice?** Here it does: Backspace is
-  ignored. Otherwise a setting that stopped the mistake would look worse, since the recorded
-  Backspace would then erase a good letter.
-- **Are a key's repeats part of the "one accepted key" that a latch applies to?** Here they are, so
-  holding Z after latching Control repeats Control+Z, and never types "zzz".
-- **Which thresholds may be recommended?** Here the slow-key time, the bounce time and the repeat
-  delay. Sticky modifiers and the pace of repeats are matters of taste, and are left alone.
-- **Should a bounce time that's longer than the time per character be lowered?** Here the person's
-  own is left alone unless lowering it mends errors. Only one that's newly chosen has that limit.
+Both examples have the target "azzz", and repeats after 500 ms and every 100 ms.
+- **Should the search for a slow-key time count meant repeats, as its margin does?** Here it runs
+  with repeats off, so a brush just beside a run looks like a wrong letter of that run. A 0–200,
+  S 500–560 and Z 1000–1675 get no advice, though 68 ms would mend them. Searching with repeats on
+  as well would be slower.
+- **Should the slow-key margin leave room for a longer repeat delay?** Here it's judged at the
+  current delay. That matters if a key repeats by mistake until the next one is pressed. S 0–60,
+  A 495–1100 and Z 1000–1675 are advised settings that type "aazz", though 61 ms with a delay of
+  506 ms would type "azzz". Tuning the two together would be slower.
 
 ## Rules that must always hold
 1. A modifier that I latch applies to exactly one accepted key.
@@ -18,8 +18,8 @@
 4. A press counts if I hold it long enough and it isn't a bounce, and otherwise it doesn't.
 5. A key repeats only while I hold it, and never faster than the pace that I chose.
 6. Recommended thresholds never make more errors on my practice session than my current ones.
-7. A bounce time that's newly chosen for me is never more than three quarters of my usual gap between
-   keys.
+7. A bounce time that's newly chosen for me is never more than three quarters of my usual gap
+   between keys.
 
 ## Other rules
 - An event that's stamped before the latest time that the filter was told counts as happening then.
@@ -28,6 +28,8 @@
 - A bounce starts the bounce time again when it comes up. A brush doesn't start it.
 - A modifier latches when its press is accepted. Left and right modifiers latch separately.
 - A latch that has been used stays down until its key comes up or another key is accepted.
+- A key's repeats keep the latch that its press used, so holding Z after latching Control repeats
+  Control+Z, and never types "zzz".
 - A repeat stops when another key is accepted or the modifiers change, and doesn't resume.
 - If the caller is late, it gets at most one repeat, and the ones that it missed are skipped.
 - When the settings change, held keys stay down, waiting presses are judged by the new slow-key

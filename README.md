@@ -93,7 +93,7 @@ corrected still counts.
 - A slow-key time makes repeats start later. Its margin goes no more than halfway to where it would
   add an error by costing a repeat that was meant, such as the last of "zzz". The repeat delay is
   never shortened, so if the slow-key time costs such a repeat even without its margin, there may be
-  no advice.
+  no advice. Nor may there be if the only brushes are just beside such a run.
 - A Layout says what each code types. `Layout.us()` goes by PC scan codes, and you can build others,
   with AltGr and Caps Lock. Dead keys aren't modeled.
 - `Practice.new` fails if the target is empty, if events are out of order, or if an ordinary key is
