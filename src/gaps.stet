@@ -22,12 +22,7 @@ fn median(gaps: [Duration]) -> Duration? {
   claim if result is some(middle) { 2 * gaps.count(gap => gap >= middle) >= gaps.size }
 
   sorted = gaps.sorted()
-  half = sorted.size / 2
-  middle = try sorted.get(half)
-  prove sorted[half..].count(gap => gap >= middle) == sorted.size - half
-  prove sorted == sorted[..half] + sorted[half..]
-  proof count_join(sorted[..half], sorted[half..], gap => gap >= middle)
-  middle
+  try sorted.get(sorted.size / 2)
 }
 
 fn find_gaps(events: [RawEvent]) -> List<Duration> {
