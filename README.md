@@ -99,7 +99,7 @@ corrected still counts.
 - `Practice.new` fails if the target is empty, if events are out of order, or if an ordinary key is
   held for longer than its `max_hold`, which is a minute by default.
 - The search isn't exhaustive. For a very unsteady typist, it takes about 0.2 s on 450 characters,
-  and 7 s on 4,500.
+  and 3 s on 4,500.
 
 ## What's proved
 The rules are written out in src/press_rule.stet, src/latch_rule.stet, src/repeat_rule.stet and
