@@ -1,15 +1,7 @@
 # Notes
 
 ## Open questions about the spec
-Both examples have the target "azzz", and repeats after 500 ms and every 100 ms.
-- **Should the search for a slow-key time count meant repeats, as its margin does?** Here it runs
-  with repeats off, so a brush just beside a run looks like a wrong letter of that run. A 0–200,
-  S 500–560 and Z 1000–1675 get no advice, though 68 ms would mend them. Searching with repeats on
-  as well would be slower.
-- **Should the slow-key margin leave room for a longer repeat delay?** Here it's judged at the
-  current delay. That matters if a key repeats by mistake until the next one is pressed. S 0–60,
-  A 495–1100 and Z 1000–1675 are advised settings that type "aazz", though 61 ms with a delay of
-  506 ms would type "azzz". Tuning the two together would be slower.
+None.
 
 ## Rules that must always hold
 1. A modifier that I latch applies to exactly one accepted key.
@@ -20,30 +12,52 @@ Both examples have the target "azzz", and repeats after 500 ms and every 100 ms.
 6. Recommended thresholds never make more errors on my practice session than my current ones.
 7. A bounce time that's newly chosen for me is never more than three quarters of my usual gap
    between keys.
+8. One key's own timings never change whether or when a press of another key is accepted.
+9. Advice keeps every own timing that I have.
+
+Rules 1 to 7 hold however own timings are set or changed, with the timings that apply to each key.
 
 ## Other rules
 - An event that's stamped before the latest time that the filter was told counts as happening then.
 - A down for a key that's already down, or an up for one that isn't, is ignored.
-- Each key has its own slow-key wait and bounce time, so brushing one doesn't disturb another.
+- Each key is timed separately, so brushing one doesn't disturb another.
+- A key may have its own slow-key time, bounce time and repeat, each separately, and follows the
+  general setting for the rest. An own time of zero, or an own repeat that's off, turns that filter
+  off for the key. Own timings apply even where the general filter is off. Modifiers never repeat.
+- A later press can overtake an earlier one, and a latch goes to the ordinary key that's accepted
+  first. Presses that are accepted at the same moment go in the order that they were pressed, even
+  if a change of settings finds one more overdue than another. But a press that's due under the old
+  settings at the very moment of a change is accepted before the change.
 - A bounce starts the bounce time again when it comes up. A brush doesn't start it.
 - A modifier latches when its press is accepted. Left and right modifiers latch separately.
 - A latch that has been used stays down until its key comes up or another key is accepted.
 - A key's repeats keep the latch that its press used, so holding Z after latching Control repeats
   Control+Z, and never types "zzz".
-- A repeat stops when another key is accepted or the modifiers change, and doesn't resume.
+- A repeat stops when another key is accepted, even one that never repeats, or when the modifiers
+  change, and doesn't resume.
 - If the caller is late, it gets at most one repeat, and the ones that it missed are skipped.
-- When the settings change, held keys stay down, waiting presses are judged by the new slow-key
-  time, and a new repeat setting starts the delay again. Latches and locks that the new settings
-  don't allow are let go. Turning repeats on doesn't make a key that's already held repeat.
-- In practice, a press that's still waiting when the recording stops is accepted, and a shortcut
-  such as Control+C types nothing. Caps Lock affects only a key whose shifted character is the usual
-  capital of its plain one, so not a Turkish i.
+- When the settings change, held keys stay down, and waiting presses are judged by their new
+  slow-key times. A repeating key starts its delay again only if the delay or interval that applies
+  to it changes. Latches and locks that the new settings don't allow are let go. Turning repeats on
+  doesn't make a key that's already held repeat.
+- In practice, the presses that are still waiting when the recording stops are accepted, in the
+  order that they were pressed, and a shortcut such as Control+C types nothing. Caps Lock affects
+  only a key whose shifted character is the usual capital of its plain one, so not a Turkish i.
 - A recommendation leaves alone a threshold whose change wouldn't help. One that it does change is
   the lowest whole millisecond that does best in its search, plus a margin of half as much again
   (at least 20 ms), but no more than halfway to where errors would rise.
-- The slow-key time and the bounce time, and their margins, are chosen with repeats off. The
-  slow-key margin is then also tried with the person's current repeat delay, where a repeat counts
-  as meant if the millisecond that loses it adds an error.
+- The slow-key time and the bounce time, and their margins, are chosen with all repeats off, own
+  ones included. The slow-key margin is then also tried with the person's current repeats, where a
+  repeat counts as meant if the millisecond that loses it adds an error.
+- The general thresholds are chosen first. Advice may then give an ordinary key an own slow-key time
+  or bounce time that it lacks, but never an own repeat. It never does worse than the general
+  thresholds alone, and if it adds nothing, they stand as they were chosen.
+- In the advised settings, taking away any one added time would add at least three errors, each key
+  that was given one has at least three presses accepted, an added bounce time is within both limits
+  on a new one, and putting back any one changed general threshold would add errors.
+- An added time is chosen as a general one is, and zero gets no margin. The repeat delay has been
+  chosen by then, so its margin is tried with the advised delay. If the best time for a key would
+  leave it fewer than three presses, the key doesn't get a second-best one.
 - A longer repeat delay is only tried where it stops all the repeats of some press.
 - A press that's still down when a practice recording stops counts as held until then.
 - The repeat delay is never recommended shorter, nor turned on or off.
