@@ -11,6 +11,7 @@ import ./src/settings
 
 pub type Filter = filter.Filter
 pub type Settings = settings.Settings
+pub type Timings = settings.Timings
 pub type Sticky = settings.Sticky
 pub type Repeat = settings.Repeat
 pub type Threshold = settings.Threshold

@@ -184,9 +184,9 @@ spec fn has_modifier_once(
   }
 }
 
-// A press is typed once, as soon as it has lasted for the slow-key time, unless it's a bounce. A
-// briefer one types nothing. It makes no difference what other keys do in the meantime, or whether
-// the caller wakes at the deadline.
+// A press is typed once, as soon as it has lasted for its key's slow-key time, unless it's a
+// bounce. A briefer one types nothing. It makes no difference what other keys do in the meantime,
+// or whether the caller wakes at the deadline.
 pub fn press_counts_if_meant(
   take start: Filter,
   code: u32,
@@ -205,22 +205,25 @@ pub fn press_counts_if_meant(
   claim result
 
   key: KeyId = :code(code)
-  settings = start.settings
+  spec settings = start.settings
+  spec slow = settings.slow_for(key)
   spec typed = start.typed_at(key)
   spec released = start.released_at(key)
-  spec is_bounce = released is some(at) and down - at < settings.bounce
-  spec is_brief = up - down < settings.slow
+  spec is_bounce = released is some(at) and down - at < settings.bounce_for(key)
+  spec is_brief = up - down < slow
 
   var filter = start
   _ = filter.feed(RawEvent.down(down, key))
   for call in meanwhile {
-    invariant filter.is_sound() and filter.settings == settings and down <= filter.time() <= up
+    invariant filter.is_sound()
+      and identical(filter.settings, settings)
+      and down <= filter.time() <= up
     invariant filter.is_pressed(key) and filter.released_at(key) == released
-    invariant filter.is_held(key) == (not is_bounce and filter.time() - down >= settings.slow)
+    invariant filter.is_held(key) == (not is_bounce and filter.time() - down >= slow)
     invariant filter.waiting_since(key)
       == if is_bounce or filter.is_held(key) { none } else { down }
     invariant filter.typed_at(key)
-      == if filter.is_held(key) { typed + [down + settings.slow] } else { typed }
+      == if filter.is_held(key) { typed + [down + slow] } else { typed }
 
     if call is :feed(event) { _ = filter.feed(event) }
     if call is :advance(now) { _ = filter.advance(now) }
@@ -228,8 +231,7 @@ pub fn press_counts_if_meant(
 
   _ = filter.feed(RawEvent.up(up, key))
   proof_only(
-    filter.typed_at(key)
-        == (if is_bounce or is_brief { typed } else { typed + [down + settings.slow] })
+    filter.typed_at(key) == (if is_bounce or is_brief { typed } else { typed + [down + slow] })
       and filter.released_at(key) == if is_brief and not is_bounce { released } else { up }
   )
 }

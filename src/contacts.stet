@@ -1,6 +1,6 @@
 // Tracks the keys that are physically down, and decides which of those presses were meant.
 import ./keys { KeyId, Time, deadline }
-import ./settings { Threshold }
+import ./settings { Settings, Threshold }
 
 pub type Contact = waiting(since: Time) | accepted | bounced
 
@@ -74,25 +74,35 @@ pub fn Contacts.lift(edit self, key: KeyId, now: Time) -> Contact? {
   contact
 }
 
-// The press that has waited longest. All wait for the same time, so it's the first to be due.
-pub fn Contacts.next_candidate(self, slow: Threshold) -> Candidate? {
+// The waiting press to accept next. One that's overdue is due now, and of several that are due at
+// the same time, it's the one that was pressed first.
+pub fn Contacts.next_candidate(self, settings: Settings, now: Time) -> Candidate? {
   claim if result is some(candidate) {
-    @contact(candidate.key) is some(:waiting(since)) and candidate.due == deadline(since, slow)
+    @contact(candidate.key) is some(:waiting(since))
+      and deadline(since, settings.slow_for(candidate.key)) is some(due)
+      and candidate.due == max(due, now)
   }
 
-  claim every now: Time, key: KeyId {
+  claim every key: KeyId {
     if @is_in_order(now)
         and @contact(key) is some(:waiting(since))
-        and deadline(since, slow) is some(due) {
-      result is some(candidate) and candidate.due <= due
+        and deadline(since, settings.slow_for(key)) is some(due) {
+      result is some(candidate) and candidate.due <= max(due, now)
     }
   }
 
+  var next: Candidate? = none
   for key, contact in @down {
-    if contact is :waiting(since) { return Candidate { key, due: try deadline(since, slow) } }
+    :waiting(since) = contact else continue
+    due = max(deadline(since, settings.slow_for(key)) else continue, now)
+
+    // If all keys wait for the same time, no later press can overtake this one.
+    if settings.own.is_empty() { return Candidate { key, due } }
+    if next is some(earlier) and earlier.due <= due { continue }
+    next = Candidate { key, due }
   }
 
-  none
+  next
 }
 
 pub fn Contacts.accept(edit self, key: KeyId) {

@@ -101,14 +101,14 @@ pub fn Filter.next_deadline(self) -> Time? {
   claim every key: KeyId {
     if @is_sound()
         and @waiting_since(key) is some(since)
-        and deadline(since, @settings.slow) is some(due) {
+        and deadline(since, @settings.slow_for(key)) is some(due) {
       result is some(wake) and wake <= due
     }
   }
 
   claim if @repeating is some(repeating) { result is some(wake) and wake <= repeating.due }
 
-  candidate = @contacts.next_candidate(@settings.slow) else return @repeating?.due
+  candidate = @contacts.next_candidate(@settings, @now) else return @repeating?.due
   if @repeating is some(repeating) { min(candidate.due, repeating.due) } else { candidate.due }
 }
 
@@ -120,7 +120,7 @@ pub fn Filter.advance(edit self, now: Time) -> Output {
 
   claim every key: KeyId {
     if (old self).is_sound() {
-      @key_history(key) == (old self).key_history(key).after_wait(now, @settings.slow)
+      @key_history(key) == (old self).key_history(key).after_wait(now, @settings)
     }
   }
 
@@ -170,8 +170,8 @@ pub fn Filter.replay(edit self, events: [RawEvent]) -> Output {
       invariant every key: KeyId { @is_pressed(key) == before.is_pressed(key) }
       invariant every key: KeyId {
         if (old self).is_sound() {
-          @key_history(key).after_wait(event.at, @settings.slow)
-            == before.key_history(key).after_wait(event.at, @settings.slow)
+          @key_history(key).after_wait(event.at, @settings)
+            == before.key_history(key).after_wait(event.at, @settings)
         }
       }
 
@@ -204,9 +204,7 @@ pub fn Filter.change_settings(edit self, now: Time, settings: Settings) -> Outpu
   claim every key: KeyId {
     if (old self).is_sound() {
       @key_history(key)
-        == (old self).key_history(key)
-          .after_wait(now, old @settings.slow)
-          .after_wait(now, settings.slow)
+        == (old self).key_history(key).after_wait(now, old @settings).after_wait(now, settings)
     }
   }
 
@@ -327,12 +325,12 @@ fn Filter.catch_up(edit self, time: Time) {
 
   claim every key: KeyId {
     if (old self).is_in_step() {
-      @key_history(key) == (old self).key_history(key).after_wait(time, @settings.slow)
+      @key_history(key) == (old self).key_history(key).after_wait(time, @settings)
     }
   }
 
   end = max(@now, time)
-  while @contacts.next_candidate(@settings.slow) is some(candidate) and candidate.due <= end {
+  while @contacts.next_candidate(@settings, @now) is some(candidate) and candidate.due <= end {
     invariant if (old self).is_in_step() { @is_in_step() }
     invariant every key: KeyId { @is_pressed(key) == (old self).is_pressed(key) }
     invariant if (old self).is_in_step() { follows(old self, self, @verdicts_since(old self)) }
@@ -350,12 +348,12 @@ fn Filter.catch_up(edit self, time: Time) {
 
     invariant every key: KeyId {
       if (old self).is_in_step() {
-        @key_history(key).after_wait(end, @settings.slow)
-          == (old self).key_history(key).after_wait(end, @settings.slow)
+        @key_history(key).after_wait(end, @settings)
+          == (old self).key_history(key).after_wait(end, @settings)
       }
     }
 
-    @now = max(@now, candidate.due)
+    @now = candidate.due
     @accept(candidate.key)
   }
 
@@ -395,9 +393,9 @@ fn Filter.touch(edit self, key: KeyId) {
     }
   }
 
-  contact = @contacts.touch(key, @now, @settings.bounce) else return
+  contact = @contacts.touch(key, @now, @settings.bounce_for(key)) else return
   if contact is :bounced { return @outbox.cue(@now, key, :bounced) }
-  if @settings.slow == 0s { @accept(key) } else { @outbox.cue(@now, key, :waiting) }
+  if @settings.slow_for(key) == 0s { @accept(key) } else { @outbox.cue(@now, key, :waiting) }
 }
 
 fn Filter.accept(edit self, key: KeyId) {

@@ -18,9 +18,9 @@ pub spec fn Filter.waiting_since(self, key: KeyId) -> Time? {
   if @contacts.contact(key) is some(:waiting(since)) { since } else { none }
 }
 
-// Whether the key is waiting, and has lasted for the present slow-key time by then.
+// Whether the key is waiting, and has lasted for its present slow-key time by then.
 spec fn Filter.is_due(self, key: KeyId, time: Time) -> Bool {
-  @waiting_since(key) is some(since) and max(@now, time) - since >= @settings.slow
+  @waiting_since(key) is some(since) and max(@now, time) - since >= @settings.slow_for(key)
 }
 
 // When the key's bounce time last began.

@@ -97,10 +97,10 @@ fn Practice.events_with(self, settings: Settings) -> List<KeyEvent> {
   var filter = Filter.new(settings)
   var output = filter.replay(@events)
 
-  // A recording may stop before its last key comes up. That says nothing against slow keys, so a
-  // press that's still waiting is accepted.
+  // A recording may stop before its last key comes up. That says nothing against slow keys, so the
+  // presses that are still waiting are accepted, by turning every timing off.
   if @events.last() is some(last) {
-    output.append(filter.change_settings(last.at, Settings { ..settings, slow: 0s }))
+    output.append(filter.change_settings(last.at, Settings { sticky: settings.sticky }))
   }
 
   output.events

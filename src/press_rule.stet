@@ -2,7 +2,7 @@
 // filter is proved to follow this. None of it is compiled.
 import ./contacts { Contact }
 import ./keys { Cue, CueKind, KeyId, RawEvent, Time }
-import ./settings { Settings, Threshold }
+import ./settings { Settings }
 
 pub spec data KeyHistory {
   key: KeyId,
@@ -13,8 +13,9 @@ pub spec data KeyHistory {
   typed: List<Time>,    // When it was sent as going down, if it's an ordinary key.
 }
 
-// A press is accepted as soon as it has lasted for the slow-key time.
-pub spec fn KeyHistory.after_wait(self, time: Time, slow: Threshold) -> KeyHistory {
+// A press is accepted as soon as it has lasted for its key's slow-key time.
+pub spec fn KeyHistory.after_wait(self, time: Time, settings: Settings) -> KeyHistory {
+  slow = settings.slow_for(@key)
   now = max(@now, time)
   if @contact is some(:waiting(since)) and now - since >= slow {
     KeyHistory { ..@accepted(max(@now, since + slow)), now }
@@ -24,7 +25,7 @@ pub spec fn KeyHistory.after_wait(self, time: Time, slow: Threshold) -> KeyHisto
 }
 
 pub spec fn KeyHistory.after_event(self, event: RawEvent, settings: Settings) -> KeyHistory {
-  waited = @after_wait(event.at, settings.slow)
+  waited = @after_wait(event.at, settings)
   if event.key != @key { return waited }
   if event.is_down { waited.after_down(settings) } else { waited.after_up() }
 }
@@ -36,9 +37,9 @@ pub spec fn KeyHistory.after_events(self, events: [RawEvent], settings: Settings
 
 pub spec fn KeyHistory.after_down(self, settings: Settings) -> KeyHistory {
   if @contact is not none { return self }
-  if @released is some(released) and @now - released < settings.bounce {
+  if @released is some(released) and @now - released < settings.bounce_for(@key) {
     KeyHistory { ..@told(@now, :bounced), contact: :bounced }
-  } else if settings.slow > 0s {
+  } else if settings.slow_for(@key) > 0s {
     KeyHistory { ..@told(@now, :waiting), contact: :waiting(@now) }
   } else {
     @accepted(@now)

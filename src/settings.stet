@@ -1,4 +1,5 @@
 // A person's settings. Each filter is off unless it's set.
+import ./keys { KeyId }
 
 // A length of time that a press is measured against. Zero turns its filter off.
 pub type Threshold = Duration where it >= 0s
@@ -14,6 +15,9 @@ pub type Sticky =
   | latch          // One press latches it for the next key, and a second cancels that.
   | latch_or_lock  // One press latches it, a second locks it, and a third lets it go.
 
+// A key's own timings. What it doesn't have follows the general setting.
+pub data Timings { slow: Threshold? = none, bounce: Threshold? = none }
+
 pub data Settings {
   sticky: Sticky = :off,
 
@@ -25,4 +29,13 @@ pub data Settings {
 
   // Without this, no key repeats.
   repeat: Repeat? = none,
+
+  // The keys that have timings of their own. These apply even where the general filter is off.
+  own: Map<KeyId, Timings> = Map(),
 }
+
+// The slow-key time that applies to a key.
+pub fn Settings.slow_for(self, key: KeyId) -> Threshold { @own.get(key)?.slow else @slow }
+
+// The bounce time that applies to a key.
+pub fn Settings.bounce_for(self, key: KeyId) -> Threshold { @own.get(key)?.bounce else @bounce }

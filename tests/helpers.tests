@@ -1,10 +1,15 @@
 // A short notation for key events. "10+a 90-a" presses A at 10 ms and releases it at 90 ms. In
 // the output, "60*a" is a repeat.
-import keyfilter { Filter, KeyId, Keycap, Layout, Modifier, Output, Practice, RawEvent }
+import keyfilter { Filter, KeyId, Keycap, Layout, Modifier, Output, Practice, RawEvent, Timings }
 
 // A modifier goes by its name, and any other key by one character, whose number is its code.
 pub fn key(name: Str) -> KeyId {
   if Modifier.from_name(name) is some(modifier) { :modifier(modifier) } else { :code(name[0]) }
+}
+
+// Own timings, by the names of their keys.
+pub fn own(timings: [(Str, Timings)]) -> Map<KeyId, Timings> {
+  Map.of(timings, ((name, its)) => (key(name), its))
 }
 
 fn name_of(id: KeyId) -> Text {

@@ -1,5 +1,7 @@
 // Compares the filter with a plain model, which counts each millisecond instead of waiting.
-import keyfilter { CueKind, Filter, KeyId, Modifier, Output, RawEvent, Repeat, Settings, Sticky }
+import keyfilter {
+  CueKind, Filter, KeyId, Modifier, Output, RawEvent, Repeat, Settings, Sticky, Timings,
+}
 import random
 
 // With so few keys and such short times, presses often overlap and tie with thresholds.
@@ -9,11 +11,21 @@ type Step = down(KeyId) | up(KeyId) | wait(ms: Int) | change(Settings) | release
 
 fn any_settings(edit rng: random.Rng) -> Settings {
   pace = Repeat { delay: rng.between(1, 6) * 1ms, interval: rng.between(1, 3) * 1ms }
+  var own = Map<KeyId, Timings>()
+  for _ in 0..max(rng.between(-2, 4), 0) { own[keys[rng.below(keys.size)]] = any_timings(edit rng) }
   Settings {
     sticky: Sticky.all[rng.below(3)],
     slow: rng.below(4) * 1ms,
     bounce: rng.below(5) * 1ms,
     repeat: if rng.below(4) > 0 { pace } else { none },
+    own,
+  }
+}
+
+fn any_timings(edit rng: random.Rng) -> Timings {
+  Timings {
+    slow: if rng.chance(0.6) { rng.below(7) * 1ms } else { none },
+    bounce: if rng.chance(0.5) { rng.below(7) * 1ms } else { none },
   }
 }
 
@@ -56,6 +68,15 @@ fn strokes_of(output: Output) -> List<Stroke> {
   })
 }
 
+fn Model.slow(self, key: KeyId) -> Duration {
+  if @settings.own.get(key) is some(own) and own.slow is some(slow) { slow } else { @settings.slow }
+}
+
+fn Model.bounce(self, key: KeyId) -> Duration {
+  if @settings.own.get(key) is some(own) and own.bounce is some(bounce) { return bounce }
+  @settings.bounce
+}
+
 fn Model.modifiers(self) -> List<Modifier> {
   Modifier.all.filter(
     it => @held.has(:modifier(it)) or @latched.has(it) or @locked.has(it) or @given.has(it)
@@ -67,7 +88,7 @@ fn Model.is_down(self, key: KeyId) -> Bool {
 }
 
 fn Model.next_deadline(self) -> Duration? {
-  var times = @waiting.map(press => press.1 + @settings.slow)
+  var times = @waiting.map(press => press.1 + @slow(press.0))
   if @repeat is some(stroke) { times.push(stroke.at) }
   times.min()
 }
@@ -109,8 +130,8 @@ fn Model.release(edit self, key: KeyId) {
 
 fn Model.settle(edit self) {
   if @repeat is some(stroke) and stroke.modifiers != @modifiers() { @repeat = none }
-  while not @waiting.is_empty() and @now - @waiting[0].1 >= @settings.slow {
-    (key, _) = @waiting.remove(0)
+  while @waiting.find_where(press => @now - press.1 >= @slow(press.0)) is some(index) {
+    (key, _) = @waiting.remove(index)
     @accept(key)
   }
 
@@ -124,7 +145,7 @@ fn Model.perform(edit self, step: Step) {
   match step {
     :down(key) => {
       if @held.has(key) or @bounced.has(key) or @waiting.any(press => press.0 == key) { return }
-      if @released.get(key) is some(at) and @now < at + @settings.bounce {
+      if @released.get(key) is some(at) and @now < at + @bounce(key) {
         @bounced.add(key)
       } else {
         @waiting.push((key, @now))

@@ -1,0 +1,79 @@
+// Keys with timings of their own. Here _ is Space, and < is Backspace.
+import keyfilter { Filter, Settings, Timings }
+import ./helpers { cues, events, own, play, session }
+
+test "a key has its own slow-key time or bounce time, and follows the general one otherwise" {
+  var filter = Filter.new(Settings {
+    slow: 100ms,
+    bounce: 200ms,
+    own: own([("_", Timings { slow: 300ms }), ("<", Timings { bounce: 0s })]),
+  })
+
+  spaces = play(edit filter, "0+_ 250-_ 300+_ 700-_ 800+_ 1200-_")
+  expect events(spaces) == "600+_ 700-_"
+  expect cues(spaces)
+    == "0 _ waiting, 250 _ too_brief, 300 _ waiting, 600 _ accepted, 800 _ bounced"
+  expect events(play(edit filter, "1300+< 1450-< 1460+< 1600-<")) == "1400+< 1450-< 1560+< 1600-<"
+}
+
+test "own times apply where the general filter is off" {
+  var filter = Filter.new(Settings { own: own([("a", Timings { slow: 50ms, bounce: 50ms })]) })
+  expect events(play(edit filter, "0+a 10-a 20+a 80-a 90+a 200-a 300+b 310-b 320+b"))
+    == "70+a 80-a 300+b 310-b 320+b"
+}
+
+test "a key whose own slow-key time is zero doesn't wait" {
+  var filter = Filter.new(Settings { slow: 100ms, own: own([("a", Timings { slow: 0s })]) })
+  expect cues(play(edit filter, "0+b 10+a")) == "0 b waiting, 10 a accepted"
+}
+
+test "left and right modifiers have separate timings" {
+  var filter =
+    Filter.new(Settings { sticky: :latch, own: own([("left_shift", Timings { slow: 100ms })]) })
+  _ = play(edit filter, "0+left_shift 50-left_shift 100+right_shift 150-right_shift")
+  expect not filter.is_latched(:left_shift) and filter.is_latched(:right_shift)
+}
+
+test "a latch goes to the key that's accepted first, and in a tie to the one pressed first" {
+  settings = Settings { sticky: :latch, slow: 100ms, own: own([("a", Timings { slow: 300ms })]) }
+  overtaken = "0+left_shift 150-left_shift 200+a 250+b 450-b 600-a"
+  var filter = Filter.new(settings)
+  expect events(play(edit filter, overtaken))
+    == "100+left_shift 350+b 450-b 450-left_shift 500+a 600-a"
+  expect session("ab", overtaken).score(settings).typed == "Ba"
+
+  tied = "0+left_shift 150-left_shift 200+a 400+b 550-b 600-a"
+  filter = Filter.new(settings)
+  expect events(play(edit filter, tied)) == "100+left_shift 500+a 500-left_shift 500+b 550-b 600-a"
+  expect session("ab", tied).score(settings).typed == "Ab"
+}
+
+const long_waits = Settings {
+  own: own([("b", Timings { slow: 1000ms }), ("a", Timings { slow: 500ms })]),
+}
+
+test "the presses that a change accepts go in the order that they were pressed" {
+  var filter = Filter.new(long_waits)
+  _ = play(edit filter, "0+b 100+a")
+  expect filter.next_deadline() == 600ms
+
+  // A has been due for longer.
+  shorter = Settings { slow: 250ms, own: own([("a", Timings { slow: 50ms })]) }
+  expect events(filter.change_settings(300ms, shorter)) == "300+b 300+a"
+}
+
+test "so do the presses that are still waiting when a recording stops" {
+  expect session("ba", "0+b 100+a").score(long_waits).typed == "ba"
+}
+
+test "a late caller gets presses in the order that they were due" {
+  var filter = Filter.new(long_waits)
+  _ = play(edit filter, "0+b 100+a")
+  expect events(filter.advance(5s)) == "600+a 1000+b"
+}
+
+test "a key whose wait never ends doesn't hold up the others" {
+  forever_slow = Timings { slow: Duration.from_ms(Int.max_value()) }
+  var filter = Filter.new(Settings { slow: 100ms, own: own([("a", forever_slow)]) })
+  expect events(play(edit filter, "10+a 20+b 500-b 600-a")) == "120+b 500-b"
+}
