@@ -14,6 +14,7 @@ pub type Settings = settings.Settings
 pub type Timings = settings.Timings
 pub type Sticky = settings.Sticky
 pub type Repeat = settings.Repeat
+pub type OwnRepeat = settings.OwnRepeat
 pub type Threshold = settings.Threshold
 pub type Pause = settings.Pause
 

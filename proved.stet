@@ -6,8 +6,8 @@ import ./src/filter {
 import ./src/keys { KeyEvent, KeyId, Modifier, Output, RawEvent, Time }
 import ./src/latch_rule { accepts }
 import ./src/outbox { is_clean, leaves_down, strokes_in, verdicts_in }
-import ./src/repeat_rule { is_paced, stays_paced }
-import ./src/settings { Repeat, Settings }
+import ./src/repeat_rule { has_same_paces, is_paced, stays_paced }
+import ./src/settings { Settings }
 
 pub type Call =
   | feed(RawEvent)
@@ -21,11 +21,13 @@ fn perform(edit filter: Filter, call: Call) -> Output {
   claim returns_all(old filter, filter, result)
   claim if (old filter).is_sound() { filter.is_sound() and keeps_pace(old filter, filter) }
 
-  claim if call is :change_settings(_, settings) and settings.repeat != old filter.settings.repeat {
-    filter.settings.repeat == settings.repeat and filter.pace_set_at == filter.time()
-  } else {
-    filter.settings.repeat == old filter.settings.repeat
-      and filter.pace_set_at == old filter.pace_set_at
+  claim identical(
+    filter.settings,
+    if call is :change_settings(_, settings) { settings } else { old filter.settings },
+  )
+
+  claim if has_same_paces(old filter.settings, filter.settings) {
+    filter.pace_set_at == old filter.pace_set_at
   }
 
   claim every modifier: Modifier {
@@ -236,38 +238,38 @@ pub fn press_counts_if_meant(
   )
 }
 
-// For as long as the person keeps their pace, no repeat comes sooner than the delay after its
+// For as long as the person keeps their paces, no repeat comes sooner than the delay after its
 // press, or the interval after the repeat before it, however late the calls are and however they're
 // stamped.
 pub fn repeats_keep_their_pace(settings: Settings, calls: [Call]) -> ProofOnly<Bool> {
   proved require every call in calls {
-    if call is :change_settings(_, changed) { changed.repeat == settings.repeat }
+    if call is :change_settings(_, changed) { has_same_paces(changed, settings) }
   }
 
   claim result
 
   var filter = Filter.new(settings), received = List<KeyEvent>()
   for call in calls {
-    invariant filter.settings.repeat == settings.repeat and filter.pace_set_at == 0s
+    invariant has_same_paces(filter.settings, settings) and filter.pace_set_at == 0s
     invariant filter.strokes() == strokes_in(received)
 
     // Each call keeps the pace from where the one before it left off.
-    invariant filter.is_sound() and is_paced(filter.strokes(), 0, settings.repeat, 0s)
+    invariant filter.is_sound() and is_paced(filter.strokes(), 0, settings, 0s)
 
     spec earlier = filter.strokes()
     received += perform(edit filter, call).events
 
     // Without this step the search takes over a minute.
-    proof stays_paced(earlier, filter.strokes(), 0, settings.repeat, 0s)
+    proof stays_paced(earlier, filter.strokes(), 0, settings, 0s)
   }
 
-  proof_only(is_never_early(strokes_in(received), settings.repeat))
+  proof_only(is_never_early(strokes_in(received), settings))
 }
 
-spec fn is_never_early(strokes: [KeyEvent], pace: Repeat?) -> Bool {
+spec fn is_never_early(strokes: [KeyEvent], settings: Settings) -> Bool {
   every index, stroke in strokes {
     if stroke.action is :repeat {
-      pace is some(chosen)
+      settings.repeat_for(stroke.key) is some(chosen)
         and index > 0
         and stroke.key == strokes[index - 1].key
         and stroke.at - strokes[index - 1].at

@@ -8,7 +8,7 @@ import ./latch { Latch, after_own_press, cue_for }
 import ./latch_rule { ModifierHistory, accepts, cues_in_turn, uses_latch_once }
 import ./outbox { Outbox, strokes_in, verdicts_in }
 import ./press_rule { KeyHistory }
-import ./repeat_rule { is_paced, repeat_due }
+import ./repeat_rule { has_same_paces, is_paced, repeat_due }
 import ./settings { Pause, Settings }
 
 // The key that will repeat if it's still held when it's due.
@@ -23,7 +23,7 @@ pub type Filter {
   repeating: Repeating? = none,
   outbox: Outbox,
 
-  // When `settings.repeat` last changed.
+  // When the pace of a key last changed while it was repeating.
   pub readonly pace_set_at: ProofOnly<Time> = proof_only(0s),
 }
   claim every pub method {
@@ -197,9 +197,16 @@ pub fn Filter.change_settings(edit self, now: Time, settings: Settings) -> Outpu
   claim returns_all(old self, self, result)
   claim if (old self).is_sound() { repeats_held_keys(old self, self) }
   claim every key: KeyId { @is_pressed(key) == (old self).is_pressed(key) }
-  claim @settings == settings
-  claim @pace_set_at
-    == if settings.repeat == old @settings.repeat { old @pace_set_at } else { @now }
+  claim identical(@settings, settings)
+  claim if has_same_paces(old @settings, settings) { @pace_set_at == old @pace_set_at }
+
+  // A repeating key starts its delay again if its pace has changed.
+  claim if (old self).is_sound() and @repeating is some(repeating) {
+    key: KeyId = :code(repeating.code)
+    if settings.repeat_for(key) != (old @settings).repeat_for(key) {
+      settings.repeat_for(key) is some(pace) and repeating.due == deadline(@now, pace.delay)
+    }
+  }
 
   claim every key: KeyId {
     if (old self).is_sound() {
@@ -227,9 +234,12 @@ pub fn Filter.change_settings(edit self, now: Time, settings: Settings) -> Outpu
   spec caught_up = self
   before = replace(edit @settings, settings)
   @change_latches(latch => latch.under(settings.sticky))
-  if settings.repeat != before.repeat {
-    @pace_set_at = proof_only(@now)
-    if @repeating is some(repeating) { @schedule_repeat(repeating.code, settings.repeat?.delay) }
+  if @repeating?.code is some(code) {
+    pace = settings.repeat_for(:code(code))
+    if pace != before.repeat_for(:code(code)) {
+      @pace_set_at = proof_only(@now)
+      @schedule_repeat(code, pace?.delay)
+    }
   }
 
   spec changed = self
@@ -369,7 +379,7 @@ fn Filter.repeat_if_due(edit self) {
   if @repeating is some(repeating) and repeating.due <= @now {
     code = repeating.code
     @outbox.repeat(@now, :code(code))
-    @schedule_repeat(code, @settings.repeat?.interval)
+    @schedule_repeat(code, @settings.repeat_for(:code(code))?.interval)
   }
 }
 
@@ -430,7 +440,7 @@ fn Filter.accept(edit self, key: KeyId) {
       @set_latch(modifier, after_own_press(@latch(modifier), @settings.sticky))
       @repeating = none
     }
-    :code(code) => @schedule_repeat(code, @settings.repeat?.delay)
+    :code(code) => @schedule_repeat(code, @settings.repeat_for(key)?.delay)
   }
 
   prove if is_new { is_acceptance(old self, self, key) }

@@ -54,7 +54,7 @@ spec fn Filter.is_on_pace(self) -> Bool {
   @pace_set_at <= @now
     and if @repeating is some(repeating) {
       @is_held(:code(repeating.code))
-        and @settings.repeat is some(pace)
+        and @settings.repeat_for(:code(repeating.code)) is some(pace)
         and @strokes().last() is some(stroke)
         and stroke.key == :code(repeating.code)
         and stroke.at <= @now
@@ -155,7 +155,7 @@ spec fn follows_recording(before: Filter, after: Filter, cues: [Cue]) -> Bool {
 pub spec fn keeps_pace(before: Filter, after: Filter) -> Bool {
   first = before.strokes().size
   before.strokes().is_prefix_of(after.strokes())
-    and is_paced(after.strokes(), first, before.settings.repeat, before.pace_set_at)
+    and is_paced(after.strokes(), first, before.settings, before.pace_set_at)
 }
 
 // The same, and each was of a key that was still down.

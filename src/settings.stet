@@ -15,8 +15,11 @@ pub type Sticky =
   | latch          // One press latches it for the next key, and a second cancels that.
   | latch_or_lock  // One press latches it, a second locks it, and a third lets it go.
 
+// A key's own repeat. With :off it never repeats, whatever other keys do.
+pub type OwnRepeat = off | pace(Repeat)
+
 // A key's own timings. What it doesn't have follows the general setting.
-pub data Timings { slow: Threshold? = none, bounce: Threshold? = none }
+pub data Timings { slow: Threshold? = none, bounce: Threshold? = none, repeat: OwnRepeat? = none }
 
 pub data Settings {
   sticky: Sticky = :off,
@@ -27,7 +30,7 @@ pub data Settings {
   // Bounce rejection: a press is rejected if the same key came up less than this long ago.
   bounce: Threshold = 0s,
 
-  // Without this, no key repeats.
+  // Without this, only a key that has its own repeat does.
   repeat: Repeat? = none,
 
   // The keys that have timings of their own. These apply even where the general filter is off.
@@ -39,3 +42,10 @@ pub fn Settings.slow_for(self, key: KeyId) -> Threshold { @own.get(key)?.slow el
 
 // The bounce time that applies to a key.
 pub fn Settings.bounce_for(self, key: KeyId) -> Threshold { @own.get(key)?.bounce else @bounce }
+
+// The pace at which a key repeats, or none if it doesn't. A modifier never does.
+pub fn Settings.repeat_for(self, key: KeyId) -> Repeat? {
+  if key is :modifier(_) { return none }
+  own = @own.get(key)?.repeat else return @repeat
+  if own is :pace(pace) { pace } else { none }
+}

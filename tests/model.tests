@@ -9,8 +9,12 @@ const keys: List<KeyId> = [:code(1), :code(2), :modifier(:left_shift), :modifier
 
 type Step = down(KeyId) | up(KeyId) | wait(ms: Int) | change(Settings) | release_all
 
+fn any_pace(edit rng: random.Rng) -> Repeat {
+  Repeat { delay: rng.between(1, 6) * 1ms, interval: rng.between(1, 3) * 1ms }
+}
+
 fn any_settings(edit rng: random.Rng) -> Settings {
-  pace = Repeat { delay: rng.between(1, 6) * 1ms, interval: rng.between(1, 3) * 1ms }
+  pace = any_pace(edit rng)
   var own = Map<KeyId, Timings>()
   for _ in 0..max(rng.between(-2, 4), 0) { own[keys[rng.below(keys.size)]] = any_timings(edit rng) }
   Settings {
@@ -26,7 +30,31 @@ fn any_timings(edit rng: random.Rng) -> Timings {
   Timings {
     slow: if rng.chance(0.6) { rng.below(7) * 1ms } else { none },
     bounce: if rng.chance(0.5) { rng.below(7) * 1ms } else { none },
+    repeat: match rng.below(4) {
+      0 => none
+      1 => :off
+      else => :pace(any_pace(edit rng))
+    },
   }
+}
+
+// Gives every key the same repeat.
+fn set_repeat(edit settings: Settings, repeat: Repeat?) {
+  settings.repeat = repeat
+  for _, edit own in settings.own { own.repeat = none }
+}
+
+// Settings that differ from these in one key's timings, or in the general ones alone.
+fn any_adjustment(edit rng: random.Rng, settings: Settings) -> Settings {
+  var changed = settings
+  key = keys[rng.below(keys.size)]
+  match rng.below(3) {
+    0 => changed.own[key] = any_timings(edit rng)
+    1 => changed.own.swap_remove(key)
+    else => changed = Settings { ..any_settings(edit rng), own: settings.own }
+  }
+
+  changed
 }
 
 fn any_step(edit rng: random.Rng) -> Step {
@@ -77,6 +105,14 @@ fn Model.bounce(self, key: KeyId) -> Duration {
   @settings.bounce
 }
 
+fn Model.pace(self, key: KeyId) -> Repeat? {
+  match @settings.own.get(key)?.repeat {
+    none => @settings.repeat
+    some(:off) => none
+    some(:pace(pace)) => pace
+  }
+}
+
 fn Model.modifiers(self) -> List<Modifier> {
   Modifier.all.filter(
     it => @held.has(:modifier(it)) or @latched.has(it) or @locked.has(it) or @given.has(it)
@@ -113,7 +149,7 @@ fn Model.accept(edit self, key: KeyId) {
   swap(edit @given, edit @latched)
   stroke = Stroke { at: @now, key, is_repeat: false, modifiers: @modifiers() }
   @strokes.push(stroke)
-  if @settings.repeat is some(pace) {
+  if @pace(key) is some(pace) {
     @repeat = Stroke { ..stroke, at: @now + pace.delay, is_repeat: true }
   }
 }
@@ -135,9 +171,9 @@ fn Model.settle(edit self) {
     @accept(key)
   }
 
-  if edit @repeat is some(stroke) and stroke.at == @now and @settings.repeat is some(pace) {
+  if @repeat is some(stroke) and stroke.at == @now and @pace(stroke.key) is some(pace) {
     @strokes.push(stroke)
-    stroke.at += pace.interval
+    @repeat = Stroke { ..stroke, at: @now + pace.interval }
   }
 }
 
@@ -159,12 +195,11 @@ fn Model.perform(edit self, step: Step) {
     :change(settings) => {
       if settings.sticky is :off { @latched.clear() }
       if settings.sticky is not :latch_or_lock { @locked.clear() }
-      if settings.repeat is none { @repeat = none }
-      if edit @repeat is some(stroke) and settings.repeat is some(pace) {
-        if settings.repeat != @settings.repeat { stroke.at = @now + pace.delay }
-      }
-
+      old_pace = if @repeat is some(stroke) { @pace(stroke.key) } else { none }
       @settings = settings
+      if @repeat is some(stroke) and @pace(stroke.key) != old_pace {
+        @repeat = @pace(stroke.key).map(pace => Stroke { ..stroke, at: @now + pace.delay })
+      }
     }
     :release_all => {
       for key in keys { @release(key) }
@@ -199,7 +234,12 @@ test "the filter agrees with the model" (seed: u64) {
   settings = any_settings(edit rng)
   var filter = Filter.new(settings), model = Model { settings }, heard = Map<KeyId, CueKind>()
   for _ in 0..300 {
-    step = any_step(edit rng)
+    step = if rng.chance(0.05) {
+      Step.change(any_adjustment(edit rng, model.settings))
+    } else {
+      any_step(edit rng)
+    }
+
     model.strokes.clear()
     model.perform(step)
     output = perform(edit filter, step, model.now, true)
@@ -226,7 +266,8 @@ test "the filter agrees with the model" (seed: u64) {
 // Repeats are off, since a late caller misses some.
 test "a caller that never wakes at a deadline types what the model does" (seed: u64) {
   var rng = random.new(seed), output = Output {}
-  settings = Settings { ..any_settings(edit rng), repeat: none }
+  var settings = any_settings(edit rng)
+  set_repeat(edit settings, none)
   var filter = Filter.new(settings), model = Model { settings }
   for _ in 0..300 {
     var step = if rng.chance(0.1) {
@@ -235,7 +276,7 @@ test "a caller that never wakes at a deadline types what the model does" (seed: 
       any_step(edit rng)
     }
 
-    if edit step is :change(changed) { changed.repeat = none }
+    if edit step is :change(changed) { set_repeat(edit changed, none) }
     model.perform(step)
     if step is :wait(_) { continue }
 
@@ -270,10 +311,12 @@ test "a recording that's replayed, in two parts, types what the model does" (see
 test "a caller that stalls, and stamps events out of order, still gets clean events" (seed: u64) {
   var rng = random.new(seed), now = 10ms, output = Output {}
   pace = Repeat { delay: 4ms, interval: 3ms }
-  var filter = Filter.new(Settings { ..any_settings(edit rng), repeat: pace })
+  var first = any_settings(edit rng)
+  set_repeat(edit first, pace)
+  var filter = Filter.new(first)
   for _ in 0..300 {
     var step = any_step(edit rng)
-    if edit step is :change(settings) { settings.repeat = pace }
+    if edit step is :change(settings) { set_repeat(edit settings, pace) }
     if step is :wait(ms) { now += ms * ms * 1ms }
     output.append(perform(edit filter, step, now - rng.below(4) * 1ms, false))
   }

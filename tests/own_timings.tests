@@ -1,5 +1,5 @@
-// Keys with timings of their own. Here _ is Space, and < is Backspace.
-import keyfilter { Filter, Settings, Timings }
+// Keys with timings of their own. Here _ is Space, < is Backspace and / is Enter.
+import keyfilter { Filter, Repeat, Settings, Timings }
 import ./helpers { cues, events, own, play, session }
 
 test "a key has its own slow-key time or bounce time, and follows the general one otherwise" {
@@ -76,4 +76,59 @@ test "a key whose wait never ends doesn't hold up the others" {
   forever_slow = Timings { slow: Duration.from_ms(Int.max_value()) }
   var filter = Filter.new(Settings { slow: 100ms, own: own([("a", forever_slow)]) })
   expect events(play(edit filter, "10+a 20+b 500-b 600-a")) == "120+b 500-b"
+}
+
+const quick = Repeat { delay: 300ms, interval: 100ms }
+
+const editing = Settings {
+  repeat: Repeat { delay: 1000ms, interval: 200ms },
+  own: own([("<", Timings { repeat: :pace(quick) }), ("/", Timings { repeat: :off })]),
+}
+
+test "a key repeats at its own pace or never, and one that never does ends another's repeats" {
+  var filter = Filter.new(editing)
+  expect events(play(edit filter, "0+< 550-<")) == "0+< 300*< 400*< 500*< 550-<"
+  expect events(play(edit filter, "1000+a 2300+/ 3500-a 4000-/"))
+    == "1000+a 2000*a 2200*a 2300+/ 3500-a 4000-/"
+}
+
+test "an own repeat applies where the general one is off" {
+  var filter = Filter.new(Settings { ..editing, repeat: none })
+  expect events(play(edit filter, "0+< 550-< 1000+a 2300+/ 3500-a 4000-/"))
+    == "0+< 300*< 400*< 500*< 550-< 1000+a 2300+/ 3500-a 4000-/"
+}
+
+test "a modifier doesn't repeat, even with a repeat of its own" {
+  var filter = Filter.new(Settings { own: own([("left_alt", Timings { repeat: :pace(quick) })]) })
+  expect events(play(edit filter, "0+left_alt 2000-left_alt")) == "0+left_alt 2000-left_alt"
+}
+
+test "a repeating key starts its delay again only if the pace that applies to it changes" {
+  var filter = Filter.new(editing)
+  slower = Settings { ..editing, repeat: Repeat { delay: 2000ms, interval: 200ms } }
+  var output = play(edit filter, "0+<")
+  output.append(filter.change_settings(250ms, slower))
+  output.append(filter.advance(300ms))
+  output.append(filter.advance(400ms))
+  output.append(filter.change_settings(450ms, Settings {
+    ..slower,
+    own: own([("/", Timings { repeat: :off })]),
+  }))
+
+  output.append(play(edit filter, "2700-<"))
+  expect events(output) == "0+< 300*< 400*< 2450*< 2650*< 2700-<"
+}
+
+test "so it goes on if its own repeat gives way to a general one that's the same" {
+  var filter = Filter.new(editing)
+  _ = play(edit filter, "0+<")
+  _ = filter.change_settings(250ms, Settings { repeat: quick })
+  expect filter.next_deadline() == 300ms
+}
+
+test "a held key doesn't start to repeat when its own repeat stops being off" {
+  var filter = Filter.new(editing)
+  _ = play(edit filter, "0+/")
+  _ = filter.change_settings(100ms, Settings { repeat: quick })
+  expect events(play(edit filter, "5000-/")) == "5000-/"
 }
