@@ -71,6 +71,8 @@ pub fn Outbox.is_down(self, key: KeyId) -> Bool { @down.has(key) }
 fn modifiers_in(down: Set<KeyId>) -> List<Modifier> {
   claim every modifier: Modifier { result.has(modifier) == down.has(:modifier(modifier)) }
 
+  // Usually none is down, and one look at the few keys that are is quicker than eight lookups.
+  if down.all(key => key is :code(_)) { return [] }
   Modifier.all.filter(modifier => down.has(:modifier(modifier)))
 }
 

@@ -38,14 +38,19 @@ pub data Settings {
 }
 
 // The slow-key time that applies to a key.
-pub fn Settings.slow_for(self, key: KeyId) -> Threshold { @own.get(key)?.slow else @slow }
+pub fn Settings.slow_for(self, key: KeyId) -> Threshold { @timings(key)?.slow else @slow }
 
 // The bounce time that applies to a key.
-pub fn Settings.bounce_for(self, key: KeyId) -> Threshold { @own.get(key)?.bounce else @bounce }
+pub fn Settings.bounce_for(self, key: KeyId) -> Threshold { @timings(key)?.bounce else @bounce }
 
 // The pace at which a key repeats, or none if it doesn't. A modifier never does.
 pub fn Settings.repeat_for(self, key: KeyId) -> Repeat? {
   if key is :modifier(_) { return none }
-  own = @own.get(key)?.repeat else return @repeat
+  own = @timings(key)?.repeat else return @repeat
   if own is :pace(pace) { pace } else { none }
+}
+
+// Most people have no own timings, and the filter asks at every event, so that skips the lookup.
+fn Settings.timings(self, key: KeyId) -> read Timings? {
+  if @own.is_empty() { none } else { @own.get(key) }
 }
