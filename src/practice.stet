@@ -1,5 +1,5 @@
 // A practice session: a text that the person was asked to type, and the raw events of their try.
-part advice
+part advice, turning_points
 
 import ./distance { distance_up_to, edit_distance }
 import ./filter { Filter }
