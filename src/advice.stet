@@ -23,11 +23,7 @@ pub fn Practice.recommend(self, current: Settings) -> Advice {
   // than three quarters of their usual gap between keys.
   claim result.settings.bounce == current.bounce or @is_within_pace(result.settings.bounce)
 
-  // Repeats are left out at first. A shorter slow-key time makes a key start to repeat sooner, and
-  // those errors would hide the ones that it mends.
-  contact = @tune_contact(Settings { ..current, repeat: none }, current.repeat)
-  tuned = @tune_delay(Settings { ..contact, repeat: current.repeat })
-  settings = @drop_needless_changes(tuned, current)
+  settings = @drop_needless_changes(@tune_delay(@tune_contact(current)), current)
 
   before = @score(current)
   after = @score(settings)
@@ -65,6 +61,23 @@ fn Knob.value_in(self, settings: Settings) -> Threshold {
   }
 }
 
+// Whether a key goes by this threshold, and not by one of its own.
+fn Knob.applies_to(self, key: KeyId, settings: Settings) -> Bool {
+  own = settings.own.get(key) else return true
+  match self {
+    :slow => own.slow is none
+    :bounce => own.bounce is none
+    :repeat_delay => own.repeat is none
+  }
+}
+
+// The settings as the search for this threshold tries them. The slow-key time and the bounce time
+// are chosen with repeats off. A shorter slow-key time makes a key start to repeat sooner, and
+// those errors would hide the ones that it mends.
+fn Knob.as_tried(self, settings: Settings) -> Settings {
+  if self is :repeat_delay { settings } else { settings.without_repeats() }
+}
+
 fn Knob.set_in(self, settings: Settings, value: Threshold) -> Settings {
   var changed = settings
   match self {
@@ -90,41 +103,44 @@ fn Knob.put_back(self, settings: Settings, current: Settings) -> Settings {
   }
 }
 
-// `current` has repeats off, and `pace` is the person's own, for the slow-key margin.
-fn Practice.tune_contact(self, current: Settings, pace: Repeat?) -> Settings {
-  claim result.sticky == current.sticky
+fn Practice.tune_contact(self, current: Settings) -> Settings {
+  claim changes_only_thresholds(current, result)
   claim result.bounce == current.bounce or @is_within_pace(result.bounce)
 
   // A bounce is often brief too, so whichever threshold is tuned first takes on some of the other's
   // work, perhaps at the cost of a real press. So each has a turn at going first.
   off = Settings { ..current, slow: 0s, bounce: 0s }
   tries = [@take_turns(off, :bounce, :slow), @take_turns(off, :slow, :bounce)]
-  found = tries.min_by(settings => (@errors(settings), settings.slow + settings.bounce))
+  found = tries.min_by(settings => (@contact_errors(settings), settings.slow + settings.bounce))
     else panic("there are two tries")
-  best = @settle_contact(found, current, pace)
+  best = @settle_contact(found, current)
   if current.bounce <= @longest_bounce() { return best }
 
   // Those tries can't reach a bounce time past the limit, but the person may keep their own.
   with_own = @lowest_best(current, :slow, 0s)
-  if @errors(with_own) < @errors(best) { @settle_contact(with_own, current, pace) } else { best }
+  if @contact_errors(with_own) < @contact_errors(best) {
+    @settle_contact(with_own, current)
+  } else {
+    best
+  }
 }
 
 // Each change is something to get used to, so one that doesn't help is taken back. The others get
 // their margins.
-fn Practice.settle_contact(self, found: Settings, current: Settings, pace: Repeat?) -> Settings {
-  claim if found.sticky == current.sticky { result.sticky == current.sticky }
+fn Practice.settle_contact(self, found: Settings, current: Settings) -> Settings {
+  claim if changes_only_thresholds(current, found) { changes_only_thresholds(current, result) }
   claim result.bounce == current.bounce
     or result.bounce == found.bounce
     or @is_within_pace(result.bounce)
 
-  if @errors(found) >= @errors(current) { return current }
+  if @contact_errors(found) >= @contact_errors(current) { return current }
   var best = found
   for knob in [Knob.slow, Knob.bounce] {
     unchanged = knob.put_back(best, current)
-    best = if @errors(unchanged) <= @errors(best) {
+    best = if @contact_errors(unchanged) <= @contact_errors(best) {
       unchanged
     } else {
-      @add_margin(best, knob, pace)
+      @add_margin(best, knob)
     }
   }
 
@@ -132,7 +148,7 @@ fn Practice.settle_contact(self, found: Settings, current: Settings, pace: Repea
 }
 
 fn Practice.take_turns(self, start: Settings, first: Knob, second: Knob) -> Settings {
-  claim result.sticky == start.sticky
+  claim changes_only_thresholds(start, result)
   claim if @is_within_pace(start.bounce) { @is_within_pace(result.bounce) }
 
   var settings = @lowest_best(start, first, 0s)
@@ -153,7 +169,7 @@ fn Practice.tune_delay(self, settings: Settings) -> Settings {
 
   pace = settings.repeat else return settings
   best = @lowest_best(settings, :repeat_delay, @least_useful_delay(settings, pace.delay))
-  if best == settings { settings } else { @add_margin(best, :repeat_delay, pace) }
+  if best == settings { settings } else { @add_margin(best, :repeat_delay) }
 }
 
 // Where the search for a delay can start. A shorter one types so much that it's bound to make more
@@ -196,18 +212,19 @@ fn Practice.is_needless(self, knob: Knob, settings: Settings, current: Settings)
 
 // Sets one threshold to the lowest value, from `least` up, that makes the fewest errors.
 fn Practice.lowest_best(self, settings: Settings, knob: Knob, least: Threshold) -> Settings {
-  claim result.sticky == settings.sticky and result.repeat?.interval == settings.repeat?.interval
-  claim if knob is :repeat_delay and result != settings { knob.value_in(result) >= least }
+  claim identical(result, settings)
+    or knob.value_in(result) >= least
+      and identical(result, knob.set_in(settings, knob.value_in(result)))
   claim result.bounce == settings.bounce or knob is :bounce and @is_within_pace(result.bounce)
 
   longest_bounce = @longest_bounce()
-  var best = settings, limit = @errors(settings)
-  for value in [least] + @trial_values(settings, knob).filter(point => point > least) {
+  tried = knob.as_tried(settings)
+  var best = settings, limit = @errors(tried)
+  for value in [least] + @trial_values(tried, knob).filter(point => point > least) {
     if knob is :bounce and value > longest_bounce { break }
-    trial = knob.set_in(settings, value)
-    events = @events_with(trial)
+    events = @events_with(knob.set_in(tried, value))
     if distance_up_to(@layout.characters(events), @target, limit) is some(errors) {
-      best = trial
+      best = knob.set_in(settings, value)
       limit = errors - 1
     }
 
@@ -226,24 +243,23 @@ fn count_strokes(events: [KeyEvent]) -> Size {
 
 // A threshold that only just stops today's mistakes would miss tomorrow's. This raises it by half,
 // or by 20 ms if that's more, but only halfway to where it would start to add errors. For the
-// slow-key time, that includes losing a repeat that was meant, at the person's own `pace`.
-fn Practice.add_margin(self, settings: Settings, knob: Knob, pace: Repeat?) -> Settings {
+// slow-key time, that includes losing a repeat that was meant.
+fn Practice.add_margin(self, settings: Settings, knob: Knob) -> Settings {
   claim changes_only_thresholds(settings, result)
   claim result.bounce == settings.bounce or knob is :bounce and @is_within_pace(result.bounce)
 
   low = knob.value_in(settings)
   if low == 0s { return settings }
 
-  errors = @errors(settings)
+  tried = knob.as_tried(settings)
+  errors = @errors(tried)
   var room = max(low, 40ms)
-  for point in @turning_points(settings, knob) {
+  for point in @turning_points(tried, knob) {
     clear = point - 1ms - low
-    if 0s <= clear < room and @errors(knob.set_in(settings, point)) > errors { room = clear }
+    if 0s <= clear < room and @errors(knob.set_in(tried, point)) > errors { room = clear }
   }
 
-  if knob is :slow and pace is not none {
-    room = @room_for_repeats(Settings { ..settings, repeat: pace }, room)
-  }
+  if knob is :slow and tried != settings { room = @room_for_repeats(settings, room) }
 
   raised = low + (room / 2).round_down(1ms)
   knob.set_in(settings, if knob is :bounce { min(raised, @longest_bounce()) } else { raised })
@@ -288,3 +304,5 @@ fn Practice.longest_bounce(self) -> Duration {
 }
 
 fn Practice.errors(self, settings: Settings) -> Int { edit_distance(@type_with(settings), @target) }
+
+fn Practice.contact_errors(self, settings: Settings) -> Int { @errors(settings.without_repeats()) }

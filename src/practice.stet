@@ -13,11 +13,11 @@ pub type Practice {
   target: List<Char>,
   events: List<RawEvent>,
   layout: Layout,
-  presses: List<Press>,
+  presses: List<Press>,  // These are in the order that they ended.
 }
 
 // One contact with a key. `gap` is the time since the same key last came up, if it has.
-data Press { key: KeyId, hold: Duration, gap: Duration? }
+data Press { key: KeyId, start: Time, hold: Duration, gap: Duration? }
 
 // Why a session can't be used. `index` is a position in its list of events.
 pub type PracticeError =
@@ -67,7 +67,7 @@ fn find_presses(events: [RawEvent], max_hold: Duration) -> List<Press> fails Pra
     } else if down.swap_remove(event.key) is some(first) {
       start = events[first].at
       gap = released.put(event.key, event.at).map(previous => start - previous)
-      presses.push(Press { key: event.key, hold: event.at - start, gap })
+      presses.push(Press { key: event.key, start, hold: event.at - start, gap })
     }
   }
 
@@ -75,7 +75,7 @@ fn find_presses(events: [RawEvent], max_hold: Duration) -> List<Press> fails Pra
   for key, first in down {
     start = events[first].at
     gap = released.get(key).map(previous => start - previous)
-    presses.push(Press { key, hold: events[events.size - 1].at - start, gap })
+    presses.push(Press { key, start, hold: events[events.size - 1].at - start, gap })
   }
 
   presses

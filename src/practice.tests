@@ -1,6 +1,6 @@
 // Checks the search's shortcuts against trying every millisecond.
 import random
-import ./settings { Repeat, Sticky }
+import ./settings { Repeat, Sticky, Timings }
 
 const some_keys: List<KeyId> = [
   :code(30),
@@ -33,6 +33,24 @@ fn any_pace(edit rng: random.Rng) -> Repeat {
   Repeat { delay: rng.between(1, 4) * 1ms, interval: rng.between(1, 8) * 500us }
 }
 
+// Half of the time, some keys have timings of their own.
+fn any_own(edit rng: random.Rng, may_repeat: Bool) -> Map<KeyId, Timings> {
+  var own = Map<KeyId, Timings>()
+  for _ in 0..max(rng.between(-2, 3), 0) {
+    own[some_keys[rng.below(some_keys.size)]] = Timings {
+      slow: if rng.chance(0.7) { rng.below(10) * 500us } else { none },
+      bounce: if rng.chance(0.4) { rng.below(10) * 500us } else { none },
+      repeat: match rng.below(4) {
+        0 => :off
+        1 if may_repeat => :pace(any_pace(edit rng))
+        else => none
+      },
+    }
+  }
+
+  own
+}
+
 // As in the search, keys only repeat while the delay is being tuned.
 fn any_settings(edit rng: random.Rng, knob: Knob) -> Settings {
   pace = any_pace(edit rng)
@@ -41,6 +59,7 @@ fn any_settings(edit rng: random.Rng, knob: Knob) -> Settings {
     slow: rng.below(4) * 1ms,
     bounce: rng.below(4) * 1ms,
     repeat: if knob is :repeat_delay { pace } else { none },
+    own: any_own(edit rng, knob is :repeat_delay),
   }
 }
 
@@ -59,6 +78,7 @@ test "what's typed changes only at a threshold's turning points" (seed: u64) {
     // The slow-key margin is also tried with repeats on, from a time that's more than zero.
     if knob is :slow and settings.slow > 0s and rng.chance(0.5) {
       settings.repeat = any_pace(edit rng)
+      settings.own = any_own(edit rng, true)
     }
 
     points = practice.turning_points(settings, knob)
@@ -100,7 +120,7 @@ test "a margin goes no more than halfway to where errors would rise" (seed: u64)
     if rng.chance(0.5) { practice.target = practice.type_with(settings) + ['z'] }
     errors = practice.errors(settings)
     low = knob.value_in(settings)
-    margin = knob.value_in(practice.add_margin(settings, knob, settings.repeat)) - low
+    margin = knob.value_in(practice.add_margin(settings, knob)) - low
     for value in practice.values_above(low).filter(it => it <= low + margin * 2) {
       expect practice.errors(knob.set_in(settings, value)) <= errors
     }
@@ -110,12 +130,12 @@ test "a margin goes no more than halfway to where errors would rise" (seed: u64)
 test "the slow-key margin is cut short just where a lost repeat would add an error" (seed: u64) {
   var rng = random.new(seed), practice = any_session(edit rng)
   low = rng.between(1, 3) * 1ms
-  plain = Settings { ..any_settings(edit rng, :slow), slow: low }
-  repeating = Settings { ..plain, repeat: any_pace(edit rng) }
+  repeating = Settings { ..any_settings(edit rng, :repeat_delay), slow: low }
+  plain = repeating.without_repeats()
 
   // The target has some of the repeats, so others are strays.
   practice.target = practice.type_with(repeating).filter(_ => rng.chance(0.8)) + ['z']
-  var expected = practice.add_margin(plain, :slow, none).slow
+  var expected = practice.add_margin(plain, :slow).slow
   for slow in practice.values_above(low) {
     above = Settings { ..repeating, slow }
     below = Settings { ..repeating, slow: slow - 1ms }
@@ -125,13 +145,13 @@ test "the slow-key margin is cut short just where a lost repeat would add an err
     }
   }
 
-  expect practice.add_margin(plain, :slow, repeating.repeat).slow == expected
+  expect practice.add_margin(repeating, :slow).slow == expected
 }
 
 test "from no filtering, the advice does as well as any slow-key or bounce time" (seed: u64) {
   var rng = random.new(seed)
   practice = any_session(edit rng)
-  current = Settings { sticky: Sticky.all[rng.below(3)] }
+  current = Settings { sticky: Sticky.all[rng.below(3)], own: any_own(edit rng, false) }
   errors = practice.recommend(current).after.errors
   for value in practice.values_above(0s) {
     expect errors <= practice.score(Settings { ..current, slow: value }).errors

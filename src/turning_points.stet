@@ -14,8 +14,12 @@ fn Practice.trial_values(self, settings: Settings, knob: Knob) -> List<Duration>
 // The whole milliseconds, in order, at which raising a threshold can change what's typed.
 fn Practice.turning_points(self, settings: Settings, knob: Knob) -> List<Duration> {
   just_past(match knob {
-    :slow => @presses.map(press => press.hold) + @modifier_overlaps() + @longest_waits(settings)
-    :bounce => @presses.filter_map(press => press.gap)
+    :slow => @longest_waits(settings, knob) + @meetings(settings, knob)
+    :bounce => @presses.filter_map(press => if knob.applies_to(press.key, settings) {
+      press.gap
+    } else {
+      none
+    })
     :repeat_delay => @last_chances(settings)
   })
 }
@@ -29,14 +33,14 @@ fn just_past(lengths: [Duration]) -> List<Duration> {
 
 // How long ordinary keys had been down when a modifier came up. A longer slow-key time accepts them
 // without it.
-fn Practice.modifier_overlaps(self) -> List<Duration> {
-  var overlaps = List<Duration>(), down = Map<KeyId, Time>()
+fn Practice.modifier_overlaps(self) -> List<(KeyId, Duration)> {
+  var overlaps = List<(KeyId, Duration)>(), down = Map<KeyId, Time>()
   for event in @events {
     if event.is_down {
       if not down.has(event.key) { down[event.key] = event.at }
     } else if down.swap_remove(event.key) is not none and event.key is :modifier(_) {
       for key, since in down {
-        if key is :code(_) { overlaps.push(event.at - since) }
+        if key is :code(_) { overlaps.push((key, event.at - since)) }
       }
     }
   }
@@ -44,13 +48,54 @@ fn Practice.modifier_overlaps(self) -> List<Duration> {
   overlaps
 }
 
-// For each repeat that could be typed, the longest slow-key time that would leave time for it,
-// before its key or a modifier comes up. The next press can end it too, but that waits just as
-// long.
-fn Practice.longest_waits(self, settings: Settings) -> List<Duration> {
-  pace = settings.repeat else return []
-  holds = @presses.filter(press => press.key is :code(_)).map(press => press.hold)
-  longest_delays(holds + @modifier_overlaps(), pace).map(delay => delay - pace.delay)
+// For each press and each repeat that could be typed, the longest slow-key time that would leave
+// time for it, before its key or a modifier comes up.
+fn Practice.longest_waits(self, settings: Settings, knob: Knob) -> List<Duration> {
+  var waits = List<Duration>()
+  for (key, span) in @presses.map(press => (press.key, press.hold)) + @modifier_overlaps() {
+    if knob.applies_to(key, settings) {
+      waits.extend(stroke_times(span, settings.repeat_for(key)).map(time => span - time))
+    }
+  }
+
+  waits
+}
+
+// The slow-key times near which a press meets an overlapping one whose slow-key time stays put. One
+// then overtakes the other, or ends the other's repeats.
+fn Practice.meetings(self, settings: Settings, knob: Knob) -> List<Duration> {
+  var waits = List<Duration>()
+  for index, later in @presses {
+    for earlier in reverse @presses[..index] {
+      if earlier.start + earlier.hold < later.start { break }
+      match (knob.applies_to(earlier.key, settings), knob.applies_to(later.key, settings)) {
+        (true, false) => waits.extend(waits_that_meet(earlier, later, settings))
+        (false, true) => waits.extend(waits_that_meet(later, earlier, settings))
+        else => {}
+      }
+    }
+  }
+
+  // A tie may go either way.
+  waits + waits.map(wait => wait - 1us)
+}
+
+// The slow-key times with which `moved` is accepted just as `fixed` is accepted or repeats, or
+// repeats just as `fixed` is accepted.
+fn waits_that_meet(moved: Press, fixed: Press, settings: Settings) -> List<Duration> {
+  slow = settings.slow_for(fixed.key)
+  tie = fixed.start + slow - moved.start
+  if slow > fixed.hold or tie > moved.hold { return [] }
+
+  later = stroke_times(fixed.hold - slow, settings.repeat_for(fixed.key)).map(time => tie + time)
+  earlier = stroke_times(tie, settings.repeat_for(moved.key))[1..].map(time => tie - time)
+  (later + earlier).filter(wait => 0s <= wait <= moved.hold)
+}
+
+// When a key is typed, counting from its acceptance, if it has this long to repeat in.
+fn stroke_times(span: Duration, pace: Repeat?) -> List<Duration> {
+  repeat = pace else return [0s]
+  [0s] + longest_delays([span], repeat).map(delay => span - delay + repeat.delay)
 }
 
 // For each repeat that these settings type, the longest delay that would still type it.
@@ -73,10 +118,11 @@ fn longest_delays(spans: [Duration], pace: Repeat) -> List<Duration> {
   delays
 }
 
-// For each accepted press of an ordinary key, how long after that it could still repeat.
+// For each accepted press of an ordinary key with no repeat of its own, how long after that it
+// could still repeat.
 fn Practice.repeat_spans(self, settings: Settings) -> List<Duration> {
   end = @events.last()?.at else return []
-  var filter = Filter.new(Settings { ..settings, repeat: none })
+  var filter = Filter.new(settings.without_repeats())
   output = filter.replay(@events)
 
   // Any event ends a key's repeats, but for the release of an earlier key.
@@ -93,16 +139,17 @@ fn Practice.repeat_spans(self, settings: Settings) -> List<Duration> {
   // So does the next accepted press, even of a modifier that's down already, which sends no event.
   // One that has waited for slow keys goes ahead of a repeat that's due at the same time.
   accepted = output.cues.filter(cue => cue.kind is :accepted)
-  lead = if settings.slow > 0s { 1us } else { 0s }
-  var press_count = 0
+  var general = List<Duration>(), press_count = 0
   for index, cue in accepted {
     if cue.key is :modifier(_) { continue }
     if accepted.get(index + 1) is some(next) {
+      lead = if settings.slow_for(next.key) > 0s { 1us } else { 0s }
       spans[press_count] = min(spans[press_count], next.at - lead - cue.at)
     }
 
+    if Knob.repeat_delay.applies_to(cue.key, settings) { general.push(spans[press_count]) }
     press_count += 1
   }
 
-  spans
+  general
 }
