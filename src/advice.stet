@@ -50,59 +50,6 @@ spec fn Practice.is_within_pace(self, time: Duration) -> Bool {
       and is_within_usual_gap(time, @events)
 }
 
-// A threshold that the search can move. Raising one stops more from being typed.
-type Knob = slow | bounce | repeat_delay
-
-fn Knob.value_in(self, settings: Settings) -> Threshold {
-  match self {
-    :slow => settings.slow
-    :bounce => settings.bounce
-    :repeat_delay => settings.repeat?.delay else panic("the delay is only tuned if keys repeat")
-  }
-}
-
-// Whether a key goes by this threshold, and not by one of its own.
-fn Knob.applies_to(self, key: KeyId, settings: Settings) -> Bool {
-  own = settings.own.get(key) else return true
-  match self {
-    :slow => own.slow is none
-    :bounce => own.bounce is none
-    :repeat_delay => own.repeat is none
-  }
-}
-
-// The settings as the search for this threshold tries them. The slow-key time and the bounce time
-// are chosen with repeats off. A shorter slow-key time makes a key start to repeat sooner, and
-// those errors would hide the ones that it mends.
-fn Knob.as_tried(self, settings: Settings) -> Settings {
-  if self is :repeat_delay { settings } else { settings.without_repeats() }
-}
-
-fn Knob.set_in(self, settings: Settings, value: Threshold) -> Settings {
-  var changed = settings
-  match self {
-    :slow => changed.slow = value
-    :bounce => changed.bounce = value
-    :repeat_delay => if edit changed.repeat is some(pace) { pace.delay = value }
-  }
-
-  changed
-}
-
-fn Knob.put_back(self, settings: Settings, current: Settings) -> Settings {
-  // `recommend`'s claim is written in terms of this.
-  claim result.sticky == settings.sticky
-  claim result.slow == if self is :slow { current.slow } else { settings.slow }
-  claim result.bounce == if self is :bounce { current.bounce } else { settings.bounce }
-  claim result.repeat == if self is :repeat_delay { current.repeat } else { settings.repeat }
-
-  match self {
-    :slow => Settings { ..settings, slow: current.slow }
-    :bounce => Settings { ..settings, bounce: current.bounce }
-    :repeat_delay => Settings { ..settings, repeat: current.repeat }
-  }
-}
-
 fn Practice.tune_contact(self, current: Settings) -> Settings {
   claim changes_only_thresholds(current, result)
   claim result.bounce == current.bounce or @is_within_pace(result.bounce)
@@ -198,7 +145,7 @@ fn Practice.drop_needless_changes(self, tuned: Settings, current: Settings) -> S
   claim if changes_only_thresholds(current, tuned) { changes_only_thresholds(current, result) }
 
   var settings = tuned
-  while Knob.all.first_where(knob => @is_needless(knob, settings, current)) is some(knob) {
+  while general_knobs.first_where(knob => @is_needless(knob, settings, current)) is some(knob) {
     settings = knob.put_back(settings, current)
   }
 
@@ -245,8 +192,13 @@ fn count_strokes(events: [KeyEvent]) -> Size {
 // or by 20 ms if that's more, but only halfway to where it would start to add errors. For the
 // slow-key time, that includes losing a repeat that was meant.
 fn Practice.add_margin(self, settings: Settings, knob: Knob) -> Settings {
-  claim changes_only_thresholds(settings, result)
-  claim result.bounce == settings.bounce or knob is :bounce and @is_within_pace(result.bounce)
+  claim identical(result, settings)
+    or identical(result, knob.set_in(settings, knob.value_in(result)))
+      and if knob.is_bounce() {
+        @is_within_pace(knob.value_in(result))
+      } else {
+        knob.value_in(result) >= knob.value_in(settings)
+      }
 
   low = knob.value_in(settings)
   if low == 0s { return settings }
@@ -259,21 +211,21 @@ fn Practice.add_margin(self, settings: Settings, knob: Knob) -> Settings {
     if 0s <= clear < room and @errors(knob.set_in(tried, point)) > errors { room = clear }
   }
 
-  if knob is :slow and tried != settings { room = @room_for_repeats(settings, room) }
+  if knob.is_slow() and tried != settings { room = @room_for_repeats(settings, knob, room) }
 
   raised = low + (room / 2).round_down(1ms)
-  knob.set_in(settings, if knob is :bounce { min(raised, @longest_bounce()) } else { raised })
+  knob.set_in(settings, if knob.is_bounce() { min(raised, @longest_bounce()) } else { raised })
 }
 
-// How far the slow-key time can rise, up to `room`, before it adds an error by losing a repeat.
+// How far a slow-key time can rise, up to `room`, before it adds an error by losing a repeat.
 // Each step is compared with the one before, or stopping a stray repeat would hide that error.
-fn Practice.room_for_repeats(self, settings: Settings, room: Duration) -> Duration {
+fn Practice.room_for_repeats(self, settings: Settings, knob: Knob, room: Duration) -> Duration {
   start = @events_with(settings)
   var errors = edit_distance(@layout.characters(start), @target), repeats = count_repeats(start)
-  for point in @turning_points(settings, :slow) {
-    clear = point - 1ms - settings.slow
+  for point in @turning_points(settings, knob) {
+    clear = point - 1ms - knob.value_in(settings)
     if not (0s <= clear < room) { continue }
-    events = @events_with(Settings { ..settings, slow: point })
+    events = @events_with(knob.set_in(settings, point))
     typed = @layout.characters(events)
     lost = repeats - count_repeats(events)
 

@@ -1,5 +1,5 @@
 // A practice session: a text that the person was asked to type, and the raw events of their try.
-part advice, turning_points
+part advice, knob, turning_points
 
 import ./distance { distance_up_to, edit_distance }
 import ./filter { Filter }
@@ -7,7 +7,7 @@ import ./gap_rule { is_within_usual_gap }
 import ./gaps { gap_limit }
 import ./keys { KeyEvent, KeyId, RawEvent, Time }
 import ./layout { Layout }
-import ./settings { Repeat, Settings, Threshold }
+import ./settings { Repeat, Settings, Threshold, Timings }
 
 pub type Practice {
   target: List<Char>,

@@ -10,6 +10,8 @@ const some_keys: List<KeyId> = [
   :modifier(:left_control),
 ]
 
+const knobs: List<Knob> = general_knobs + [:own_slow(30), :own_bounce(30)]
+
 // With so few keys and such short times, presses often overlap and tie with thresholds.
 fn any_session(edit rng: random.Rng) -> Practice {
   var events = List<RawEvent>(), down = Set<KeyId>(), now = 0s
@@ -51,16 +53,19 @@ fn any_own(edit rng: random.Rng, may_repeat: Bool) -> Map<KeyId, Timings> {
   own
 }
 
-// As in the search, keys only repeat while the delay is being tuned.
+// As in the search, keys only repeat while the delay is being tuned, and the threshold that's being
+// tuned is a whole number of milliseconds.
 fn any_settings(edit rng: random.Rng, knob: Knob) -> Settings {
   pace = any_pace(edit rng)
-  Settings {
+  settings = Settings {
     sticky: Sticky.all[rng.below(3)],
     slow: rng.below(4) * 1ms,
     bounce: rng.below(4) * 1ms,
     repeat: if knob is :repeat_delay { pace } else { none },
     own: any_own(edit rng, knob is :repeat_delay),
   }
+
+  knob.set_in(settings, knob.value_in(settings).round_down(1ms))
 }
 
 // Each whole millisecond after `low`, until just past the session's end.
@@ -72,13 +77,13 @@ fn Practice.values_above(self, low: Duration) -> List<Duration> {
 test "what's typed changes only at a threshold's turning points" (seed: u64) {
   var rng = random.new(seed)
   practice = any_session(edit rng)
-  for knob in Knob.all {
+  for knob in knobs {
     var settings = any_settings(edit rng, knob)
 
     // The slow-key margin is also tried with repeats on, from a time that's more than zero.
-    if knob is :slow and settings.slow > 0s and rng.chance(0.5) {
-      settings.repeat = any_pace(edit rng)
-      settings.own = any_own(edit rng, true)
+    if knob.is_slow() and knob.value_in(settings) > 0s and rng.chance(0.5) {
+      repeating = Settings { ..settings, repeat: any_pace(edit rng), own: any_own(edit rng, true) }
+      settings = knob.set_in(repeating, knob.value_in(settings))
     }
 
     points = practice.turning_points(settings, knob)
@@ -93,7 +98,7 @@ test "what's typed changes only at a threshold's turning points" (seed: u64) {
 test "a higher threshold never adds a stroke, so the search may stop early" (seed: u64) {
   var rng = random.new(seed)
   practice = any_session(edit rng)
-  for knob in Knob.all {
+  for knob in knobs {
     settings = any_settings(edit rng, knob)
     counts = practice.values_above(knob.value_in(settings) - 1ms)
       .map(value => count_strokes(practice.events_with(knob.set_in(settings, value))))
@@ -113,7 +118,7 @@ test "skipping the delays that type too much doesn't change which is best" (seed
 test "a margin goes no more than halfway to where errors would rise" (seed: u64) {
   var rng = random.new(seed)
   var practice = any_session(edit rng)
-  for knob in Knob.all {
+  for knob in knobs {
     settings = any_settings(edit rng, knob)
 
     // A margin has the most to lose where all that's typed was meant.
@@ -130,22 +135,23 @@ test "a margin goes no more than halfway to where errors would rise" (seed: u64)
 test "the slow-key margin is cut short just where a lost repeat would add an error" (seed: u64) {
   var rng = random.new(seed), practice = any_session(edit rng)
   low = rng.between(1, 3) * 1ms
-  repeating = Settings { ..any_settings(edit rng, :repeat_delay), slow: low }
+  knob: Knob = each(:slow, :own_slow(30))
+  repeating = knob.set_in(any_settings(edit rng, :repeat_delay), low)
   plain = repeating.without_repeats()
 
   // The target has some of the repeats, so others are strays.
   practice.target = practice.type_with(repeating).filter(_ => rng.chance(0.8)) + ['z']
-  var expected = practice.add_margin(plain, :slow).slow
+  var expected = knob.value_in(practice.add_margin(plain, knob))
   for slow in practice.values_above(low) {
-    above = Settings { ..repeating, slow }
-    below = Settings { ..repeating, slow: slow - 1ms }
+    above = knob.set_in(repeating, slow)
+    below = knob.set_in(repeating, slow - 1ms)
     if count_repeats(practice.events_with(above)) < count_repeats(practice.events_with(below))
         and practice.errors(above) > practice.errors(below) {
-      expected = min(expected, ((low + below.slow) / 2).round_down(1ms))
+      expected = min(expected, ((low + slow - 1ms) / 2).round_down(1ms))
     }
   }
 
-  expect practice.add_margin(repeating, :slow).slow == expected
+  expect knob.value_in(practice.add_margin(repeating, knob)) == expected
 }
 
 test "from no filtering, the advice does as well as any slow-key or bounce time" (seed: u64) {

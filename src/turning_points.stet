@@ -13,15 +13,18 @@ fn Practice.trial_values(self, settings: Settings, knob: Knob) -> List<Duration>
 
 // The whole milliseconds, in order, at which raising a threshold can change what's typed.
 fn Practice.turning_points(self, settings: Settings, knob: Knob) -> List<Duration> {
-  just_past(match knob {
-    :slow => @longest_waits(settings, knob) + @meetings(settings, knob)
-    :bounce => @presses.filter_map(press => if knob.applies_to(press.key, settings) {
-      press.gap
-    } else {
-      none
-    })
+  just_past(@turning_lengths(settings, knob))
+}
+
+// For each thing that raising a threshold can change, the highest value that leaves it alone.
+fn Practice.turning_lengths(self, settings: Settings, knob: Knob) -> List<Duration> {
+  match knob {
+    :slow | :own_slow(_) => @longest_waits(settings, knob) + @meetings(settings, knob)
+    :bounce | :own_bounce(_) => @presses.filter_map(
+      press => if knob.applies_to(press.key, settings) { press.gap } else { none }
+    )
     :repeat_delay => @last_chances(settings)
-  })
+  }
 }
 
 // The first whole millisecond after each length, in order.
