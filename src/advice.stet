@@ -4,8 +4,9 @@ part of practice
 // `before` is the score of the current settings, and `after` is that of the recommended ones.
 pub data Advice { settings: Settings, before: Score, after: Score }
 
-// Recommends the slow-key time, the bounce time and the repeat delay. If it can't find any that
-// make fewer errors than the current ones, it recommends those.
+// Recommends the general slow-key time, bounce time and repeat delay, and then own times for the
+// keys that need them. If it can't find any settings that make fewer errors than the current ones,
+// it recommends those.
 pub fn Practice.recommend(self, current: Settings) -> Advice {
   claim @score(result.settings).errors <= @score(current).errors
   claim result.settings == current or @score(result.settings).errors < @score(current).errors
@@ -23,15 +24,13 @@ pub fn Practice.recommend(self, current: Settings) -> Advice {
   // than three quarters of their usual gap between keys.
   claim result.settings.bounce == current.bounce or @is_within_pace(result.settings.bounce)
 
-  settings = @drop_needless_changes(@tune_delay(@tune_contact(current)), current)
+  settings = @add_own_times(@tune_general(current), current)
+  Advice { settings, before: @score(current), after: @score(settings) }
+}
 
-  before = @score(current)
-  after = @score(settings)
-  if after.errors < before.errors {
-    Advice { settings, before, after }
-  } else {
-    Advice { settings: current, before, after: before }
-  }
+fn Practice.tune_general(self, current: Settings) -> Settings {
+  tuned = @drop_needless_changes(@tune_delay(@tune_contact(current)), current)
+  if @errors(tuned) < @errors(current) { tuned } else { current }
 }
 
 // The repeat delay may only grow, and the rest of the settings are matters of taste.
@@ -145,14 +144,15 @@ fn Practice.drop_needless_changes(self, tuned: Settings, current: Settings) -> S
   claim if changes_only_thresholds(current, tuned) { changes_only_thresholds(current, result) }
 
   var settings = tuned
-  while general_knobs.first_where(knob => @is_needless(knob, settings, current)) is some(knob) {
-    settings = knob.put_back(settings, current)
+  loop {
+    knobs = added_knobs(settings, current) + general_knobs
+    needless = knobs.first_where(knob => @is_needless(knob, settings, current)) else return settings
+    settings = needless.put_back(settings, current)
   }
-
-  settings
 }
 
 fn Practice.is_needless(self, knob: Knob, settings: Settings, current: Settings) -> Bool {
+  if knob.is_added(settings, current) { return not @is_warranted(knob, settings, current) }
   unchanged = knob.put_back(settings, current)
   unchanged != settings and @errors(unchanged) <= @errors(settings)
 }

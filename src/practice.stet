@@ -1,6 +1,7 @@
 // A practice session: a text that the person was asked to type, and the raw events of their try.
-part advice, knob, turning_points
+part advice, knob, own_advice, turning_points
 
+import ./cheapest { first_cheapest }
 import ./distance { distance_up_to, edit_distance }
 import ./filter { Filter }
 import ./gap_rule { is_within_usual_gap }

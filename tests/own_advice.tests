@@ -1,5 +1,5 @@
 // Advice for someone whose keys have, or need, timings of their own.
-import keyfilter { Repeat, Settings, Timings }
+import keyfilter { KeyId, Layout, Practice, RawEvent, Repeat, Score, Settings, Timings }
 import ./helpers { own, session }
 
 test "a general time is chosen for the keys that have none of their own" {
@@ -35,4 +35,154 @@ test "a longer delay is for the keys that have no repeat of their own" {
   advice = session("azzz", "0+a 799-a 1000+z 1610-z").recommend(current)
   expect advice.settings == Settings { ..current, repeat: Repeat { ..pace, delay: 1200ms } }
   expect advice.after.typed == "azzz"
+}
+
+const a: KeyId = :code(30)
+const b: KeyId = :code(48)
+const space: KeyId = :code(57)
+
+// A press on a US keyboard: its character, and when it starts and how long it lasts, in ms.
+type Tap = (Char, Int, Int)
+
+fn us_session(target: Str, taps: [Tap]) -> Practice {
+  layout = Layout.us()
+  var events = List<RawEvent>()
+  for (character, start, hold) in taps {
+    key = layout.key_for(character) else panic("a US keyboard has no such key")
+    events.extend([RawEvent.down(start * 1ms, key), RawEvent.up((start + hold) * 1ms, key)])
+  }
+
+  Practice.new(target, events.sorted_by(event => event.at), layout)
+}
+
+// A press starts at each whole second.
+fn each_second(keys: Str, holds: [Int]) -> List<Tap> {
+  characters = keys.char_list()
+  List.filled_by(holds.size, index => (characters[index], index * 1000, holds[index]))
+}
+
+fn only(key: KeyId, timings: Timings) -> Map<KeyId, Timings> { Map.of_pairs([(key, timings)]) }
+
+fn palms() -> List<Tap> {
+  each_second("a  b  c  d", [100, 150, 400, 100, 150, 400, 100, 150, 400, 100])
+}
+
+test "a palm on the space bar is stopped by a slow-key time of its own" {
+  advice = us_session("a b c d", palms()).recommend(Settings {})
+  expect advice.settings == Settings { own: only(space, Timings { slow: 226ms }) }
+  expect advice.before.errors == 3 and advice.after == Score { typed: "a b c d", errors: 0 }
+}
+
+test "two slips aren't enough for that" {
+  practice = us_session("a b c d", palms().filter(tap => tap.1 != 1000))
+  expect practice.recommend(Settings {}).settings == Settings {}
+}
+
+test "a key that's always brief is let off the general slow-key time, with no margin" {
+  taps = each_second("qwertbanana", [60, 60, 60, 60, 60, 200, 40, 200, 40, 200, 40])
+  advice = us_session("banana", taps).recommend(Settings {})
+  expect advice.settings == Settings { slow: 91ms, own: only(a, Timings { slow: 0s }) }
+  expect advice.before.errors == 5 and advice.after.errors == 0
+}
+
+// "aa bb cc dd", with every space doubled.
+fn doubled_spaces() -> Practice {
+  var taps = List<Tap>()
+  for character in "aa  bb  cc  dd".chars {
+    previous = taps.last() else ('.', -460, 100)
+    gap = if previous.0 != character { 360 } else if character == ' ' { 200 } else { 100 }
+    taps.push((character, previous.1 + 100 + gap, 100))
+  }
+
+  us_session("aa bb cc dd", taps)
+}
+
+test "a key that bounces gets a bounce time of its own, within the usual gap's limit" {
+  advice = doubled_spaces().recommend(Settings {})
+  expect advice.settings == Settings { own: only(space, Timings { bounce: 270ms }) }
+  expect advice.before.errors == 3 and advice.after.errors == 0
+}
+
+test "an own time that I have is kept, even if another would do better" {
+  current = Settings { own: only(space, Timings { bounce: 50ms }) }
+  expect doubled_spaces().recommend(current).settings == current
+}
+
+test "a key that has some own timings may get the one that it lacks" {
+  timings = Timings { bounce: 50ms, repeat: :off }
+  advice = us_session("a b c d", palms()).recommend(Settings { own: only(space, timings) })
+  expect advice.settings == Settings { own: only(space, Timings { ..timings, slow: 226ms }) }
+}
+
+test "a key isn't given a time that leaves it fewer than three presses" {
+  taps = each_second("a   b   c", [100, 150, 140, 400, 100, 130, 120, 400, 100])
+  expect us_session("a b c", taps).recommend(Settings { slow: 50ms }).settings.own.is_empty()
+}
+
+test "a modifier is never given one" {
+  script = "0+left_alt 150-left_alt 200+a 300-a 400+left_alt 550-left_alt 600+b 700-b"
+  more = "800+left_alt 950-left_alt 1000+c 1100-c"
+  meant = "2000+left_alt 2400-left_alt 2500+x 2600-x 3000+left_alt 3400-left_alt 3500+x 3600-x"
+  practice = session("abc", "{script} {more} {meant} 4000+left_alt 4400-left_alt 4500+x 4600-x")
+  current = Settings { sticky: :latch }
+  expect practice.score(Settings { ..current, own: own([("left_alt", Timings { slow: 200ms })]) })
+    == Score { typed: "abc", errors: 0 }
+  expect practice.recommend(current).settings == current
+}
+
+test "a general change is taken back once an own time does its work" {
+  // A general slow-key time is chosen for the first palm, which is briefer than the letters.
+  taps = each_second("a   b  c  d", [100, 30, 150, 400, 100, 150, 400, 100, 150, 400, 100])
+  advice = us_session("a b c d", taps).recommend(Settings {})
+  expect advice.settings == Settings { own: only(space, Timings { slow: 226ms }) }
+}
+
+test "an added time's margin stops short of letting the next letter overtake" {
+  // B goes down 200 ms after the space before it.
+  taps = palms().map(tap => if tap.0 == 'b' { ('b', 2200, 100) } else { tap })
+  advice = us_session("a b c d", taps).recommend(Settings {})
+  expect advice.settings == Settings { own: only(space, Timings { slow: 175ms }) }
+}
+
+test "and short of a repeat that was meant" {
+  // The last space repeats once, until its slow-key time is 201 ms.
+  taps = palms().map(tap => if tap.1 == 8000 { (' ', 8000, 700) } else { tap })
+  current = Settings {
+    own: only(space, Timings { repeat: :pace(Repeat { ..pace, interval: 1s }) }),
+  }
+
+  longer = taps + [(' ', 10_000, 150), (' ', 11_000, 400), ('e', 12_000, 100)]
+  advice = us_session("a b c  d e", longer).recommend(current)
+  expect advice.settings.own.get(space)?.slow == 175ms and advice.after.errors == 0
+}
+
+test "several keys are mended in one session, and one may get both times" {
+  // The palm lands on Space. Space and B bounce more slowly than letters are doubled, and A is
+  // briefer than the brushes of X and Z. A bounce of B can pass for a wrong letter in place of A.
+  target = "banana bookkeeper bossy balloon committee"
+  var taps = List<Tap>(), now = 0
+  for index, character in target.char_list() {
+    now += if index > 0 and target[index - 1] == target[index] { 60 } else { 600 }
+    if character is 'b' | 'n' {
+      taps.extend([('x', now, 60), ('z', now + 100, 60)])
+      now += 700
+    }
+
+    if character == ' ' {
+      taps.extend([(' ', now, 150), (' ', now + 750, 400), (' ', now + 1250, 400)])
+      now += 1650
+    } else {
+      taps.push((character, now, if character == 'a' { 40 } else { 120 }))
+      if character == 'b' { taps.push(('b', now + 320, 120)) }
+      now += if character == 'b' { 440 } else { 120 }
+    }
+  }
+
+  advice = us_session(target, taps).recommend(Settings {})
+  expect advice.after.errors == 0
+  expect advice.settings.own == Map.of_pairs([
+    (a, Timings { slow: 0s }),
+    (space, Timings { slow: 226ms, bounce: 151ms }),
+    (b, Timings { bounce: 301ms }),
+  ])
 }

@@ -1,0 +1,125 @@
+// Searches for the keys that need times of their own, once the general thresholds are chosen.
+part of practice
+
+// A few slips mustn't make a key hard to use. So an added time has to mend this many errors, and
+// leave this many of its key's presses accepted.
+const least_mended = 3
+const least_accepted = 3
+
+// Mending one key can uncover another's errors, or move its best time. The search goes round the
+// keys until that stops, or this many times.
+const max_rounds = 3
+
+// Whether there's time to search without shortcuts. That's so for a few sentences.
+fn Practice.is_short(self) -> Bool { @presses.size <= 500 }
+
+// Adds own times to the general advice. It's returned as it is if none would do better.
+fn Practice.add_own_times(self, general: Settings, current: Settings) -> Settings {
+  var settings = if @is_short() { @add_all_that_help(general) } else { general }
+  for _ in 0..max_rounds {
+    before = settings
+    for code in @practiced_codes() { settings = @tune_key(settings, code, current) }
+    settings = @drop_needless_changes(settings, current)
+    if settings == before { break }
+  }
+
+  is_better = settings.own != current.own and @errors(settings) < @errors(general)
+  if is_better { settings } else { general }
+}
+
+// The ordinary keys that were pressed often enough to be given a time.
+fn Practice.practiced_codes(self) -> List<u32> {
+  var counts = Map<u32, Int>()
+  for press in @presses {
+    if press.key is :code(code) { counts.increment(code) }
+  }
+
+  counts.filter((_, count) => count >= least_accepted).keys()
+}
+
+// One key's extra letter can stand in for another's missing one, so that mending either alone gains
+// too little. So the search starts with every own time that helps at all.
+fn Practice.add_all_that_help(self, general: Settings) -> Settings {
+  var settings = general
+  for code in @practiced_codes() {
+    for knob in [Knob.own_slow(code), Knob.own_bounce(code)] {
+      if not knob.is_own_in(general) and @best_own_time(settings, knob) is some(best) {
+        settings = knob.set_in(settings, best)
+      }
+    }
+  }
+
+  settings
+}
+
+// Chooses a key's added times afresh. As with the general ones, each has a turn at going first.
+fn Practice.tune_key(self, settings: Settings, code: u32, current: Settings) -> Settings {
+  slow = Knob.own_slow(code)
+  bounce = Knob.own_bounce(code)
+  start = slow.put_back(bounce.put_back(settings, current), current)
+  tries = [
+    @take_own_turns(start, slow, bounce, current),
+    @take_own_turns(start, bounce, slow, current),
+  ]
+
+  tries.min_by(tried => (@errors(tried), slow.value_in(tried) + bounce.value_in(tried)))
+    else panic("there are two tries")
+}
+
+fn Practice.take_own_turns(
+  self,
+  start: Settings,
+  first: Knob,
+  second: Knob,
+  current: Settings,
+) -> Settings {
+  var settings = start
+  for knob in [first, second, first, second] {
+    tuned = @tune_own_time(settings, knob, current)
+    if tuned == settings { break }
+    settings = tuned
+  }
+
+  settings
+}
+
+// Chooses one own time afresh, or leaves the key without it. The person's own are left alone.
+fn Practice.tune_own_time(self, settings: Settings, knob: Knob, current: Settings) -> Settings {
+  if knob.is_own_in(current) { return settings }
+  without = knob.put_back(settings, current)
+  best = @best_own_time(without, knob) else return without
+  tuned = @add_margin(knob.set_in(without, best), knob)
+  if @is_warranted(knob, tuned, current) { tuned } else { without }
+}
+
+// The lowest value that makes the fewest errors, or none if that isn't worth a closer look.
+fn Practice.best_own_time(self, settings: Settings, knob: Knob) -> Threshold? {
+  tried = knob.as_tried(settings)
+  lengths = @turning_lengths(tried, knob).sorted()
+  var values = [0s] + just_past(lengths).filter(point => point > 0s)
+  if knob.is_bounce() {
+    longest_bounce = @longest_bounce()
+    values.retain(value => value <= longest_bounce)
+  }
+
+  // A long session needs two shortcuts. A value has to mend enough errors even with repeats off.
+  // And dropping a press, or swapping it with another, is taken to change two characters at most,
+  // so a value with many errors rules out its neighbors. A press that locks a modifier can change
+  // more.
+  (least_gain, most_changed) = if @is_short() { (1, @presses.size) } else { (least_mended, 2) }
+
+  positions = values.map(value => most_changed * lengths.partition_point(length => length < value))
+  best = try first_cheapest(positions, @errors(tried) - least_gain, choice => {
+    @errors(knob.set_in(tried, values[choice]))
+  })
+
+  values[best]
+}
+
+// Whether an added time mends enough errors, and leaves enough of its key's presses.
+fn Practice.is_warranted(self, knob: Knob, settings: Settings, current: Settings) -> Bool {
+  accepted = @events_with(settings)
+    .count(event => event.action is :down and knob.applies_to(event.key, settings))
+  accepted >= least_accepted
+    and @errors(knob.put_back(settings, current)) >= @errors(settings) + least_mended
+}
