@@ -1,5 +1,6 @@
 // Checks the search's shortcuts against trying every millisecond.
 import random
+import unicode
 import ./settings { Repeat, Sticky, Timings }
 
 const some_keys: List<KeyId> = [
@@ -180,5 +181,125 @@ test "with an own bounce time past the limit, it does as well as any slow-key ti
   errors = practice.recommend(Settings { sticky, bounce }).after.errors
   for slow in practice.values_above(0s) {
     expect errors <= practice.score(Settings { sticky, bounce, slow }).errors
+  }
+}
+
+// Someone whose keys each have their own ways. Times are short, so that all can be tried, and keys
+// may overlap.
+fn uneven_session(edit rng: random.Rng, length: Int) -> Practice {
+  letters: List<(Char, KeyId)> = [('a', :code(30)), ('b', :code(48)), ('c', :code(46))]
+  holds = letters.map(_ => rng.between(1, 25))
+  brushes = letters.map(_ => rng.float())
+  bounces = letters.map(_ => rng.float())
+  var target = "", taps = List<(KeyId, Int, Int)>(), now = 0
+  for _ in 0..length {
+    which = rng.below(letters.size)
+    (letter, key) = letters[which]
+    has_shift = rng.chance(0.1)
+    if has_shift { taps.push((:modifier(:left_shift), now, rng.between(5, 25))) }
+    target.push_char(if has_shift { unicode.upper_char(letter) } else { letter })
+    if rng.chance(brushes[which]) {
+      brush = max(holds[which] - rng.between(1, 4), 0)
+      taps.push((key, now, brush))
+      now += brush + rng.between(1, 20)
+    }
+
+    hold = holds[which] + rng.below(4)
+    taps.push((key, now, hold))
+    now += hold
+    if rng.chance(bounces[which]) {
+      // A second A is meant, and comes sooner than another key's bounce.
+      if letter == 'a' { target.push_char(letter) }
+      now += rng.between(1, 3) + 2 * which
+      taps.push((key, now, hold))
+      now += hold
+    }
+
+    now = max(now + rng.between(-6, 30), 0)
+  }
+
+  events = taps.flat_map(((key, at, hold)) => [
+    RawEvent.down(at * 1ms, key),
+    RawEvent.up((at + hold) * 1ms, key),
+  ])
+  Practice.new(target, events.sorted_by(event => event.at), Layout.us())
+}
+
+// Tries every millisecond that could matter in an uneven session.
+fn Practice.plain_best(self, settings: Settings, knob: Knob, least_gain: Int) -> Duration? {
+  values =
+    List.filled_by(60, ms => ms * 1ms).filter(value => knob.is_slow() or value <= @longest_bounce())
+  best = try values.min_by(value => @errors(knob.set_in(settings, value)))
+  if @errors(knob.set_in(settings, best)) <= @errors(settings) - least_gain { best } else { none }
+}
+
+test "an own time is the lowest whole millisecond that does best" (seed: u64) {
+  var rng = random.new(seed)
+  practice = uneven_session(edit rng, rng.between(1, 20))
+  knob: Knob = each(:own_slow(30), :own_bounce(30))
+  settings = knob.put_back(any_settings(edit rng, knob), Settings {})
+  expect practice.best_own_time(settings, knob) == practice.plain_best(settings, knob, 1)
+}
+
+test "so it is in a long session, if no modifier latches" {
+  var rng = random.new(each(0..6))
+  practice = uneven_session(edit rng, 400)
+  knob: Knob = each(:own_slow(30), :own_bounce(30))
+  settings = knob.put_back(Settings { ..any_settings(edit rng, knob), sticky: :off }, Settings {})
+  expect not practice.is_short()
+  expect practice.best_own_time(settings, knob) == practice.plain_best(settings, knob, 3)
+}
+
+test "advice that adds own times keeps mine, and asks enough of each" (seed: u64) {
+  var rng = random.new(seed)
+  practice = uneven_session(edit rng, rng.between(15, 30))
+  pace = Repeat { delay: rng.between(4, 20) * 1ms, interval: 3ms }
+  current = Settings {
+    ..any_settings(edit rng, :slow),
+    repeat: if rng.chance(0.4) { pace } else { none },
+  }
+
+  general = practice.tune_general(current)
+  advice = practice.recommend(current)
+  advised = advice.settings
+  errors = advice.after.errors
+  expect errors <= practice.score(general).errors and errors <= advice.before.errors
+  if advised.own == current.own { expect advised == general }
+  expect current.own.all((key, _) => advised.own.has(key))
+
+  for key, timings in advised.own {
+    had = current.own.get(key) else Timings {}
+    expect timings.repeat == had.repeat
+    expect had.slow is none or timings.slow == had.slow
+    expect had.bounce is none or timings.bounce == had.bounce
+    if timings == had {
+      expect current.own.has(key)
+      continue
+    }
+
+    expect key is :code(_)
+    var filter = Filter.new(advised)
+    cues = filter.replay(practice.events).cues
+    expect cues.count(cue => cue.key == key and cue.kind is :accepted) >= 3
+    if had.bounce is none and timings.bounce is some(bounce) {
+      expect bounce <= practice.longest_bounce()
+    }
+
+    for fewer in [
+      Timings { ..timings, slow: had.slow },
+      Timings { ..timings, bounce: had.bounce },
+    ] {
+      var without = copy advised
+      without.own[key] = fewer
+      expect fewer == timings or practice.score(without).errors >= errors + 3
+    }
+  }
+
+  for unchanged in [
+    Settings { ..advised, slow: current.slow },
+    Settings { ..advised, bounce: current.bounce },
+    Settings { ..advised, repeat: current.repeat },
+  ] {
+    expect unchanged == advised or practice.score(unchanged).errors > errors
   }
 }
