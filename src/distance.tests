@@ -1,3 +1,5 @@
+import random
+
 fn distance(typed: Str, target: Str) -> Int { edit_distance(typed.char_list(), target.char_list()) }
 
 expect distance("", "") == 0
@@ -37,4 +39,26 @@ test "it agrees with the textbook method, at every limit" (first: Short, second:
   expect edit_distance(a, b) == expected
   for limit in -1..expected { expect distance_up_to(a, b, limit) is none }
   for limit in expected..expected + 3 { expect distance_up_to(a, b, limit) == expected }
+  for limit in -1..expected + 3 { expect by_bands(a, b, limit) == distance_up_to(a, b, limit) }
+}
+
+test "so it does on long texts, where whole runs are missing, extra or wrong" (seed: u64) {
+  var rng = random.new(seed)
+  alphabet = rng.between(2, 26)
+  target = List.filled_by(rng.below(500), _ => Char(u8(97 + rng.below(alphabet))))
+  var typed = copy target
+  for _ in 0..rng.below(8) {
+    at = rng.between(0, typed.size)
+    extra = List.filled_by(max(rng.between(-120, 120), 0), _ => Char(u8(97 + rng.below(alphabet))))
+    end = min(at + max(rng.between(-120, 120), 0), typed.size)
+    typed = typed[..at] + extra + typed[end..]
+  }
+
+  expected = plain_distance(typed, target)
+  expect edit_distance(typed, target) == expected
+  for limit in [expected - 1, expected, expected + 1, rng.below(600)] {
+    within: Int? = if expected <= limit { expected } else { none }
+    expect distance_up_to(typed, target, limit) == within
+      and by_bands(typed, target, limit) == within
+  }
 }
