@@ -6,21 +6,26 @@ part of practice
 const least_mended = 3
 const least_accepted = 3
 
-// Mending one key can uncover another's errors, or move its best time. The search goes round the
-// keys until that stops, or this many times.
-const max_rounds = 3
-
 // Whether there's time to search without shortcuts. That's so for a few sentences.
 fn Practice.is_short(self) -> Bool { @presses.size <= 500 }
 
 // Adds own times to the general advice. It's returned as it is if none would do better.
 fn Practice.add_own_times(self, general: Settings, current: Settings) -> Settings {
   var settings = if @is_short() { @add_all_that_help(general) } else { general }
+
+  // Mending one key can uncover another's errors, or move its best time. A long session only has
+  // time for a second look at the keys that got nothing, and not even that if many errors are left.
+  max_rounds = if @is_short() { 4 } else { 2 }
   for _ in 0..max_rounds {
     before = settings
-    for code in @practiced_codes() { settings = @tune_key(settings, code, current) }
+    for code in @practiced_codes() {
+      if @is_short() or own_timings(settings, :code(code)) == own_timings(current, :code(code)) {
+        settings = @tune_key(settings, code, current)
+      }
+    }
+
     settings = @drop_needless_changes(settings, current)
-    if settings == before { break }
+    if settings == before or not @is_short() and @errors(settings) > @target.size / 10 { break }
   }
 
   is_better = settings.own != current.own and @errors(settings) < @errors(general)
