@@ -218,7 +218,8 @@ fn Practice.add_margin(self, settings: Settings, knob: Knob) -> Settings {
 }
 
 // How far a slow-key time can rise, up to `room`, before it adds an error by losing a repeat.
-// Each step is compared with the one before, or stopping a stray repeat would hide that error.
+// Each step is compared with the one before, or stopping a stray repeat would hide that error. One
+// key's own time can also add a stray repeat, by letting the key before it repeat for longer.
 fn Practice.room_for_repeats(self, settings: Settings, knob: Knob, room: Duration) -> Duration {
   start = @events_with(settings)
   var errors = edit_distance(@layout.characters(start), @target), repeats = count_repeats(start)
@@ -232,7 +233,7 @@ fn Practice.room_for_repeats(self, settings: Settings, knob: Knob, room: Duratio
     // Usually all that were lost were strays, and a lower limit is quicker to check.
     no_more_errors = distance_up_to(typed, @target, errors - max(lost, 0))
       else distance_up_to(typed, @target, errors)
-    if no_more_errors is none and lost > 0 { return clear }
+    if no_more_errors is none and (lost > 0 or lost < 0 and knob is :own_slow(_)) { return clear }
     errors = no_more_errors else edit_distance(typed, @target)
     repeats = count_repeats(events)
   }

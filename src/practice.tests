@@ -133,7 +133,7 @@ test "a margin goes no more than halfway to where errors would rise" (seed: u64)
   }
 }
 
-test "the slow-key margin is cut short just where a lost repeat would add an error" (seed: u64) {
+test "the slow-key margin is cut short just where a repeat would add an error" (seed: u64) {
   var rng = random.new(seed), practice = any_session(edit rng)
   low = rng.between(1, 3) * 1ms
   knob: Knob = each(:slow, :own_slow(30))
@@ -146,7 +146,8 @@ test "the slow-key margin is cut short just where a lost repeat would add an err
   for slow in practice.values_above(low) {
     above = knob.set_in(repeating, slow)
     below = knob.set_in(repeating, slow - 1ms)
-    if count_repeats(practice.events_with(above)) < count_repeats(practice.events_with(below))
+    lost = count_repeats(practice.events_with(below)) - count_repeats(practice.events_with(above))
+    if (lost > 0 or lost < 0 and knob is :own_slow(_))
         and practice.errors(above) > practice.errors(below) {
       expected = min(expected, ((low + slow - 1ms) / 2).round_down(1ms))
     }

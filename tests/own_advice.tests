@@ -156,6 +156,17 @@ test "and short of a repeat that was meant" {
   expect advice.settings.own.get(space)?.slow == 175ms and advice.after.errors == 0
 }
 
+test "and short of letting the key before it repeat" {
+  // C is still down when the last space is pressed, and is due to repeat 200 ms after that.
+  taps = palms().map(tap => if tap.0 == 'c' { ('c', 6000, 2900) } else { tap })
+  current = Settings {
+    own: only(:code(46), Timings { repeat: :pace(Repeat { ..pace, delay: 2200ms }) }),
+  }
+
+  advice = us_session("a b c d", taps).recommend(current)
+  expect advice.settings.own.get(space)?.slow == 175ms and advice.after.errors == 0
+}
+
 test "several keys are mended in one session, and one may get both times" {
   // The palm lands on Space. Space and B bounce more slowly than letters are doubled, and A is
   // briefer than the brushes of X and Z. A bounce of B can pass for a wrong letter in place of A.
