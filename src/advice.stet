@@ -11,26 +11,67 @@ pub fn Practice.recommend(self, current: Settings) -> Advice {
   claim @score(result.settings).errors <= @score(current).errors
   claim result.settings == current or @score(result.settings).errors < @score(current).errors
   claim result.before == @score(current) and result.after == @score(result.settings)
-  claim changes_only_thresholds(current, result.settings)
+  claim @may_advise(current, result.settings)
+  claim @needs_each_change(current, result.settings)
 
-  // Putting back any one threshold that it changed would add errors.
-  claim every knob: Knob {
-    if @errors(knob.put_back(result.settings, current)) returns errors {
-      errors > result.after.errors or knob.put_back(result.settings, current) == result.settings
-    }
+  // It does better than the general thresholds alone, or else it's just those.
+  claim if @tune_general(current) returns general {
+    result.settings == general
+      or result.settings.own != current.own and result.after.errors < @errors(general)
   }
-
-  // A bounce time that it chooses is no longer than the person's average time per character, nor
-  // than three quarters of their usual gap between keys.
-  claim result.settings.bounce == current.bounce or @is_within_pace(result.settings.bounce)
 
   settings = @add_own_times(@tune_general(current), current)
   Advice { settings, before: @score(current), after: @score(settings) }
 }
 
 fn Practice.tune_general(self, current: Settings) -> Settings {
+  claim identical(result, current) or @errors(result) < @errors(current)
+  claim @may_advise(current, result) and @needs_each_change(current, result)
+
   tuned = @drop_needless_changes(@tune_delay(@tune_contact(current)), current)
   if @errors(tuned) < @errors(current) { tuned } else { current }
+}
+
+// A bounce time that's chosen, whether general or a key's own, is no longer than the person's
+// average time per character, nor than three quarters of their usual gap between keys.
+spec fn Practice.may_advise(self, current: Settings, advised: Settings) -> Bool {
+  changes_only_thresholds(current, advised)
+    and keeps_own_timings(current, advised)
+    and (advised.bounce == current.bounce or @is_within_pace(advised.bounce))
+    and every key: KeyId {
+      if own_timings(advised, key).bounce is some(bounce) {
+        own_timings(current, key).bounce == bounce or @is_within_pace(bounce)
+      }
+    }
+}
+
+// All that may be added is a slow-key time or a bounce time that an ordinary key lacks.
+spec fn keeps_own_timings(current: Settings, advised: Settings) -> Bool {
+  every key: KeyId {
+    had = own_timings(current, key)
+    now = own_timings(advised, key)
+    now.repeat == had.repeat
+      and (now.slow == had.slow or had.slow is none and key is :code(_))
+      and (now.bounce == had.bounce or had.bounce is none and key is :code(_))
+  }
+}
+
+// Putting back any one general threshold that was changed would add errors. Taking away any one
+// added time would add three, and its key still has three presses accepted.
+spec fn Practice.needs_each_change(self, current: Settings, advised: Settings) -> Bool {
+  every knob: Knob {
+    if @errors(advised) returns errors
+        and @errors(knob.put_back(advised, current)) returns without {
+      match knob {
+        :slow | :bounce | :repeat_delay =>
+          without > errors or knob.put_back(advised, current) == advised
+        :own_slow(code) | :own_bounce(code) => if knob.is_added(advised, current) {
+          without >= errors + 3
+            and if @count_accepted(:code(code), advised) returns accepted { accepted >= 3 }
+        }
+      }
+    }
+  }
 }
 
 // The repeat delay may only grow, and the rest of the settings are matters of taste.
@@ -50,7 +91,7 @@ spec fn Practice.is_within_pace(self, time: Duration) -> Bool {
 }
 
 fn Practice.tune_contact(self, current: Settings) -> Settings {
-  claim changes_only_thresholds(current, result)
+  claim changes_only_thresholds(current, result) and identical(result.own, current.own)
   claim result.bounce == current.bounce or @is_within_pace(result.bounce)
 
   // A bounce is often brief too, so whichever threshold is tuned first takes on some of the other's
@@ -75,6 +116,7 @@ fn Practice.tune_contact(self, current: Settings) -> Settings {
 // their margins.
 fn Practice.settle_contact(self, found: Settings, current: Settings) -> Settings {
   claim if changes_only_thresholds(current, found) { changes_only_thresholds(current, result) }
+  claim if identical(found.own, current.own) { identical(result.own, current.own) }
   claim result.bounce == current.bounce
     or result.bounce == found.bounce
     or @is_within_pace(result.bounce)
@@ -94,7 +136,9 @@ fn Practice.settle_contact(self, found: Settings, current: Settings) -> Settings
 }
 
 fn Practice.take_turns(self, start: Settings, first: Knob, second: Knob) -> Settings {
-  claim changes_only_thresholds(start, result)
+  proved require first is :slow | :bounce and second is :slow | :bounce
+
+  claim changes_only_thresholds(start, result) and identical(result.own, start.own)
   claim if @is_within_pace(start.bounce) { @is_within_pace(result.bounce) }
 
   var settings = @lowest_best(start, first, 0s)
@@ -112,6 +156,7 @@ fn Practice.take_turns(self, start: Settings, first: Knob, second: Knob) -> Sett
 // The delay is never shortened, since a stray repeat could then pass for a missed double letter.
 fn Practice.tune_delay(self, settings: Settings) -> Settings {
   claim changes_only_thresholds(settings, result) and result.bounce == settings.bounce
+  claim identical(result.own, settings.own)
 
   pace = settings.repeat else return settings
   best = @lowest_best(settings, :repeat_delay, @least_useful_delay(settings, pace.delay))
@@ -134,17 +179,13 @@ fn Practice.least_useful_delay(self, settings: Settings, delay: Threshold) -> Th
 
 // A margin, or a change to a later threshold, can do the work that an earlier change was made for.
 fn Practice.drop_needless_changes(self, tuned: Settings, current: Settings) -> Settings {
-  claim every knob: Knob {
-    if @errors(knob.put_back(result, current)) returns errors {
-      errors > @errors(result) or knob.put_back(result, current) == result
-    }
-  }
-
-  claim result.bounce == tuned.bounce or result.bounce == current.bounce
-  claim if changes_only_thresholds(current, tuned) { changes_only_thresholds(current, result) }
+  claim @needs_each_change(current, result)
+  claim if @may_advise(current, tuned) { @may_advise(current, result) }
 
   var settings = tuned
   loop {
+    invariant if @may_advise(current, tuned) { @may_advise(current, settings) }
+
     knobs = added_knobs(settings, current) + general_knobs
     needless = knobs.first_where(knob => @is_needless(knob, settings, current)) else return settings
     settings = needless.put_back(settings, current)
@@ -221,6 +262,8 @@ fn Practice.add_margin(self, settings: Settings, knob: Knob) -> Settings {
 // Each step is compared with the one before, or stopping a stray repeat would hide that error. One
 // key's own time can also add a stray repeat, by letting the key before it repeat for longer.
 fn Practice.room_for_repeats(self, settings: Settings, knob: Knob, room: Duration) -> Duration {
+  claim if room >= 0s { result >= 0s }
+
   start = @events_with(settings)
   var errors = edit_distance(@layout.characters(start), @target), repeats = count_repeats(start)
   for point in @turning_points(settings, knob) {

@@ -93,6 +93,21 @@ pub fn Contacts.next_candidate(self, settings: Settings, now: Time) -> Candidate
 
   var next: Candidate? = none
   for key, contact in @down {
+    invariant if next is some(candidate) {
+      not settings.own.is_empty()
+        and @contact(candidate.key) is some(:waiting(since))
+        and deadline(since, settings.slow_for(candidate.key)) is some(due)
+        and candidate.due == max(due, now)
+    }
+
+    invariant every other: KeyId {
+      if not _rest.has(other)
+          and @contact(other) is some(:waiting(since))
+          and deadline(since, settings.slow_for(other)) is some(due) {
+        next is some(candidate) and candidate.due <= max(due, now)
+      }
+    }
+
     :waiting(since) = contact else continue
     due = max(deadline(since, settings.slow_for(key)) else continue, now)
 

@@ -200,11 +200,13 @@ pub fn Filter.change_settings(edit self, now: Time, settings: Settings) -> Outpu
   claim identical(@settings, settings)
   claim if has_same_paces(old @settings, settings) { @pace_set_at == old @pace_set_at }
 
-  // A repeating key starts its delay again if its pace has changed.
+  // A repeating key starts its delay again if its pace has changed, and otherwise it doesn't.
   claim if (old self).is_sound() and @repeating is some(repeating) {
     key: KeyId = :code(repeating.code)
     if settings.repeat_for(key) != (old @settings).repeat_for(key) {
-      settings.repeat_for(key) is some(pace) and repeating.due == deadline(@now, pace.delay)
+      @starts_delay_now()
+    } else if strokes_in(result.events) == [] {
+      @repeating == old @repeating
     }
   }
 
@@ -329,6 +331,15 @@ fn Filter.catch_up(edit self, time: Time) {
   claim if (old self).is_in_step() { follows(old self, self, @verdicts_since(old self)) }
   claim if (old self).is_in_step() { repeats_held_keys(old self, self) }
   claim @now == max(old @now, time)
+  claim if @repeating is some(repeating) { repeating.due > @now }
+  claim if (old self).is_in_step() and time <= old @now and not (old self).is_repeat_due() {
+    adds_only_presses(old self, self) and keeps_or_starts_repeat(old self, self)
+  }
+
+  claim if (old self).is_in_step() and @strokes() == (old self).strokes() {
+    @repeating is none or @repeating == old @repeating
+  }
+
   claim if (old self).is_in_step() {
     every cue in @verdicts_since(old self) { (old self).is_due(cue.key, time) }
   }
@@ -346,6 +357,11 @@ fn Filter.catch_up(edit self, time: Time) {
     invariant if (old self).is_in_step() { follows(old self, self, @verdicts_since(old self)) }
     invariant if (old self).is_in_step() { adds_only_presses(old self, self) }
     invariant old @now <= @now <= end
+    invariant if time <= old @now { keeps_or_starts_repeat(old self, self) }
+    invariant if (old self).is_in_step() and @strokes().size == (old self).strokes().size {
+      @repeating is none or @repeating == old @repeating
+    }
+
     invariant if (old self).is_in_step() {
       every cue in @verdicts_since(old self) { (old self).is_due(cue.key, time) }
     }
@@ -412,6 +428,8 @@ fn Filter.accept(edit self, key: KeyId) {
   spec is_new = (old self).is_in_step() and not (old self).is_held(key)
 
   claim if is_new { @is_in_step() }
+  claim @repeating is none or @starts_delay_now()
+  claim if is_new and @repeating is not none { @strokes().size > (old self).strokes().size }
   claim if is_new {
     has_accepted(old self, self, key) and adds_only_presses(old self, self)
   }

@@ -23,6 +23,17 @@ spec fn Filter.is_due(self, key: KeyId, time: Time) -> Bool {
   @waiting_since(key) is some(since) and max(@now, time) - since >= @settings.slow_for(key)
 }
 
+spec fn Filter.is_repeat_due(self) -> Bool {
+  @repeating is some(repeating) and repeating.due <= @now
+}
+
+// Whether a key is repeating, and its next repeat is a whole delay from now.
+spec fn Filter.starts_delay_now(self) -> Bool {
+  @repeating is some(repeating)
+    and @settings.repeat_for(:code(repeating.code)) is some(pace)
+    and repeating.due == deadline(@now, pace.delay)
+}
+
 // When the key's bounce time last began.
 pub spec fn Filter.released_at(self, key: KeyId) -> Time? { @contacts.released_at(key) }
 
@@ -38,7 +49,10 @@ pub spec fn Filter.time(self) -> Time { @now }
 pub spec fn Filter.is_sound(self) -> Bool {
   opaque
 
-  @is_in_step() and @outbox.output.events == [] and @outbox.output.cues == []
+  @is_in_step()
+    and @outbox.output.events == []
+    and @outbox.output.cues == []
+    and every key: KeyId { not @is_due(key, @now) }
 }
 
 // Whatever is down has a reason to be, which a release or the present settings can end.
@@ -174,6 +188,10 @@ spec fn keeps_repeat(before: Filter, after: Filter) -> Bool {
     or after.repeating == before.repeating and every modifier: Modifier {
       after.is_down(:modifier(modifier)) == before.is_down(:modifier(modifier))
     }
+}
+
+spec fn keeps_or_starts_repeat(before: Filter, after: Filter) -> Bool {
+  after.repeating is none or after.repeating == before.repeating or after.starts_delay_now()
 }
 
 // Whether no key was typed, and no press was judged.

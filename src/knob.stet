@@ -10,6 +10,11 @@ fn Knob.is_slow(self) -> Bool { self is :slow | :own_slow(_) }
 
 fn Knob.is_bounce(self) -> Bool { self is :bounce | :own_bounce(_) }
 
+// The key whose own time this is, or none for a general threshold.
+fn Knob.key(self) -> KeyId? {
+  if self is :own_slow(code) | :own_bounce(code) { :code(code) } else { none }
+}
+
 fn Knob.value_in(self, settings: Settings) -> Threshold {
   match self {
     :slow => settings.slow
@@ -103,6 +108,11 @@ fn added_knobs(settings: Settings, current: Settings) -> List<Knob> {
 
   var added = List<Knob>()
   for key, _ in settings.own {
+    invariant every knob: Knob {
+      added.has(knob)
+        == (knob.is_added(settings, current) and knob.key() is some(its) and not _rest.has(its))
+    }
+
     :code(code) = key else continue
     if Knob.own_slow(code).is_added(settings, current) { added.push(:own_slow(code)) }
     if Knob.own_bounce(code).is_added(settings, current) { added.push(:own_bounce(code)) }

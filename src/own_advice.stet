@@ -11,14 +11,25 @@ fn Practice.is_short(self) -> Bool { @presses.size <= 500 }
 
 // Adds own times to the general advice. It's returned as it is if none would do better.
 fn Practice.add_own_times(self, general: Settings, current: Settings) -> Settings {
-  var settings = if @is_short() { @add_all_that_help(general) } else { general }
+  claim if @may_advise(current, general) { @may_advise(current, result) }
+  claim identical(result, general)
+    or result.own != current.own
+      and @errors(result) < @errors(general)
+      and @needs_each_change(current, result)
+
+  var settings = if @is_short() { @add_all_that_help(general, current) } else { general }
 
   // Mending one key can uncover another's errors, or move its best time. A long session only has
   // time for a second look at the keys that got nothing, and not even that if many errors are left.
   max_rounds = if @is_short() { 4 } else { 2 }
-  for _ in 0..max_rounds {
+  for round in 0..max_rounds {
+    invariant if @may_advise(current, general) { @may_advise(current, settings) }
+    invariant round == 0 or @needs_each_change(current, settings)
+
     before = settings
     for code in @practiced_codes() {
+      invariant if @may_advise(current, general) { @may_advise(current, settings) }
+
       if @is_short() or own_timings(settings, :code(code)) == own_timings(current, :code(code)) {
         settings = @tune_key(settings, code, current)
       }
@@ -44,11 +55,13 @@ fn Practice.practiced_codes(self) -> List<u32> {
 
 // One key's extra letter can stand in for another's missing one, so that mending either alone gains
 // too little. So the search starts with every own time that helps at all.
-fn Practice.add_all_that_help(self, general: Settings) -> Settings {
+fn Practice.add_all_that_help(self, general: Settings, current: Settings) -> Settings {
+  claim if @may_advise(current, general) { @may_advise(current, result) }
+
   var settings = general
   for code in @practiced_codes() {
     for knob in [Knob.own_slow(code), Knob.own_bounce(code)] {
-      if not knob.is_own_in(general) and @best_own_time(settings, knob) is some(best) {
+      if not knob.is_own_in(current) and @best_own_time(settings, knob) is some(best) {
         settings = knob.set_in(settings, best)
       }
     }
@@ -59,6 +72,8 @@ fn Practice.add_all_that_help(self, general: Settings) -> Settings {
 
 // Chooses a key's added times afresh. As with the general ones, each has a turn at going first.
 fn Practice.tune_key(self, settings: Settings, code: u32, current: Settings) -> Settings {
+  claim if @may_advise(current, settings) { @may_advise(current, result) }
+
   slow = Knob.own_slow(code)
   bounce = Knob.own_bounce(code)
   start = slow.put_back(bounce.put_back(settings, current), current)
@@ -78,6 +93,10 @@ fn Practice.take_own_turns(
   second: Knob,
   current: Settings,
 ) -> Settings {
+  proved require first.key() is not none and second.key() is not none
+
+  claim if @may_advise(current, start) { @may_advise(current, result) }
+
   var settings = start
   for knob in [first, second, first, second] {
     tuned = @tune_own_time(settings, knob, current)
@@ -90,6 +109,10 @@ fn Practice.take_own_turns(
 
 // Chooses one own time afresh, or leaves the key without it. The person's own are left alone.
 fn Practice.tune_own_time(self, settings: Settings, knob: Knob, current: Settings) -> Settings {
+  proved require knob.key() is not none
+
+  claim if @may_advise(current, settings) { @may_advise(current, result) }
+
   if knob.is_own_in(current) { return settings }
   without = knob.put_back(settings, current)
   best = @best_own_time(without, knob) else return without
@@ -99,6 +122,8 @@ fn Practice.tune_own_time(self, settings: Settings, knob: Knob, current: Setting
 
 // The lowest value that makes the fewest errors, or none if that isn't worth a closer look.
 fn Practice.best_own_time(self, settings: Settings, knob: Knob) -> Threshold? {
+  claim if knob.is_bounce() and result is some(best) { @is_within_pace(best) }
+
   tried = knob.as_tried(settings)
   lengths = @turning_lengths(tried, knob).sorted()
   var values = [0s] + just_past(lengths).filter(point => point > 0s)
@@ -123,8 +148,11 @@ fn Practice.best_own_time(self, settings: Settings, knob: Knob) -> Threshold? {
 
 // Whether an added time mends enough errors, and leaves enough of its key's presses.
 fn Practice.is_warranted(self, knob: Knob, settings: Settings, current: Settings) -> Bool {
-  accepted = @events_with(settings)
-    .count(event => event.action is :down and knob.applies_to(event.key, settings))
-  accepted >= least_accepted
+  key = knob.key() else panic("only an own time is added")
+  @count_accepted(key, settings) >= least_accepted
     and @errors(knob.put_back(settings, current)) >= @errors(settings) + least_mended
+}
+
+fn Practice.count_accepted(self, key: KeyId, settings: Settings) -> Size {
+  @events_with(settings).count(event => event.key == key and event.action is :down)
 }
