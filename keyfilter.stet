@@ -8,6 +8,12 @@ import ./src/keys
 import ./src/layout
 import ./src/practice
 import ./src/settings
+import ./src/press_rule
+import ./src/contacts
+
+pub type Contact = contacts.Contact
+
+pub type KeyHistory = press_rule.KeyHistory
 
 pub type Filter = filter.Filter
 pub type Settings = settings.Settings

@@ -6,8 +6,9 @@ import ./src/filter {
 import ./src/keys { KeyEvent, KeyId, Modifier, Output, RawEvent, Time }
 import ./src/latch_rule { accepts }
 import ./src/outbox { is_clean, leaves_down, strokes_in, verdicts_in }
+import ./src/press_rule { has_same_times, only_its_timings_matter }
 import ./src/repeat_rule { has_same_paces, is_paced, stays_paced }
-import ./src/settings { Settings }
+import ./src/settings { Settings, Timings }
 
 pub type Call =
   | feed(RawEvent)
@@ -236,6 +237,55 @@ pub fn press_counts_if_meant(
     filter.typed_at(key) == (if is_bounce or is_brief { typed } else { typed + [down + slow] })
       and filter.released_at(key) == if is_brief and not is_bounce { released } else { up }
   )
+}
+
+// One key's own timings never change whether or when a press of another key is accepted. Two
+// filters get the same calls, except that in the second, `key` has other timings at first and at
+// each change.
+pub fn own_timings_leave_others_alone(
+  settings: Settings,
+  key: KeyId,
+  first: Timings?,
+  calls: [(Call, Timings?)],
+  other: KeyId,
+) -> ProofOnly<Bool> {
+  proved require other != key
+
+  claim result
+
+  var filter = Filter.new(settings), twin = Filter.new(with_timings(settings, key, first))
+  for (call, timings) in calls {
+    invariant filter.is_sound() and twin.is_sound()
+    invariant has_same_times(filter.settings, twin.settings, other)
+    invariant filter.key_history(other) == twin.key_history(other)
+
+    match call {
+      :feed(event) => _ = (filter.feed(event), twin.feed(event))
+      :advance(now) => _ = (filter.advance(now), twin.advance(now))
+      :replay(events) => {
+        proof only_its_timings_matter(
+          filter.key_history(other),
+          events,
+          filter.settings,
+          twin.settings,
+        )
+        _ = (filter.replay(events), twin.replay(events))
+      }
+      :change_settings(now, changed) => {
+        _ = filter.change_settings(now, changed)
+        _ = twin.change_settings(now, with_timings(changed, key, timings))
+      }
+      :release_all(now) => _ = (filter.release_all(now), twin.release_all(now))
+    }
+  }
+
+  proof_only(filter.key_history(other) == twin.key_history(other))
+}
+
+fn with_timings(take settings: Settings, key: KeyId, timings: Timings?) -> Settings {
+  var changed = settings
+  if timings is some(own) { changed.own[key] = own } else { changed.own.swap_remove(key) }
+  changed
 }
 
 // For as long as the person keeps their paces, no repeat comes sooner than the delay after its

@@ -111,7 +111,8 @@ spec fn Filter.modifier_history(self, modifier: Modifier) -> ModifierHistory {
   }
 }
 
-spec fn Filter.key_history(self, key: KeyId) -> KeyHistory {
+// All that the filter has made of one key's presses.
+pub spec fn Filter.key_history(self, key: KeyId) -> KeyHistory {
   KeyHistory {
     key,
     now: @now,

@@ -35,6 +35,22 @@ pub spec fn KeyHistory.after_events(self, events: [RawEvent], settings: Settings
   @after_events(events[..events.size - 1], settings).after_event(last, settings)
 }
 
+pub proof fn only_its_timings_matter(
+  start: KeyHistory,
+  events: [RawEvent],
+  a: Settings,
+  b: Settings,
+) {
+  require has_same_times(a, b, start.key)
+
+  claim start.after_events(events, a) == start.after_events(events, b)
+  claim start.after_events(events, a).key == start.key
+}
+
+pub spec fn has_same_times(a: Settings, b: Settings, key: KeyId) -> Bool {
+  a.slow_for(key) == b.slow_for(key) and a.bounce_for(key) == b.bounce_for(key)
+}
+
 pub spec fn KeyHistory.after_down(self, settings: Settings) -> KeyHistory {
   if @contact is not none { return self }
   if @released is some(released) and @now - released < settings.bounce_for(@key) {

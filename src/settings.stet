@@ -38,13 +38,29 @@ pub data Settings {
 }
 
 // The slow-key time that applies to a key.
-pub fn Settings.slow_for(self, key: KeyId) -> Threshold { @timings(key)?.slow else @slow }
+pub fn Settings.slow_for(self, key: KeyId) -> Threshold {
+  // The filter's rules are written in terms of these three functions, so each says what it means.
+  claim result == if @own.get(key) is some(own) and own.slow is some(slow) { slow } else { @slow }
+
+  @timings(key)?.slow else @slow
+}
 
 // The bounce time that applies to a key.
-pub fn Settings.bounce_for(self, key: KeyId) -> Threshold { @timings(key)?.bounce else @bounce }
+pub fn Settings.bounce_for(self, key: KeyId) -> Threshold {
+  claim result
+    == if @own.get(key) is some(own) and own.bounce is some(time) { time } else { @bounce }
+
+  @timings(key)?.bounce else @bounce
+}
 
 // The pace at which a key repeats, or none if it doesn't. A modifier never does.
 pub fn Settings.repeat_for(self, key: KeyId) -> Repeat? {
+  claim result == match (key, @own.get(key)?.repeat) {
+    (:modifier(_), _) | (_, some(:off)) => none
+    (_, some(:pace(pace))) => pace
+    (_, none) => @repeat
+  }
+
   if key is :modifier(_) { return none }
   own = @timings(key)?.repeat else return @repeat
   if own is :pace(pace) { pace } else { none }
