@@ -301,4 +301,4 @@ fn Practice.longest_bounce(self) -> Duration {
 
 fn Practice.errors(self, settings: Settings) -> Int { edit_distance(@type_with(settings), @target) }
 
-fn Practice.contact_errors(self, settings: Settings) -> Int { @errors(settings.without_repeats()) }
+fn Practice.contact_errors(self, settings: Settings) -> Int { @errors(without_repeats(settings)) }

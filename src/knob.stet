@@ -39,7 +39,7 @@ fn Knob.applies_to(self, key: KeyId, settings: Settings) -> Bool {
 // chosen with repeats off. A shorter slow-key time makes a key start to repeat sooner, and those
 // errors would hide the ones that it mends.
 fn Knob.as_tried(self, settings: Settings) -> Settings {
-  if self is :repeat_delay { settings } else { settings.without_repeats() }
+  if self is :repeat_delay { settings } else { without_repeats(settings) }
 }
 
 fn Knob.set_in(self, settings: Settings, value: Threshold) -> Settings {
@@ -122,3 +122,9 @@ fn added_knobs(settings: Settings, current: Settings) -> List<Knob> {
 }
 
 fn own_timings(settings: Settings, key: KeyId) -> Timings { settings.own.get(key) else Timings {} }
+
+fn without_repeats(settings: Settings) -> Settings {
+  var changed = Settings { ..settings, repeat: none }
+  for _, edit timings in changed.own { timings.repeat = none }
+  changed
+}

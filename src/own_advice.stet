@@ -6,6 +6,9 @@ part of practice
 const least_mended = 3
 const least_accepted = 3
 
+// With more errors than this left, there are more values to try, and each takes longer.
+const many_errors = 1000
+
 // Whether there's time to search without shortcuts. That's so for a few sentences.
 fn Practice.is_short(self) -> Bool { @presses.size <= 500 }
 
@@ -17,6 +20,7 @@ fn Practice.add_own_times(self, general: Settings, current: Settings) -> Setting
       and @errors(result) < @errors(general)
       and @needs_each_change(current, result)
 
+  if @errors(general) < least_mended { return general }
   var settings = if @is_short() { @add_all_that_help(general, current) } else { general }
 
   // Mending one key can uncover another's errors, or move its best time. A long session only has
@@ -36,7 +40,7 @@ fn Practice.add_own_times(self, general: Settings, current: Settings) -> Setting
     }
 
     settings = @drop_needless_changes(settings, current)
-    if settings == before or not @is_short() and @errors(settings) > @target.size / 10 { break }
+    if settings == before or not @is_short() and @errors(settings) > many_errors { break }
   }
 
   is_better = settings.own != current.own and @errors(settings) < @errors(general)

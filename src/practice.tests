@@ -138,7 +138,7 @@ test "the slow-key margin is cut short just where a repeat would add an error" (
   low = rng.between(1, 3) * 1ms
   knob: Knob = each(:slow, :own_slow(30))
   repeating = knob.set_in(any_settings(edit rng, :repeat_delay), low)
-  plain = repeating.without_repeats()
+  plain = without_repeats(repeating)
 
   // The target has some of the repeats, so others are strays.
   practice.target = practice.type_with(repeating).filter(_ => rng.chance(0.8)) + ['z']

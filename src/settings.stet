@@ -70,10 +70,3 @@ pub fn Settings.repeat_for(self, key: KeyId) -> Repeat? {
 fn Settings.timings(self, key: KeyId) -> read Timings? {
   if @own.is_empty() { none } else { @own.get(key) }
 }
-
-// The same settings, but no key repeats.
-pub fn Settings.without_repeats(self) -> Settings {
-  var settings = Settings { ..self, repeat: none }
-  for _, edit timings in settings.own { timings.repeat = none }
-  settings
-}

@@ -125,7 +125,7 @@ fn longest_delays(spans: [Duration], pace: Repeat) -> List<Duration> {
 // could still repeat.
 fn Practice.repeat_spans(self, settings: Settings) -> List<Duration> {
   end = @events.last()?.at else return []
-  var filter = Filter.new(settings.without_repeats())
+  var filter = Filter.new(without_repeats(settings))
   output = filter.replay(@events)
 
   // Any event ends a key's repeats, but for the release of an earlier key.

@@ -197,3 +197,46 @@ test "several keys are mended in one session, and one may get both times" {
     (b, Timings { bounce: 301ms }),
   ])
 }
+
+test "in a long session, a key is mended whose errors were hidden by another's" {
+  // Each A is too brief for the general time, and the palm just before it passes for a wrong
+  // letter.
+  once = each_second("b  a   cxyzx", [200, 400, 250, 40, 250, 250, 400, 200, 60, 60, 60, 60])
+  var taps: List<Tap> = [('a', 0, 200)]
+  for index in 1..=60 {
+    taps += once.map(tap => (tap.0, tap.1 + index * 12_000, tap.2))
+  }
+
+  current = Settings { slow: 91ms }
+  advice = us_session("a" + "b a c".repeat(60), taps).recommend(current)
+  expect advice.after.errors == 0
+  expect advice.settings.own
+    == Map.of_pairs([(a, Timings { slow: 0s }), (space, Timings { slow: 325ms })])
+}
+
+test "advice can be given with own times at the ends of their range" {
+  end = Duration.from_ms(Int.max_value())
+  events = [
+    RawEvent.down(0s, a),
+    RawEvent.down(each(0s, end - 2ms), b),
+    RawEvent.up(end - 1ms, a),
+    RawEvent.down(end, a),
+  ]
+
+  timings = Timings {
+    slow: each(0s, 1us, end - 1ms, end),
+    bounce: each(0s, end),
+    repeat: :pace(Repeat { delay: each(end / 2, end), interval: end }),
+  }
+
+  current = Settings { slow: each(0s, 1ms, end), own: only(each(a, b), timings) }
+  advice = Practice.new(each("a", "baa"), events, Layout.us(), max_hold: end).recommend(current)
+  expect advice.after.errors <= advice.before.errors and advice.settings.own == current.own
+}
+
+test "the general thresholds come first, even if an own time would have done better" {
+  // D is briefer than the four palms, and the other letters are longer.
+  taps = each_second("a   b  c  d", [300, 150, 150, 400, 300, 150, 400, 300, 150, 400, 100])
+  advice = us_session("a b c d", taps).recommend(Settings {})
+  expect advice.settings == Settings { slow: 225ms } and advice.after.typed == "a b c "
+}
