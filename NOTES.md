@@ -1,7 +1,11 @@
 # Notes
 
 ## Open questions about the spec
-None.
+- **Should advice take back a general threshold to try an own time in its place?** Here the general
+  ones are chosen first, and an own time has to mend three errors beyond them. Say that the target
+  is "a b c d", four palms on Space last 150 ms, D lasts 100 ms and the other presses 300 ms or
+  more. The advice is a general slow-key time of 225 ms, which loses the D. Giving that time to
+  Space alone would make no errors. Trying both ways would take about twice as long.
 
 ## Rules that must always hold
 1. A modifier that I latch applies to exactly one accepted key.
@@ -57,7 +61,8 @@ Rules 1 to 7 hold however own timings are set or changed, with the timings that 
   on a new one, and putting back any one changed general threshold would add errors.
 - An added time is chosen as a general one is, and zero gets no margin. The repeat delay has been
   chosen by then, so its margin is tried with the advised delay. If the best time for a key would
-  leave it fewer than three presses, the key doesn't get a second-best one.
+  leave it fewer than three presses, the key doesn't get a second-best one. An added slow-key time's
+  margin also stops halfway to where it would add an error by letting another key repeat for longer.
 - A longer repeat delay is only tried where it stops all the repeats of some press.
 - A press that's still down when a practice recording stops counts as held until then.
 - The repeat delay is never recommended shorter, nor turned on or off.

@@ -39,6 +39,7 @@ that you choose, on a monotonic clock. Each filter is off unless you set it.
 | `slow` | A press is accepted once it has lasted this long. |
 | `bounce` | A press is rejected if the same key came up less than this long ago. |
 | `repeat` | The latest accepted key repeats after `delay`, and then every `interval`. Modifiers don't repeat, and the system's own repeats are dropped. |
+| `own` | Gives some keys timings of their own, as below. |
 
 | Call | When to make it |
 |-|-|
@@ -61,6 +62,43 @@ stalled filter and deliver its output, which leaves no key down, though it has t
 then replace the filter with `Filter.new(filter.settings)`. The person has to set their latches and
 locks again.
 
+## Timings of a key's own
+
+    import access/keyfilter { Filter, KeyId, RawEvent, Repeat, Settings, Timings }
+
+    space: KeyId = :code(57)
+    backspace: KeyId = :code(14)
+    enter: KeyId = :code(28)
+    var filter = Filter.new(Settings {
+      slow: 100ms,
+      bounce: 200ms,
+      repeat: Repeat { delay: 1s, interval: 200ms },
+      own: Map.of_pairs([
+        (space, Timings { slow: 300ms }),
+        (backspace, Timings { bounce: 0s, repeat: :pace(Repeat { delay: 300ms, interval: 100ms }) }),
+        (enter, Timings { repeat: :off }),
+      ]),
+    })
+
+    // A palm lands on the space bar.
+    _ = filter.feed(RawEvent.down(0ms, space))
+    expect filter.feed(RawEvent.up(250ms, space)).cues[0].kind == :too_brief
+
+Any key may have its own `slow`, `bounce` and `repeat`, and follows the general setting for what it
+doesn't have. An own time of zero turns that filter off for the key, and a repeat of `:off` means
+that it never repeats. Own timings apply even where the general filter is off. Left and right
+modifiers have separate ones, but still never repeat. `slow_for(key)`, `bounce_for(key)` and
+`repeat_for(key)` on a Settings say what applies to a key.
+
+- **Overtaking can swap two letters.** A press is accepted once it has lasted for its own key's
+  time, so a later press can be accepted before an earlier one. If A waits for 300 ms and B for
+  100 ms, then pressing B 50 ms after A, and holding both, types "ba". A latch goes to the ordinary
+  key that's accepted first. Presses that are accepted at the same moment go in the order that they
+  were pressed.
+- Accepting a key that never repeats still ends another key's repeats.
+- `change_settings` can add, change or remove own timings at any time. A repeating key starts its
+  delay again only if the delay or interval that applies to it changes.
+
 ## Recommending timings
 
     import access/keyfilter { Layout, Practice, RawEvent, Settings }
@@ -80,12 +118,18 @@ times, bounce times and repeat delays, and `score(settings)` replays them with s
 An error is a character that's extra, missing or wrong. Backspace is ignored, so a mistake that was
 corrected still counts.
 
+The general thresholds are chosen first. Advice may then give an ordinary key an own slow-key time
+or bounce time that it lacks, higher or lower than the general one. It does so only if that mends at
+least three errors, and leaves at least three of the key's presses accepted. It counts the own
+timings that the person has, never changes or removes one, and never adds an own repeat.
+
 - Use a target of a sentence or more, with some double letters, and show the person
   `advice.after.typed`. If they typed some other text, the advice means nothing.
-- A newly chosen bounce time, with its margin, is at most three quarters of the person's usual gap,
-  and at most their average time per character. Each is rounded down to a whole millisecond. A
-  second strike that no such time stops is taken for a typo, though it may be a slow bounce. The
-  person's own bounce time is left alone, however long, unless lowering it mends errors.
+- A newly chosen bounce time, general or for one key, is at most three quarters of the person's
+  usual gap, and at most their average time per character, margin included. Each limit is rounded
+  down to a whole millisecond. A second strike that no such time stops is taken for a typo, though
+  it may be a slow bounce. The person's current general bounce time is left alone, however long,
+  unless lowering it mends errors.
 - A gap runs from the release of an ordinary key to the next press of one. It counts if the two keys
   differ, and no ordinary key is down in between. Modifiers play no part, and nor do the downs and
   ups that the filter ignores. The usual gap is the middle one in order of length, or the longer of
@@ -93,19 +137,26 @@ corrected still counts.
 - A slow-key time makes repeats start later. Its margin goes no more than halfway to where it would
   add an error by costing a repeat that was meant, such as the last of "zzz". The repeat delay is
   never shortened, so if the slow-key time costs such a repeat even without its margin, there may be
-  no advice. Nor may there be if the only brushes are just beside such a run.
+  no advice.
+- **The search for a slow-key time leaves repeats out.** A brush just beside a run such as "zzz"
+  then looks like a wrong letter of that run, so if those are the only brushes, there may be no
+  advice.
+- **Its margin is judged at the current repeat delay.** If a key repeats by mistake until the next
+  one is pressed, a smaller margin with a longer delay may do better than the advice. For an added
+  time, that's the delay as the general advice left it.
 - A Layout says what each code types. `Layout.us()` goes by PC scan codes, and you can build others,
   with AltGr and Caps Lock. Dead keys aren't modeled.
 - `Practice.new` fails if the target is empty, if events are out of order, or if an ordinary key is
   held for longer than its `max_hold`, which is a minute by default.
-- The search isn't exhaustive. For a very unsteady typist, it takes about 0.2 s on 450 characters,
-  and 3 s on 4,500.
+- The search isn't exhaustive, and past 500 presses it takes shortcuts to find own times. For a very
+  unsteady typist, it takes about 0.03 s on a sentence, 0.3 s on 450 characters, and 2 to 8 s on
+  4,500, or 10 s if the text is nothing like the target.
 
 ## What's proved
 The rules are written out in src/press_rule.stet, src/latch_rule.stet, src/repeat_rule.stet and
 src/gap_rule.stet, and the laws about whole runs of calls are in proved.stet. They hold however late
 the calls are, and however their events are stamped. They say nothing of a call that panics or never
-returns.
+returns. Each holds whatever own timings there are, with the timings that apply to each key.
 
 - **No key is stuck down.** After any run of calls, `replay` included, once every key has been let
   go, the events have left nothing down but latches and locks that the latest settings allow. After
@@ -117,6 +168,8 @@ returns.
   call, `replay` and `change_settings` included, gives each press just the `:waiting`, `:accepted`,
   `:too_brief` and `:bounced` cues that the rule says. The exception is that `release_all` drops a
   press that's still waiting, even an overdue one, since its release may have been missed.
+- **One key's own timings never change whether or when a press of another key is accepted,** however
+  they're added, changed or removed along the way.
 - **An accepted press of a modifier latches it,** or locks it or lets it go, as `sticky` says. A
   press of an ordinary key has a modifier just when that's latched, locked or held. A modifier whose
   key is down as a bounce, or is still waiting, isn't held.
@@ -128,16 +181,21 @@ returns.
 - **A rejected press types nothing, and never uses up a latch or a lock.**
 - **A key repeats only while it's held, and never too fast.** A repeat has the key and modifiers of
   the press or repeat before it. It comes no sooner than `delay` after the press, or `interval`
-  after the last repeat, or the new `delay` after a change of pace. `next_deadline` is never later
-  than a press or a repeat is due.
-- **Recommended settings never make more errors on the session than the current ones,** and putting
-  back any one threshold that was changed would add errors. `recommend` checks both on every call,
-  counting as `score` does. What's proved is that no answer skips those checks.
-- **Advice changes only thresholds,** and never shortens the repeat delay.
+  after the last repeat, or the new `delay` after a change of its pace. A change of settings that
+  types nothing, and leaves the key's pace alone, doesn't move its next repeat. `next_deadline` is
+  never later than a press or a repeat is due.
+- **Recommended settings never make more errors on the session than the current ones,** nor than the
+  general thresholds alone. Putting back any one general threshold that was changed would add
+  errors. Taking away any one added time would add at least three, and its key has at least three
+  presses accepted. `recommend` checks all that on every call, counting as `score` does. What's
+  proved is that no answer skips those checks.
+- **Advice changes only thresholds, and keeps every own timing.** It never shortens the repeat
+  delay. All that it can add is a slow-key time or a bounce time that an ordinary key lacks.
 - **A newly chosen bounce time is never more than three quarters of the usual gap** in the raw
-  recording, if any gap counts. It's also at most the session's length, divided by the number of
-  characters in the target, or of presses if that's fewer. Counting the presses is only tested, and
-  so is that a bounce time can go right up to these limits, in whole milliseconds.
+  recording, if any gap counts. That goes for a key's added one too. It's also at most the session's
+  length, divided by the number of characters in the target, or of presses if that's fewer. Counting
+  the presses is only tested, and so is that a bounce time can go right up to these limits, in whole
+  milliseconds.
 
 These proofs stop short in two places, both in `replay`:
 - Which presses have a modifier is proved only if that modifier is never held during the call. Its
@@ -148,7 +206,8 @@ These proofs stop short in two places, both in `replay`:
 ## What's only tested
 These are compared with a plain model, on random typing:
 - That a held key does repeat, on time, and that `next_deadline` isn't early.
-- The order in which different keys are accepted, and the two cases above.
+- The order in which different keys are accepted, overtaking and ties included, and the two cases
+  above.
 - The `:latched`, `:locked` and `:unlatched` cues, and just when a used latch comes up.
 
 These have tests of their own:
@@ -158,8 +217,9 @@ These have tests of their own:
 - The count of errors, which is compared with the textbook edit distance.
 - That the search finds anything. The proofs would let it always keep the current settings. On small
   random sessions, starting with no filtering, it's compared with trying every slow-key time and
-  every allowed bounce time by itself. It's also compared with every slow-key time beside an own
-  bounce time that's past the limit. The rest is tried on examples and simulated typists, and not on
-  real ones.
+  every allowed bounce time by itself. It's also compared with every slow-key time beside a current
+  bounce time that's past the limit. The search for one own time is compared with trying every
+  millisecond, on short sessions, and on long ones with no latches. The rest is tried on examples
+  and simulated typists, and not on real ones.
 - The margins, including that the slow-key one stops short of a repeat that was meant. On small
   random sessions, each is checked at every millisecond.
