@@ -69,13 +69,14 @@ locks again.
     space: KeyId = :code(57)
     backspace: KeyId = :code(14)
     enter: KeyId = :code(28)
+    quick = Repeat { delay: 300ms, interval: 100ms }
     var filter = Filter.new(Settings {
       slow: 100ms,
       bounce: 200ms,
       repeat: Repeat { delay: 1s, interval: 200ms },
       own: Map.of_pairs([
         (space, Timings { slow: 300ms }),
-        (backspace, Timings { bounce: 0s, repeat: :pace(Repeat { delay: 300ms, interval: 100ms }) }),
+        (backspace, Timings { bounce: 0s, repeat: :pace(quick) }),
         (enter, Timings { repeat: :off }),
       ]),
     })
@@ -182,8 +183,8 @@ returns. Each holds whatever own timings there are, with the timings that apply 
 - **A key repeats only while it's held, and never too fast.** A repeat has the key and modifiers of
   the press or repeat before it. It comes no sooner than `delay` after the press, or `interval`
   after the last repeat, or the new `delay` after a change of its pace. A change of settings that
-  types nothing, and leaves the key's pace alone, doesn't move its next repeat. `next_deadline` is
-  never later than a press or a repeat is due.
+  types nothing, and leaves the key's pace alone, may end its repeats but never moves them.
+  `next_deadline` is never later than a press or a repeat is due.
 - **Recommended settings never make more errors on the session than the current ones,** nor than the
   general thresholds alone. Putting back any one general threshold that was changed would add
   errors. Taking away any one added time would add at least three, and its key has at least three

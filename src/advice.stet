@@ -248,6 +248,8 @@ fn Practice.add_margin(self, settings: Settings, knob: Knob) -> Settings {
   errors = @errors(tried)
   var room = max(low, 40ms)
   for point in @turning_points(tried, knob) {
+    invariant room >= 0s
+
     clear = point - 1ms - low
     if 0s <= clear < room and @errors(knob.set_in(tried, point)) > errors { room = clear }
   }
@@ -255,6 +257,7 @@ fn Practice.add_margin(self, settings: Settings, knob: Knob) -> Settings {
   if knob.is_slow() and tried != settings { room = @room_for_repeats(settings, knob, room) }
 
   raised = low + (room / 2).round_down(1ms)
+  prove raised >= low
   knob.set_in(settings, if knob.is_bounce() { min(raised, @longest_bounce()) } else { raised })
 }
 

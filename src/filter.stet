@@ -23,7 +23,7 @@ pub type Filter {
   repeating: Repeating? = none,
   outbox: Outbox,
 
-  // When the pace of a key last changed while it was repeating.
+  // When the settings last changed the pace of the key that had been typed last.
   pub readonly pace_set_at: ProofOnly<Time> = proof_only(0s),
 }
   claim every pub method {
@@ -199,6 +199,10 @@ pub fn Filter.change_settings(edit self, now: Time, settings: Settings) -> Outpu
   claim every key: KeyId { @is_pressed(key) == (old self).is_pressed(key) }
   claim identical(@settings, settings)
   claim if has_same_paces(old @settings, settings) { @pace_set_at == old @pace_set_at }
+  claim if (old self).is_sound() and @has_new_pace(old @settings) {
+    @pace_set_at == @now
+      or @strokes().last() is some(stroke) and stroke.action is :down and stroke.at == @now
+  }
 
   // A repeating key starts its delay again if its pace has changed, and otherwise it doesn't.
   claim if (old self).is_sound() and @repeating is some(repeating) {
@@ -236,12 +240,10 @@ pub fn Filter.change_settings(edit self, now: Time, settings: Settings) -> Outpu
   spec caught_up = self
   before = replace(edit @settings, settings)
   @change_latches(latch => latch.under(settings.sticky))
+  @pace_set_at = proof_only(if @has_new_pace(before) { @now } else { @pace_set_at })
   if @repeating?.code is some(code) {
     pace = settings.repeat_for(:code(code))
-    if pace != before.repeat_for(:code(code)) {
-      @pace_set_at = proof_only(@now)
-      @schedule_repeat(code, pace?.delay)
-    }
+    if pace != before.repeat_for(:code(code)) { @schedule_repeat(code, pace?.delay) }
   }
 
   spec changed = self
@@ -336,6 +338,10 @@ fn Filter.catch_up(edit self, time: Time) {
     adds_only_presses(old self, self) and keeps_or_starts_repeat(old self, self)
   }
 
+  claim if (old self).is_in_step() and @strokes() != (old self).strokes() {
+    @strokes().last() is some(stroke) and old @now <= stroke.at <= @now
+  }
+
   claim if (old self).is_in_step() and @strokes() == (old self).strokes() {
     @repeating is none or @repeating == old @repeating
   }
@@ -357,6 +363,10 @@ fn Filter.catch_up(edit self, time: Time) {
     invariant if (old self).is_in_step() { follows(old self, self, @verdicts_since(old self)) }
     invariant if (old self).is_in_step() { adds_only_presses(old self, self) }
     invariant old @now <= @now <= end
+    invariant if (old self).is_in_step() and @strokes() != (old self).strokes() {
+      @strokes().last() is some(stroke) and old @now <= stroke.at <= @now
+    }
+
     invariant if time <= old @now { keeps_or_starts_repeat(old self, self) }
     invariant if (old self).is_in_step() and @strokes().size == (old self).strokes().size {
       @repeating is none or @repeating == old @repeating
@@ -429,6 +439,10 @@ fn Filter.accept(edit self, key: KeyId) {
 
   claim if is_new { @is_in_step() }
   claim @repeating is none or @starts_delay_now()
+  claim if is_new and @strokes() != (old self).strokes() {
+    @strokes().last() is some(stroke) and stroke.at == @now
+  }
+
   claim if is_new and @repeating is not none { @strokes().size > (old self).strokes().size }
   claim if is_new {
     has_accepted(old self, self, key) and adds_only_presses(old self, self)

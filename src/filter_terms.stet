@@ -27,6 +27,12 @@ spec fn Filter.is_repeat_due(self) -> Bool {
   @repeating is some(repeating) and repeating.due <= @now
 }
 
+// Whether the key that was typed last has another pace than it had under those settings.
+spec fn Filter.has_new_pace(self, before: Settings) -> Bool {
+  @strokes().last() is some(stroke)
+    and @settings.repeat_for(stroke.key) != before.repeat_for(stroke.key)
+}
+
 // Whether a key is repeating, and its next repeat is a whole delay from now.
 spec fn Filter.starts_delay_now(self) -> Bool {
   @repeating is some(repeating)

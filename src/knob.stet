@@ -43,6 +43,8 @@ fn Knob.as_tried(self, settings: Settings) -> Settings {
 }
 
 fn Knob.set_in(self, settings: Settings, value: Threshold) -> Settings {
+  claim if self is not :repeat_delay or settings.repeat is not none { @value_in(result) == value }
+
   var changed = settings
   match self {
     :slow => changed.slow = value
