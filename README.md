@@ -215,7 +215,8 @@ These have tests of their own:
 - That events and cues are in order of time, even if the caller stalls or is out of order.
 - That a new filter recovers from a stalled clock.
 - Layouts, and which sessions `Practice.new` refuses.
-- The count of errors, which is compared with the textbook edit distance.
+- The count of errors, which is compared with the textbook edit distance, and the count of accepted
+  presses for a key that's given a time, which is compared with the filter's cues.
 - That the search finds anything. The proofs would let it always keep the current settings. On small
   random sessions, starting with no filtering, it's compared with trying every slow-key time and
   every allowed bounce time by itself. It's also compared with every slow-key time beside a current
