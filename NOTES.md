@@ -1,11 +1,11 @@
 # Notes
 
 ## Open questions about the spec
-- **Should advice take back a general threshold to try an own time in its place?** Here the general
-  ones are chosen first, and an own time has to mend three errors beyond them. Say that the target
-  is "a b c d", four palms on Space last 150 ms, D lasts 100 ms and the other presses 300 ms or
-  more. The advice is a general slow-key time of 225 ms, which loses the D. Giving that time to
-  Space alone would make no errors. Trying both ways would take about twice as long.
+- **Should advice lower a slow-key time that I already have, just because it's past my longest
+  wait?** Here the wait limits only the times that advice chooses. Rule 9 keeps a key's own time,
+  and rule 6 keeps a general one if all shorter ones do worse. The general one also stays if a
+  shorter one only does as well, since advice makes no change that mends nothing. Say that it's
+  300 ms, my longest wait is 200 ms, and 151 ms would make no errors either. The advice keeps 300 ms.
 
 ## Rules that must always hold
 1. A modifier that I latch applies to exactly one accepted key.
@@ -18,6 +18,7 @@
    between keys.
 8. One key's own timings never change whether or when a press of another key is accepted.
 9. Advice keeps every own timing that I have.
+10. Advice never chooses a slow-key time for me that's longer than my longest wait, margin included.
 
 Rules 1 to 7 hold however own timings are set or changed, with the timings that apply to each key.
 
@@ -50,12 +51,19 @@ Rules 1 to 7 hold however own timings are set or changed, with the timings that 
 - A recommendation leaves alone a threshold whose change wouldn't help. One that it does change is
   the lowest whole millisecond that does best in its search, plus a margin of half as much again
   (at least 20 ms), but no more than halfway to where errors would rise.
+- A longest wait is rounded down to a whole millisecond, and a slow-key time of just that much is
+  allowed. A chosen one, general or own, is the lowest that does best within it. Its margin is worked
+  out as with no longest wait, and then cut short there. Bounce times and the repeat delay aren't
+  limited by it, and are chosen to suit the slow-key times that it leaves.
+- A general slow-key time that I already have may stay past my longest wait, and the bounce time is
+  then chosen to suit it. If it's changed at all, it's to a time within the wait.
 - The slow-key time and the bounce time, and their margins, are chosen with all repeats off, own
   ones included. The slow-key margin is then also tried with the person's current repeats, where a
   repeat counts as meant if the millisecond that loses it adds an error.
 - The general thresholds are chosen first. Advice may then give an ordinary key an own slow-key time
   or bounce time that it lacks, but never an own repeat. It never does worse than the general
-  thresholds alone, and if it adds nothing, they stand as they were chosen.
+  thresholds alone, and if it adds nothing, they stand as they were chosen. It doesn't take one back
+  to try an own time in its place.
 - In the advised settings, taking away any one added time would add at least three errors, each key
   that was given one has at least three presses accepted, an added bounce time is within both limits
   on a new one, and putting back any one changed general threshold would add errors.
