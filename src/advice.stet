@@ -6,43 +6,76 @@ pub data Advice { settings: Settings, before: Score, after: Score }
 
 // Recommends the general slow-key time, bounce time and repeat delay, and then own times for the
 // keys that need them. If it can't find any settings that make fewer errors than the current ones,
-// it recommends those.
-pub fn Practice.recommend(self, current: Settings) -> Advice {
+// it recommends those. It chooses no slow-key time that's longer than `longest_wait`, though one
+// that the person already has may stay.
+pub fn Practice.recommend(self, current: Settings, longest_wait: Threshold? = none) -> Advice {
   claim @score(result.settings).errors <= @score(current).errors
   claim result.settings == current or @score(result.settings).errors < @score(current).errors
   claim result.before == @score(current) and result.after == @score(result.settings)
-  claim @may_advise(current, result.settings)
+  claim @may_advise(current, result.settings, slow_limit(longest_wait))
   claim @needs_each_change(current, result.settings)
 
   // It does better than the general thresholds alone, or else it's just those.
-  claim if @tune_general(current) returns general {
+  claim if @tune_general(current, slow_limit(longest_wait)) returns general {
     result.settings == general
       or result.settings.own != current.own and result.after.errors < @errors(general)
   }
 
-  settings = @add_own_times(@tune_general(current), current)
+  // No key is given a new wait that's longer than the person will put up with.
+  claim every key: KeyId {
+    slow = result.settings.slow_for(key)
+    if longest_wait is some(wait) { slow == current.slow_for(key) or slow <= wait }
+  }
+
+  max_slow = slow_limit(longest_wait)
+  settings = @add_own_times(@tune_general(current, max_slow), current, max_slow)
   Advice { settings, before: @score(current), after: @score(settings) }
 }
 
-fn Practice.tune_general(self, current: Settings) -> Settings {
-  claim identical(result, current) or @errors(result) < @errors(current)
-  claim @may_advise(current, result) and @needs_each_change(current, result)
+// No time is longer than this.
+const no_limit: Threshold = Duration.from_ms(Int.max_value())
 
-  tuned = @drop_needless_changes(@tune_delay(@tune_contact(current)), current)
+// The longest slow-key time that may be chosen, which the search knows as `max_slow`.
+fn slow_limit(longest_wait: Threshold?) -> Threshold {
+  if longest_wait is some(wait) { wait.round_down(1ms) } else { no_limit }
+}
+
+claim every time: Threshold { time <= slow_limit(none) }
+
+fn Practice.tune_general(self, current: Settings, max_slow: Threshold) -> Settings {
+  claim identical(result, current) or @errors(result) < @errors(current)
+  claim @may_advise(current, result, max_slow) and @needs_each_change(current, result)
+
+  tuned = @drop_needless_changes(@tune_delay(@tune_contact(current, max_slow)), current, max_slow)
   if @errors(tuned) < @errors(current) { tuned } else { current }
 }
 
 // A bounce time that's chosen, whether general or a key's own, is no longer than the person's
-// average time per character, nor than three quarters of their usual gap between keys.
-spec fn Practice.may_advise(self, current: Settings, advised: Settings) -> Bool {
+// average time per character, nor than three quarters of their usual gap between keys. A slow-key
+// time that's chosen is no longer than `max_slow`.
+spec fn Practice.may_advise(
+  self,
+  current: Settings,
+  advised: Settings,
+  max_slow: Threshold,
+) -> Bool {
   changes_only_thresholds(current, advised)
     and keeps_own_timings(current, advised)
+    and chooses_slow_within(current, advised, max_slow)
     and (advised.bounce == current.bounce or @is_within_pace(advised.bounce))
     and every key: KeyId {
       if own_timings(advised, key).bounce is some(bounce) {
         own_timings(current, key).bounce == bounce or @is_within_pace(bounce)
       }
     }
+}
+
+spec fn chooses_slow_within(current: Settings, advised: Settings, max_slow: Threshold) -> Bool {
+  (advised.slow == current.slow or advised.slow <= max_slow) and every key: KeyId {
+    if own_timings(advised, key).slow is some(slow) {
+      own_timings(current, key).slow == slow or slow <= max_slow
+    }
+  }
 }
 
 // All that may be added is a slow-key time or a bounce time that an ordinary key lacks.
@@ -90,23 +123,23 @@ spec fn Practice.is_within_pace(self, time: Duration) -> Bool {
       and is_within_usual_gap(time, @events)
 }
 
-fn Practice.tune_contact(self, current: Settings) -> Settings {
+fn Practice.tune_contact(self, current: Settings, max_slow: Threshold) -> Settings {
   claim changes_only_thresholds(current, result) and identical(result.own, current.own)
   claim result.bounce == current.bounce or @is_within_pace(result.bounce)
 
   // A bounce is often brief too, so whichever threshold is tuned first takes on some of the other's
   // work, perhaps at the cost of a real press. So each has a turn at going first.
   off = Settings { ..current, slow: 0s, bounce: 0s }
-  tries = [@take_turns(off, :bounce, :slow), @take_turns(off, :slow, :bounce)]
+  tries = [@take_turns(off, :bounce, :slow, max_slow), @take_turns(off, :slow, :bounce, max_slow)]
   found = tries.min_by(settings => (@contact_errors(settings), settings.slow + settings.bounce))
     else panic("there are two tries")
-  best = @settle_contact(found, current)
+  best = @settle_contact(found, current, max_slow)
   if current.bounce <= @longest_bounce() { return best }
 
   // Those tries can't reach a bounce time past the limit, but the person may keep their own.
-  with_own = @lowest_best(current, :slow, 0s)
+  with_own = @lowest_best(current, :slow, 0s, max_slow)
   if @contact_errors(with_own) < @contact_errors(best) {
-    @settle_contact(with_own, current)
+    @settle_contact(with_own, current, max_slow)
   } else {
     best
   }
@@ -114,7 +147,12 @@ fn Practice.tune_contact(self, current: Settings) -> Settings {
 
 // Each change is something to get used to, so one that doesn't help is taken back. The others get
 // their margins.
-fn Practice.settle_contact(self, found: Settings, current: Settings) -> Settings {
+fn Practice.settle_contact(
+  self,
+  found: Settings,
+  current: Settings,
+  max_slow: Threshold,
+) -> Settings {
   claim if changes_only_thresholds(current, found) { changes_only_thresholds(current, result) }
   claim if identical(found.own, current.own) { identical(result.own, current.own) }
   claim result.bounce == current.bounce
@@ -128,22 +166,28 @@ fn Practice.settle_contact(self, found: Settings, current: Settings) -> Settings
     best = if @contact_errors(unchanged) <= @contact_errors(best) {
       unchanged
     } else {
-      @add_margin(best, knob)
+      @add_margin(best, knob, max_slow)
     }
   }
 
   best
 }
 
-fn Practice.take_turns(self, start: Settings, first: Knob, second: Knob) -> Settings {
+fn Practice.take_turns(
+  self,
+  start: Settings,
+  first: Knob,
+  second: Knob,
+  max_slow: Threshold,
+) -> Settings {
   proved require first is :slow | :bounce and second is :slow | :bounce
 
   claim changes_only_thresholds(start, result) and identical(result.own, start.own)
   claim if @is_within_pace(start.bounce) { @is_within_pace(result.bounce) }
 
-  var settings = @lowest_best(start, first, 0s)
+  var settings = @lowest_best(start, first, 0s, max_slow)
   for knob in [second, first, second] {
-    tuned = @lowest_best(settings, knob, 0s)
+    tuned = @lowest_best(settings, knob, 0s, max_slow)
 
     // Each is now at its best for the other, so more turns would change nothing.
     if tuned == settings { break }
@@ -159,8 +203,8 @@ fn Practice.tune_delay(self, settings: Settings) -> Settings {
   claim identical(result.own, settings.own)
 
   pace = settings.repeat else return settings
-  best = @lowest_best(settings, :repeat_delay, @least_useful_delay(settings, pace.delay))
-  if best == settings { settings } else { @add_margin(best, :repeat_delay) }
+  best = @lowest_best(settings, :repeat_delay, @least_useful_delay(settings, pace.delay), no_limit)
+  if best == settings { settings } else { @add_margin(best, :repeat_delay, no_limit) }
 }
 
 // Where the search for a delay can start. A shorter one types so much that it's bound to make more
@@ -178,13 +222,18 @@ fn Practice.least_useful_delay(self, settings: Settings, delay: Threshold) -> Th
 }
 
 // A margin, or a change to a later threshold, can do the work that an earlier change was made for.
-fn Practice.drop_needless_changes(self, tuned: Settings, current: Settings) -> Settings {
+fn Practice.drop_needless_changes(
+  self,
+  tuned: Settings,
+  current: Settings,
+  max_slow: Threshold,
+) -> Settings {
   claim @needs_each_change(current, result)
-  claim if @may_advise(current, tuned) { @may_advise(current, result) }
+  claim if @may_advise(current, tuned, max_slow) { @may_advise(current, result, max_slow) }
 
   var settings = tuned
   loop {
-    invariant if @may_advise(current, tuned) { @may_advise(current, settings) }
+    invariant if @may_advise(current, tuned, max_slow) { @may_advise(current, settings, max_slow) }
 
     knobs = added_knobs(settings, current) + general_knobs
     needless = knobs.first_where(knob => @is_needless(knob, settings, current)) else return settings
@@ -199,7 +248,13 @@ fn Practice.is_needless(self, knob: Knob, settings: Settings, current: Settings)
 }
 
 // Sets one threshold to the lowest value, from `least` up, that makes the fewest errors.
-fn Practice.lowest_best(self, settings: Settings, knob: Knob, least: Threshold) -> Settings {
+fn Practice.lowest_best(
+  self,
+  settings: Settings,
+  knob: Knob,
+  least: Threshold,
+  max_slow: Threshold,
+) -> Settings {
   claim identical(result, settings)
     or knob.value_in(result) >= least
       and identical(result, knob.set_in(settings, knob.value_in(result)))
@@ -210,6 +265,7 @@ fn Practice.lowest_best(self, settings: Settings, knob: Knob, least: Threshold) 
   var best = settings, limit = @errors(tried)
   for value in [least] + @trial_values(tried, knob).filter(point => point > least) {
     if knob is :bounce and value > longest_bounce { break }
+    if knob is :slow and value > max_slow { break }
     events = @events_with(knob.set_in(tried, value))
     if distance_up_to(@layout.characters(events), @target, limit) is some(errors) {
       best = knob.set_in(settings, value)
@@ -231,8 +287,8 @@ fn count_strokes(events: [KeyEvent]) -> Size {
 
 // A threshold that only just stops today's mistakes would miss tomorrow's. This raises it by half,
 // or by 20 ms if that's more, but only halfway to where it would start to add errors. For the
-// slow-key time, that includes losing a repeat that was meant.
-fn Practice.add_margin(self, settings: Settings, knob: Knob) -> Settings {
+// slow-key time, that includes losing a repeat that was meant. It's then cut short at its limit.
+fn Practice.add_margin(self, settings: Settings, knob: Knob, max_slow: Threshold) -> Settings {
   claim identical(result, settings)
     or identical(result, knob.set_in(settings, knob.value_in(result)))
       and if knob.is_bounce() {
@@ -258,7 +314,11 @@ fn Practice.add_margin(self, settings: Settings, knob: Knob) -> Settings {
 
   raised = low + (room / 2).round_down(1ms)
   prove raised >= low
-  knob.set_in(settings, if knob.is_bounce() { min(raised, @longest_bounce()) } else { raised })
+  knob.set_in(settings, match knob {
+    :slow | :own_slow(_) => min(raised, max_slow)
+    :bounce | :own_bounce(_) => min(raised, @longest_bounce())
+    :repeat_delay => raised
+  })
 }
 
 // How far a slow-key time can rise, up to `room`, before it adds an error by losing a repeat.

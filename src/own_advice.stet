@@ -13,33 +13,43 @@ const many_errors = 1000
 fn Practice.is_short(self) -> Bool { @presses.size <= 500 }
 
 // Adds own times to the general advice. It's returned as it is if none would do better.
-fn Practice.add_own_times(self, general: Settings, current: Settings) -> Settings {
-  claim if @may_advise(current, general) { @may_advise(current, result) }
+fn Practice.add_own_times(
+  self,
+  general: Settings,
+  current: Settings,
+  max_slow: Threshold,
+) -> Settings {
+  claim if @may_advise(current, general, max_slow) { @may_advise(current, result, max_slow) }
   claim identical(result, general)
     or result.own != current.own
       and @errors(result) < @errors(general)
       and @needs_each_change(current, result)
 
   if @errors(general) < least_mended { return general }
-  var settings = if @is_short() { @add_all_that_help(general, current) } else { general }
+  var settings = if @is_short() { @add_all_that_help(general, current, max_slow) } else { general }
 
   // Mending one key can uncover another's errors, or move its best time. A long session only has
   // time for a second look at the keys that got nothing, and not even that if many errors are left.
   max_rounds = if @is_short() { 4 } else { 2 }
   for round in 0..max_rounds {
-    invariant if @may_advise(current, general) { @may_advise(current, settings) }
+    invariant if @may_advise(current, general, max_slow) {
+      @may_advise(current, settings, max_slow)
+    }
+
     invariant round == 0 or @needs_each_change(current, settings)
 
     before = settings
     for code in @practiced_codes() {
-      invariant if @may_advise(current, general) { @may_advise(current, settings) }
+      invariant if @may_advise(current, general, max_slow) {
+        @may_advise(current, settings, max_slow)
+      }
 
       if @is_short() or own_timings(settings, :code(code)) == own_timings(current, :code(code)) {
-        settings = @tune_key(settings, code, current)
+        settings = @tune_key(settings, code, current, max_slow)
       }
     }
 
-    settings = @drop_needless_changes(settings, current)
+    settings = @drop_needless_changes(settings, current, max_slow)
     if settings == before or not @is_short() and @errors(settings) > many_errors { break }
   }
 
@@ -59,13 +69,18 @@ fn Practice.practiced_codes(self) -> List<u32> {
 
 // One key's extra letter can stand in for another's missing one, so that mending either alone gains
 // too little. So the search starts with every own time that helps at all.
-fn Practice.add_all_that_help(self, general: Settings, current: Settings) -> Settings {
-  claim if @may_advise(current, general) { @may_advise(current, result) }
+fn Practice.add_all_that_help(
+  self,
+  general: Settings,
+  current: Settings,
+  max_slow: Threshold,
+) -> Settings {
+  claim if @may_advise(current, general, max_slow) { @may_advise(current, result, max_slow) }
 
   var settings = general
   for code in @practiced_codes() {
     for knob in [Knob.own_slow(code), Knob.own_bounce(code)] {
-      if not knob.is_own_in(current) and @best_own_time(settings, knob) is some(best) {
+      if not knob.is_own_in(current) and @best_own_time(settings, knob, max_slow) is some(best) {
         settings = knob.set_in(settings, best)
       }
     }
@@ -75,15 +90,21 @@ fn Practice.add_all_that_help(self, general: Settings, current: Settings) -> Set
 }
 
 // Chooses a key's added times afresh. As with the general ones, each has a turn at going first.
-fn Practice.tune_key(self, settings: Settings, code: u32, current: Settings) -> Settings {
-  claim if @may_advise(current, settings) { @may_advise(current, result) }
+fn Practice.tune_key(
+  self,
+  settings: Settings,
+  code: u32,
+  current: Settings,
+  max_slow: Threshold,
+) -> Settings {
+  claim if @may_advise(current, settings, max_slow) { @may_advise(current, result, max_slow) }
 
   slow = Knob.own_slow(code)
   bounce = Knob.own_bounce(code)
   start = slow.put_back(bounce.put_back(settings, current), current)
   tries = [
-    @take_own_turns(start, slow, bounce, current),
-    @take_own_turns(start, bounce, slow, current),
+    @take_own_turns(start, slow, bounce, current, max_slow),
+    @take_own_turns(start, bounce, slow, current, max_slow),
   ]
 
   tries.min_by(tried => (@errors(tried), slow.value_in(tried) + bounce.value_in(tried)))
@@ -96,14 +117,15 @@ fn Practice.take_own_turns(
   first: Knob,
   second: Knob,
   current: Settings,
+  max_slow: Threshold,
 ) -> Settings {
   proved require first.key() is not none and second.key() is not none
 
-  claim if @may_advise(current, start) { @may_advise(current, result) }
+  claim if @may_advise(current, start, max_slow) { @may_advise(current, result, max_slow) }
 
   var settings = start
   for knob in [first, second, first, second] {
-    tuned = @tune_own_time(settings, knob, current)
+    tuned = @tune_own_time(settings, knob, current, max_slow)
     if tuned == settings { break }
     settings = tuned
   }
@@ -112,29 +134,33 @@ fn Practice.take_own_turns(
 }
 
 // Chooses one own time afresh, or leaves the key without it. The person's own are left alone.
-fn Practice.tune_own_time(self, settings: Settings, knob: Knob, current: Settings) -> Settings {
+fn Practice.tune_own_time(
+  self,
+  settings: Settings,
+  knob: Knob,
+  current: Settings,
+  max_slow: Threshold,
+) -> Settings {
   proved require knob.key() is not none
 
-  claim if @may_advise(current, settings) { @may_advise(current, result) }
+  claim if @may_advise(current, settings, max_slow) { @may_advise(current, result, max_slow) }
 
   if knob.is_own_in(current) { return settings }
   without = knob.put_back(settings, current)
-  best = @best_own_time(without, knob) else return without
-  tuned = @add_margin(knob.set_in(without, best), knob)
+  best = @best_own_time(without, knob, max_slow) else return without
+  tuned = @add_margin(knob.set_in(without, best), knob, max_slow)
   if @is_warranted(knob, tuned, current) { tuned } else { without }
 }
 
 // The lowest value that makes the fewest errors, or none if that isn't worth a closer look.
-fn Practice.best_own_time(self, settings: Settings, knob: Knob) -> Threshold? {
+fn Practice.best_own_time(self, settings: Settings, knob: Knob, max_slow: Threshold) -> Threshold? {
   claim if knob.is_bounce() and result is some(best) { @is_within_pace(best) }
 
   tried = knob.as_tried(settings)
   lengths = @turning_lengths(tried, knob).sorted()
   var values = [0s] + just_past(lengths).filter(point => point > 0s)
-  if knob.is_bounce() {
-    longest_bounce = @longest_bounce()
-    values.retain(value => value <= longest_bounce)
-  }
+  longest = if knob.is_bounce() { @longest_bounce() } else { max_slow }
+  values.retain(value => value <= longest)
 
   // A long session needs two shortcuts. A value has to mend enough errors even with repeats off.
   // And dropping a press, or swapping it with another, is taken to change two characters at most,

@@ -112,8 +112,12 @@ test "skipping the delays that type too much doesn't change which is best" (seed
   practice = any_session(edit rng)
   settings = any_settings(edit rng, :repeat_delay)
   delay = Knob.repeat_delay.value_in(settings)
-  expect practice.lowest_best(settings, :repeat_delay, practice.least_useful_delay(settings, delay))
-    == practice.lowest_best(settings, :repeat_delay, delay)
+  expect practice.lowest_best(
+    settings,
+    :repeat_delay,
+    practice.least_useful_delay(settings, delay),
+    no_limit,
+  ) == practice.lowest_best(settings, :repeat_delay, delay, no_limit)
 }
 
 test "a margin goes no more than halfway to where errors would rise" (seed: u64) {
@@ -126,7 +130,7 @@ test "a margin goes no more than halfway to where errors would rise" (seed: u64)
     if rng.chance(0.5) { practice.target = practice.type_with(settings) + ['z'] }
     errors = practice.errors(settings)
     low = knob.value_in(settings)
-    margin = knob.value_in(practice.add_margin(settings, knob)) - low
+    margin = knob.value_in(practice.add_margin(settings, knob, no_limit)) - low
     for value in practice.values_above(low).filter(it => it <= low + margin * 2) {
       expect practice.errors(knob.set_in(settings, value)) <= errors
     }
@@ -142,7 +146,7 @@ test "the slow-key margin is cut short just where a repeat would add an error" (
 
   // The target has some of the repeats, so others are strays.
   practice.target = practice.type_with(repeating).filter(_ => rng.chance(0.8)) + ['z']
-  var expected = knob.value_in(practice.add_margin(plain, knob))
+  var expected = knob.value_in(practice.add_margin(plain, knob, no_limit))
   for slow in practice.values_above(low) {
     above = knob.set_in(repeating, slow)
     below = knob.set_in(repeating, slow - 1ms)
@@ -153,7 +157,7 @@ test "the slow-key margin is cut short just where a repeat would add an error" (
     }
   }
 
-  expect knob.value_in(practice.add_margin(repeating, knob)) == expected
+  expect knob.value_in(practice.add_margin(repeating, knob, no_limit)) == expected
 }
 
 test "from no filtering, the advice does as well as any slow-key or bounce time" (seed: u64) {
@@ -239,7 +243,7 @@ test "an own time is the lowest whole millisecond that does best" (seed: u64) {
   practice = uneven_session(edit rng, rng.between(1, 20))
   knob: Knob = each(:own_slow(30), :own_bounce(30))
   settings = knob.put_back(any_settings(edit rng, knob), Settings {})
-  expect practice.best_own_time(settings, knob) == practice.plain_best(settings, knob, 1)
+  expect practice.best_own_time(settings, knob, no_limit) == practice.plain_best(settings, knob, 1)
 }
 
 test "so it is in a long session, if no modifier latches" {
@@ -248,7 +252,7 @@ test "so it is in a long session, if no modifier latches" {
   knob: Knob = each(:own_slow(30), :own_bounce(30))
   settings = knob.put_back(Settings { ..any_settings(edit rng, knob), sticky: :off }, Settings {})
   expect not practice.is_short()
-  expect practice.best_own_time(settings, knob) == practice.plain_best(settings, knob, 3)
+  expect practice.best_own_time(settings, knob, no_limit) == practice.plain_best(settings, knob, 3)
 }
 
 test "advice that adds own times keeps mine, and asks enough of each" (seed: u64) {
@@ -260,7 +264,7 @@ test "advice that adds own times keeps mine, and asks enough of each" (seed: u64
     repeat: if rng.chance(0.4) { pace } else { none },
   }
 
-  general = practice.tune_general(current)
+  general = practice.tune_general(current, no_limit)
   advice = practice.recommend(current)
   advised = advice.settings
   errors = advice.after.errors

@@ -56,3 +56,30 @@ pub fn session(target: Str, script: Str) -> Practice {
   )
   Practice.new(target, raw(script), Layout { keycaps })
 }
+
+// A press on a US keyboard: its character, and when it starts and how long it lasts, in ms.
+pub type Tap = (Char, Int, Int)
+
+pub fn us_session(target: Str, taps: [Tap]) -> Practice {
+  layout = Layout.us()
+  var events = List<RawEvent>()
+  for (character, start, hold) in taps {
+    key = layout.key_for(character) else panic("a US keyboard has no such key")
+    events.extend([RawEvent.down(start * 1ms, key), RawEvent.up((start + hold) * 1ms, key)])
+  }
+
+  Practice.new(target, events.sorted_by(event => event.at), layout)
+}
+
+// A press starts at each whole second.
+pub fn each_second(keys: Str, holds: [Int]) -> List<Tap> {
+  characters = keys.char_list()
+  List.filled_by(holds.size, index => (characters[index], index * 1000, holds[index]))
+}
+
+pub fn only(key: KeyId, timings: Timings) -> Map<KeyId, Timings> { Map.of_pairs([(key, timings)]) }
+
+// "a b c d", with a palm on the space bar before each space.
+pub fn palms() -> List<Tap> {
+  each_second("a  b  c  d", [100, 150, 400, 100, 150, 400, 100, 150, 400, 100])
+}

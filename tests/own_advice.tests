@@ -1,6 +1,6 @@
 // Advice for someone whose keys have, or need, timings of their own.
 import keyfilter { KeyId, Layout, Practice, RawEvent, Repeat, Score, Settings, Timings }
-import ./helpers { own, session }
+import ./helpers { Tap, each_second, only, own, palms, session, us_session }
 
 test "a general time is chosen for the keys that have none of their own" {
   // A is briefer than the brush of X.
@@ -40,32 +40,6 @@ test "a longer delay is for the keys that have no repeat of their own" {
 const a: KeyId = :code(30)
 const b: KeyId = :code(48)
 const space: KeyId = :code(57)
-
-// A press on a US keyboard: its character, and when it starts and how long it lasts, in ms.
-type Tap = (Char, Int, Int)
-
-fn us_session(target: Str, taps: [Tap]) -> Practice {
-  layout = Layout.us()
-  var events = List<RawEvent>()
-  for (character, start, hold) in taps {
-    key = layout.key_for(character) else panic("a US keyboard has no such key")
-    events.extend([RawEvent.down(start * 1ms, key), RawEvent.up((start + hold) * 1ms, key)])
-  }
-
-  Practice.new(target, events.sorted_by(event => event.at), layout)
-}
-
-// A press starts at each whole second.
-fn each_second(keys: Str, holds: [Int]) -> List<Tap> {
-  characters = keys.char_list()
-  List.filled_by(holds.size, index => (characters[index], index * 1000, holds[index]))
-}
-
-fn only(key: KeyId, timings: Timings) -> Map<KeyId, Timings> { Map.of_pairs([(key, timings)]) }
-
-fn palms() -> List<Tap> {
-  each_second("a  b  c  d", [100, 150, 400, 100, 150, 400, 100, 150, 400, 100])
-}
 
 test "a palm on the space bar is stopped by a slow-key time of its own" {
   advice = us_session("a b c d", palms()).recommend(Settings {})

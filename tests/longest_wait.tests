@@ -1,0 +1,84 @@
+// Advice for someone who will only hold a key for so long.
+import keyfilter { KeyId, Practice, Repeat, Settings, Timings }
+import ./helpers { each_second, only, palms, us_session }
+
+const a: KeyId = :code(30)
+const space: KeyId = :code(57)
+
+fn brushed_hi() -> Practice { us_session("hi", each_second("shi", [100, 400, 400])) }
+
+test "the slow-key margin is cut short at my longest wait, in whole milliseconds" {
+  expect brushed_hi().recommend(Settings {}).settings == Settings { slow: 151ms }
+
+  (wait, slow) = each((200ms, 151ms), (120ms, 120ms), (120_900us, 120ms), (101ms, 101ms))
+  advice = brushed_hi().recommend(Settings {}, longest_wait: wait)
+  expect advice.settings == Settings { slow }
+  expect advice.before.errors == 1 and advice.after.errors == 0
+}
+
+test "the settings are kept if no time within it helps" {
+  advice = brushed_hi().recommend(Settings {}, longest_wait: each(100ms, 100_999us, 0s))
+  expect advice.settings == Settings {}
+}
+
+test "I don't wait the full time if a shorter one mends as much" {
+  practice = us_session("hi", [('s', 0, 40), ('d', 500, 200), ('h', 1000, 400), ('i', 2000, 400)])
+  expect practice.recommend(Settings {}).settings == Settings { slow: 300ms }
+
+  advice = practice.recommend(Settings {}, longest_wait: 150ms)
+  expect advice.settings == Settings { slow: 61ms } and advice.after.typed == "dhi"
+}
+
+test "a bounce time does the work of a slow-key time that's ruled out" {
+  practice = us_session("hi", [('h', 0, 300), ('h', 500, 60), ('i', 1160, 300)])
+  unlimited = practice.recommend(Settings {})
+  expect unlimited.settings == Settings { slow: 91ms } and unlimited.after.typed == "hi"
+
+  advice = practice.recommend(Settings {}, longest_wait: each(50ms, 0s))
+  expect advice.settings == Settings { bounce: 301ms } and advice.after.typed == "hi"
+}
+
+test "the repeat delay suits the slow-key time that I really get" {
+  pace = Repeat { delay: 500ms, interval: 100ms }
+  current = Settings { slow: 30ms, repeat: pace }
+  practice = us_session("hi", each_second("shi", [100, 700, 400]))
+  unlimited = practice.recommend(current)
+  expect unlimited.settings == Settings { slow: 151ms, repeat: Repeat { ..pace, delay: 825ms } }
+
+  advice = practice.recommend(current, longest_wait: 120ms)
+  expect advice.settings == Settings { slow: 120ms, repeat: Repeat { ..pace, delay: 871ms } }
+  expect unlimited.after.typed == "hi" and advice.after.typed == "hi"
+}
+
+test "a key's own slow-key time is kept within it too" {
+  practice = us_session("a b c d", palms())
+  advice = practice.recommend(Settings {}, longest_wait: 200ms)
+  expect advice.settings == Settings { own: only(space, Timings { slow: 200ms }) }
+  expect advice.before.errors == 3 and advice.after.errors == 0
+  expect practice.recommend(Settings {}, longest_wait: 150ms).settings == Settings {}
+}
+
+test "a brief key is let off a general time that was cut short" {
+  taps = each_second("qwertbanana", [60, 60, 60, 60, 60, 200, 40, 200, 40, 200, 40])
+  advice = us_session("banana", taps).recommend(Settings {}, longest_wait: 70ms)
+  expect advice.settings == Settings { slow: 70ms, own: only(a, Timings { slow: 0s }) }
+  expect advice.before.errors == 5 and advice.after.errors == 0
+}
+
+test "a key's own bounce time does the work of an own slow-key time that's ruled out" {
+  // Each space is struck again, more briefly, and later than a letter is doubled.
+  taps = [0, 2000, 4000].flat_map(at => [
+    ('a', at, 100),
+    ('a', at + 200, 100),
+    (' ', at + 800, 400),
+    (' ', at + 1400, 150),
+  ])
+
+  practice = us_session("aa aa aa ", taps)
+  expect practice.recommend(Settings {}).settings
+    == Settings { own: only(space, Timings { slow: 226ms }) }
+
+  advice = practice.recommend(Settings {}, longest_wait: each(150ms, 0s))
+  expect advice.settings == Settings { own: only(space, Timings { bounce: 301ms }) }
+  expect advice.after.errors == 0
+}
