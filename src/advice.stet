@@ -133,16 +133,20 @@ fn Practice.tune_contact(self, current: Settings, max_slow: Threshold) -> Settin
   tries = [@take_turns(off, :bounce, :slow, max_slow), @take_turns(off, :slow, :bounce, max_slow)]
   found = tries.min_by(settings => (@contact_errors(settings), settings.slow + settings.bounce))
     else panic("there are two tries")
-  best = @settle_contact(found, current, max_slow)
-  if current.bounce <= @longest_bounce() { return best }
+  var best = @settle_contact(found, current, max_slow)
 
   // Those tries can't reach a bounce time past the limit, but the person may keep their own.
-  with_own = @lowest_best(current, :slow, 0s, max_slow)
-  if @contact_errors(with_own) < @contact_errors(best) {
-    @settle_contact(with_own, current, max_slow)
-  } else {
-    best
+  if current.bounce > @longest_bounce() {
+    with_own = @lowest_best(current, :slow, 0s, max_slow)
+    if @contact_errors(with_own) < @contact_errors(best) {
+      best = @settle_contact(with_own, current, max_slow)
+    }
   }
+
+  if best.slow <= max_slow { return best }
+
+  // They keep a slow-key time that's past their wait, so no bounce time was chosen to suit it.
+  @settle_contact(@lowest_best(current, :bounce, 0s, max_slow), current, max_slow)
 }
 
 // Each change is something to get used to, so one that doesn't help is taken back. The others get

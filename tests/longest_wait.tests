@@ -82,3 +82,33 @@ test "a key's own bounce time does the work of an own slow-key time that's ruled
   expect advice.settings == Settings { own: only(space, Timings { bounce: 301ms }) }
   expect advice.after.errors == 0
 }
+
+test "a longer general time that I have stays, unless a time within my wait mends errors" {
+  // Within 100 ms all times do worse, and within 200 ms one does just as well.
+  current = Settings { slow: 300ms }
+  expect brushed_hi().recommend(current, longest_wait: each(0s, 100ms, 200ms)).settings == current
+}
+
+test "if it's lowered at all, it's to a time within my wait" {
+  (wait, slow, typed) = each((120ms, 120ms, "hi"), (100ms, 0s, "shi"))
+  advice = brushed_hi().recommend(Settings { slow: 500ms }, longest_wait: wait)
+  expect advice.settings == Settings { slow } and advice.after.typed == typed
+}
+
+test "a longer own time that I have is kept, even if it drops real presses" {
+  current = Settings { own: only(space, Timings { slow: each(300ms, 500ms) }) }
+  expect us_session("a b c d", palms()).recommend(current, longest_wait: 200ms).settings == current
+}
+
+test "a bounce is mended beside a longer slow-key time that stays" {
+  taps = each_second("sdhi", [100, 100, 400, 400]) + [('h', 2440, 400)]
+  advice = us_session("hi", taps).recommend(Settings { slow: 300ms }, longest_wait: 50ms)
+  expect advice.settings == Settings { slow: 300ms, bounce: 61ms } and advice.after.typed == "hi"
+}
+
+test "that bounce time leaves to the slow-key time the strikes that it stops already" {
+  // Within the wait, it would take a bounce time of 201 ms to stop the brief second I.
+  taps = [('h', 0, 400), ('h', 440, 400), ('i', 2000, 400), ('i', 2600, 100)]
+  advice = us_session("hi", taps).recommend(Settings { slow: 300ms }, longest_wait: 50ms)
+  expect advice.settings == Settings { slow: 300ms, bounce: 61ms } and advice.after.typed == "hi"
+}
