@@ -112,12 +112,9 @@ test "skipping the delays that type too much doesn't change which is best" (seed
   practice = any_session(edit rng)
   settings = any_settings(edit rng, :repeat_delay)
   delay = Knob.repeat_delay.value_in(settings)
-  expect practice.lowest_best(
-    settings,
-    :repeat_delay,
-    practice.least_useful_delay(settings, delay),
-    no_limit,
-  ) == practice.lowest_best(settings, :repeat_delay, delay, no_limit)
+  least = practice.least_useful_delay(settings, delay)
+  expect practice.lowest_best(settings, :repeat_delay, least, no_limit)
+    == practice.lowest_best(settings, :repeat_delay, delay, no_limit)
 }
 
 test "a margin goes no more than halfway to where errors would rise" (seed: u64) {
@@ -189,6 +186,44 @@ test "with an own bounce time past the limit, it does as well as any slow-key ti
   }
 }
 
+test "within a longest wait, a slow-key time is the lowest that does best" (seed: u64) {
+  var rng = random.new(seed)
+  practice = any_session(edit rng)
+  settings = Settings { ..any_settings(edit rng, :slow), slow: 0s }
+  wait = rng.below(20) * 500us
+  allowed = List.filled_by(wait.ms() + 1, ms => Settings { ..settings, slow: ms * 1ms })
+  expect practice.lowest_best(settings, :slow, 0s, slow_limit(wait))
+    == allowed.min_by(tried => practice.errors(tried))
+}
+
+test "with a longest wait, the advice does as well as any time that's allowed" (seed: u64) {
+  var rng = random.new(seed), practice = any_session(edit rng)
+  wait = rng.below(12) * 500us
+  current = Settings {
+    sticky: Sticky.all[rng.below(3)],
+    slow: each(0s, wait + rng.between(1, 8) * 500us),
+    own: any_own(edit rng, false),
+  }
+
+  // A slow-key time past the wait is likeliest to stay where all that it stops was a mistake.
+  meant = practice.type_with(Settings { ..current, bounce: rng.below(4) * 1ms })
+  if rng.chance(0.5) and not meant.is_empty() { practice.target = meant }
+
+  advised = practice.tune_general(current, slow_limit(wait))
+  errors = practice.errors(advised)
+  expect advised.slow == current.slow or advised.slow <= wait
+  for value in practice.values_above(-1ms) {
+    if value <= wait {
+      expect errors <= practice.errors(Settings { ..current, slow: value })
+    }
+
+    if value <= practice.longest_bounce() {
+      slow = if advised.slow > wait { advised.slow } else { 0s }
+      expect errors <= practice.errors(Settings { ..current, slow, bounce: value })
+    }
+  }
+}
+
 // Someone whose keys each have their own ways. Times are short, so that all can be tried, and keys
 // may overlap.
 fn uneven_session(edit rng: random.Rng, length: Int) -> Practice {
@@ -231,9 +266,15 @@ fn uneven_session(edit rng: random.Rng, length: Int) -> Practice {
 }
 
 // Tries every millisecond that could matter in an uneven session.
-fn Practice.plain_best(self, settings: Settings, knob: Knob, least_gain: Int) -> Duration? {
-  values =
-    List.filled_by(60, ms => ms * 1ms).filter(value => knob.is_slow() or value <= @longest_bounce())
+fn Practice.plain_best(
+  self,
+  settings: Settings,
+  knob: Knob,
+  least_gain: Int,
+  wait: Duration?,
+) -> Duration? {
+  longest = if knob.is_slow() { wait else 60ms } else { @longest_bounce() }
+  values = List.filled_by(60, ms => ms * 1ms).filter(value => value <= longest)
   best = try values.min_by(value => @errors(knob.set_in(settings, value)))
   if @errors(knob.set_in(settings, best)) <= @errors(settings) - least_gain { best } else { none }
 }
@@ -243,7 +284,9 @@ test "an own time is the lowest whole millisecond that does best" (seed: u64) {
   practice = uneven_session(edit rng, rng.between(1, 20))
   knob: Knob = each(:own_slow(30), :own_bounce(30))
   settings = knob.put_back(any_settings(edit rng, knob), Settings {})
-  expect practice.best_own_time(settings, knob, no_limit) == practice.plain_best(settings, knob, 1)
+  wait: Threshold? = each(none, rng.below(50) * 500us)
+  expect practice.best_own_time(settings, knob, slow_limit(wait))
+    == practice.plain_best(settings, knob, 1, wait)
 }
 
 test "so it is in a long session, if no modifier latches" {
@@ -252,7 +295,9 @@ test "so it is in a long session, if no modifier latches" {
   knob: Knob = each(:own_slow(30), :own_bounce(30))
   settings = knob.put_back(Settings { ..any_settings(edit rng, knob), sticky: :off }, Settings {})
   expect not practice.is_short()
-  expect practice.best_own_time(settings, knob, no_limit) == practice.plain_best(settings, knob, 3)
+  wait: Threshold? = each(none, rng.below(50) * 500us)
+  expect practice.best_own_time(settings, knob, slow_limit(wait))
+    == practice.plain_best(settings, knob, 3, wait)
 }
 
 test "advice that adds own times keeps mine, and asks enough of each" (seed: u64) {
@@ -264,13 +309,20 @@ test "advice that adds own times keeps mine, and asks enough of each" (seed: u64
     repeat: if rng.chance(0.4) { pace } else { none },
   }
 
-  general = practice.tune_general(current, no_limit)
-  advice = practice.recommend(current)
+  wait: Threshold? = each(none, rng.below(40) * 500us)
+  general = practice.tune_general(current, slow_limit(wait))
+  advice = practice.recommend(current, wait)
   advised = advice.settings
   errors = advice.after.errors
   expect errors <= practice.score(general).errors and errors <= advice.before.errors
   if advised.own == current.own { expect advised == general }
   expect current.own.all((key, _) => advised.own.has(key))
+  if wait is some(longest) {
+    expect advised.slow == current.slow or advised.slow <= longest
+    for key, timings in advised.own {
+      if timings.slow is some(slow) { expect slow == current.own.get(key)?.slow or slow <= longest }
+    }
+  }
 
   for key, timings in advised.own {
     had = current.own.get(key) else Timings {}

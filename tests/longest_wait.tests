@@ -112,3 +112,9 @@ test "that bounce time leaves to the slow-key time the strikes that it stops alr
   advice = us_session("hi", taps).recommend(Settings { slow: 300ms }, longest_wait: 50ms)
   expect advice.settings == Settings { slow: 300ms, bounce: 61ms } and advice.after.typed == "hi"
 }
+
+test "the longest wait that there is changes nothing" {
+  practice = us_session("a b c d", palms())
+  expect practice.recommend(Settings {}, longest_wait: Duration.from_ms(Int.max_value()))
+    == practice.recommend(Settings {})
+}
