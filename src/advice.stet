@@ -37,6 +37,10 @@ const no_limit: Threshold = Duration.from_ms(Int.max_value())
 
 // The longest slow-key time that may be chosen, which the search knows as `max_slow`.
 fn slow_limit(longest_wait: Threshold?) -> Threshold {
+  claim if longest_wait is some(wait) {
+    wait - 1ms < result <= wait and result.micros() % 1000 == 0
+  }
+
   if longest_wait is some(wait) { wait.round_down(1ms) } else { no_limit }
 }
 
@@ -126,6 +130,7 @@ spec fn Practice.is_within_pace(self, time: Duration) -> Bool {
 fn Practice.tune_contact(self, current: Settings, max_slow: Threshold) -> Settings {
   claim changes_only_thresholds(current, result) and identical(result.own, current.own)
   claim result.bounce == current.bounce or @is_within_pace(result.bounce)
+  claim result.slow == current.slow or result.slow <= max_slow
 
   // A bounce is often brief too, so whichever threshold is tuned first takes on some of the other's
   // work, perhaps at the cost of a real press. So each has a turn at going first.
@@ -162,6 +167,7 @@ fn Practice.settle_contact(
   claim result.bounce == current.bounce
     or result.bounce == found.bounce
     or @is_within_pace(result.bounce)
+  claim result.slow == current.slow or result.slow == found.slow or result.slow <= max_slow
 
   if @contact_errors(found) >= @contact_errors(current) { return current }
   var best = found
@@ -188,6 +194,7 @@ fn Practice.take_turns(
 
   claim changes_only_thresholds(start, result) and identical(result.own, start.own)
   claim if @is_within_pace(start.bounce) { @is_within_pace(result.bounce) }
+  claim if start.slow <= max_slow { result.slow <= max_slow }
 
   var settings = @lowest_best(start, first, 0s, max_slow)
   for knob in [second, first, second] {
@@ -204,7 +211,7 @@ fn Practice.take_turns(
 // The delay is never shortened, since a stray repeat could then pass for a missed double letter.
 fn Practice.tune_delay(self, settings: Settings) -> Settings {
   claim changes_only_thresholds(settings, result) and result.bounce == settings.bounce
-  claim identical(result.own, settings.own)
+  claim result.slow == settings.slow and identical(result.own, settings.own)
 
   pace = settings.repeat else return settings
   best = @lowest_best(settings, :repeat_delay, @least_useful_delay(settings, pace.delay), no_limit)
@@ -263,6 +270,7 @@ fn Practice.lowest_best(
     or knob.value_in(result) >= least
       and identical(result, knob.set_in(settings, knob.value_in(result)))
   claim result.bounce == settings.bounce or knob is :bounce and @is_within_pace(result.bounce)
+  claim result.slow == settings.slow or knob is :slow and result.slow <= max_slow
 
   longest_bounce = @longest_bounce()
   tried = knob.as_tried(settings)
@@ -297,6 +305,8 @@ fn Practice.add_margin(self, settings: Settings, knob: Knob, max_slow: Threshold
     or identical(result, knob.set_in(settings, knob.value_in(result)))
       and if knob.is_bounce() {
         @is_within_pace(knob.value_in(result))
+      } else if knob.is_slow() {
+        min(knob.value_in(settings), max_slow) <= knob.value_in(result) <= max_slow
       } else {
         knob.value_in(result) >= knob.value_in(settings)
       }

@@ -148,13 +148,18 @@ fn Practice.tune_own_time(
   if knob.is_own_in(current) { return settings }
   without = knob.put_back(settings, current)
   best = @best_own_time(without, knob, max_slow) else return without
-  tuned = @add_margin(knob.set_in(without, best), knob, max_slow)
+  lowest = knob.set_in(without, best)
+
+  // Without this step the proof needs a long search.
+  prove if @may_advise(current, settings, max_slow) { @may_advise(current, lowest, max_slow) }
+  tuned = @add_margin(lowest, knob, max_slow)
   if @is_warranted(knob, tuned, current) { tuned } else { without }
 }
 
 // The lowest value that makes the fewest errors, or none if that isn't worth a closer look.
 fn Practice.best_own_time(self, settings: Settings, knob: Knob, max_slow: Threshold) -> Threshold? {
   claim if knob.is_bounce() and result is some(best) { @is_within_pace(best) }
+  claim if knob.is_slow() and result is some(best) { best <= max_slow }
 
   tried = knob.as_tried(settings)
   lengths = @turning_lengths(tried, knob).sorted()
