@@ -145,6 +145,9 @@ timings that the person has, never changes or removes one, and never adds an own
 - **Its margin is judged at the current repeat delay.** If a key repeats by mistake until the next
   one is pressed, a smaller margin with a longer delay may do better than the advice. For an added
   time, that's the delay as the general advice left it.
+- **Advice doesn't take back a general threshold to try an own time in its place.** If a general
+  slow-key time stops four palms on Space at the cost of one brief letter, it's kept, though giving
+  that time to Space alone would make no errors.
 - A Layout says what each code types. `Layout.us()` goes by PC scan codes, and you can build others,
   with AltGr and Caps Lock. Dead keys aren't modeled.
 - `Practice.new` fails if the target is empty, if events are out of order, or if an ordinary key is
@@ -152,6 +155,36 @@ timings that the person has, never changes or removes one, and never adds an own
 - The search isn't exhaustive, and past 500 presses it takes shortcuts to find own times. For a very
   unsteady typist, it takes about 0.03 s on a sentence, 0.3 s on 450 characters, and 2 to 8 s on
   4,500, or 10 s if the text is nothing like the target.
+
+## A longest wait
+
+    import access/keyfilter { Layout, Practice, RawEvent, Settings }
+
+    // The target is "hi", and S was brushed for 100 ms.
+    events = [
+      RawEvent.down(0ms, :code(31)), RawEvent.up(100ms, :code(31)),
+      RawEvent.down(1000ms, :code(35)), RawEvent.up(1400ms, :code(35)),
+      RawEvent.down(2000ms, :code(23)), RawEvent.up(2400ms, :code(23)),
+    ]
+
+    practice = Practice.new("hi", events, Layout.us())
+    expect practice.recommend(Settings {}).settings.slow == 151ms
+    expect practice.recommend(Settings {}, longest_wait: 120ms).settings.slow == 120ms
+    expect practice.recommend(Settings {}, longest_wait: 100ms).settings == Settings {}
+
+Holding keys down is tiring, so a person may prefer the odd slip. With a `longest_wait` of zero or
+more, advice chooses no slow-key time that's longer, whether general or a key's own. It's only for
+advice, so filtering and scores don't change.
+
+- It's rounded down to a whole millisecond, and a time of just that much is allowed.
+- A chosen time is the lowest whole millisecond that does best within it. The usual margin is then
+  added, and cut short at the longest wait.
+- It doesn't limit bounce times or the repeat delay. They're chosen to suit the slow-key times that
+  it leaves, so a bounce time may do the work of a slow-key time that's ruled out.
+- **A longer slow-key time that the person already has can stay.** A key's own always does, and the
+  general one does unless a time within the wait makes fewer errors. To have every time within the
+  wait, lower or remove the longer ones in the settings that you pass. The advice may then make more
+  errors than the person's real settings do.
 
 ## What's proved
 The rules are written out in src/press_rule.stet, src/latch_rule.stet, src/repeat_rule.stet and
@@ -197,6 +230,8 @@ returns. Each holds whatever own timings there are, with the timings that apply 
   length, divided by the number of characters in the target, or of presses if that's fewer. Counting
   the presses is only tested, and so is that a bounce time can go right up to these limits, in whole
   milliseconds.
+- **Advice never chooses a slow-key time that's longer than the longest wait,** margin included.
+  Each key's slow-key time is either what it was, or within the wait, and so is the general one.
 
 These proofs stop short in two places, both in `replay`:
 - Which presses have a modifier is proved only if that modifier is never held during the call. Its
@@ -223,5 +258,9 @@ These have tests of their own:
   bounce time that's past the limit. The search for one own time is compared with trying every
   millisecond, on short sessions, and on long ones with no latches. The rest is tried on examples
   and simulated typists, and not on real ones.
+- That a slow-key time is the lowest that does best within a longest wait, and that a bounce time
+  does its work where it can. On small random sessions, those are compared with every millisecond
+  that's allowed. That a margin goes right up to the wait, and that the repeat delay suits the
+  shorter time, are tried on examples.
 - The margins, including that the slow-key one stops short of a repeat that was meant. On small
   random sessions, each is checked at every millisecond.
