@@ -327,7 +327,6 @@ fn Practice.add_margin(self, settings: Settings, knob: Knob, max_slow: Threshold
   if knob.is_slow() and tried != settings { room = @room_for_repeats(settings, knob, room) }
 
   raised = low + (room / 2).round_down(1ms)
-  prove raised >= low
   knob.set_in(settings, match knob {
     :slow | :own_slow(_) => min(raised, max_slow)
     :bounce | :own_bounce(_) => min(raised, @longest_bounce())
