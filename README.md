@@ -187,10 +187,9 @@ advice, so filtering and scores don't change.
   errors than the person's real settings do.
 
 ## What's proved
-The rules are written out in src/press_rule.stet, src/latch_rule.stet, src/repeat_rule.stet and
-src/gap_rule.stet, and the laws about whole runs of calls are in proved.stet. They hold however late
-the calls are, and however their events are stamped. They say nothing of a call that panics or never
-returns. Each holds whatever own timings there are, with the timings that apply to each key.
+These rules hold however late the calls are, and with whatever timings apply to each key. They go by
+the filter's clock: an event that's stamped before the latest time so far counts as happening then,
+which can make a long press too brief. They say nothing of a call that panics or never returns.
 
 - **No key is stuck down.** After any run of calls, `replay` included, once every key has been let
   go, the events have left nothing down but latches and locks that the latest settings allow. After
@@ -207,11 +206,11 @@ returns. Each holds whatever own timings there are, with the timings that apply 
 - **An accepted press of a modifier latches it,** or locks it or lets it go, as `sticky` says. A
   press of an ordinary key has a modifier just when that's latched, locked or held. A modifier whose
   key is down as a bounce, or is still waiting, isn't held.
-- **A latch applies to exactly one accepted key.** Over any run of calls, it's on the next press of
-  an ordinary key, stays latched until then, and is on no later press unless it's still held. That
-  lasts until another press of it is accepted, sticky modifiers are turned off or `release_all` is
-  called. In `change_settings`, the presses that were already due follow the old `sticky`, and the
-  rest follow the new.
+- **A latch applies to exactly one accepted key.** It waits for the next accepted press of an
+  ordinary key, and later presses have the modifier only if it's still held. A latch ends sooner
+  only if another press of the modifier is accepted, sticky modifiers are turned off or
+  `release_all` is called. Presses that were already due at a change of settings follow the old
+  `sticky`.
 - **A rejected press types nothing, and never uses up a latch or a lock.**
 - **A key repeats only while it's held, and never too fast.** A repeat has the key and modifiers of
   the press or repeat before it. It comes no sooner than `delay` after the press, or `interval`
@@ -219,31 +218,35 @@ returns. Each holds whatever own timings there are, with the timings that apply 
   types nothing, and leaves the key's pace alone, may end its repeats but never moves them.
   `next_deadline` is never later than a press or a repeat is due.
 - **Recommended settings never make more errors on the session than the current ones,** nor than the
-  general thresholds alone. Putting back any one general threshold that was changed would add
-  errors. Taking away any one added time would add at least three, and its key has at least three
-  presses accepted. `recommend` checks all that on every call, counting as `score` does. What's
-  proved is that no answer skips those checks.
+  advised general thresholds alone. Undoing the change to any one general threshold would add
+  errors. Taking away any one added own time would add at least three, and its key has at least
+  three presses accepted. `recommend` checks all that on every call, and what's proved is that no
+  answer skips those checks.
 - **Advice changes only thresholds, and keeps every own timing.** It never shortens the repeat
   delay. All that it can add is a slow-key time or a bounce time that an ordinary key lacks.
 - **A newly chosen bounce time is never more than three quarters of the usual gap** in the raw
   recording, if any gap counts. That goes for a key's added one too. It's also at most the session's
-  length, divided by the number of characters in the target, or of presses if that's fewer. Counting
-  the presses is only tested, and so is that a bounce time can go right up to these limits, in whole
-  milliseconds.
+  length, divided by the number of characters in the target, or of presses if that's fewer.
 - **Advice never chooses a slow-key time that's longer than the longest wait,** margin included.
   Each key's slow-key time is either what it was, or within the wait, and so is the general one.
 
-These proofs stop short in two places, both in `replay`:
-- Which presses have a modifier is proved only if that modifier is never held during the call. Its
-  latches and locks are proved in every case.
-- A key's repeats are proved to end at its `:up` event, but not that this comes at the recorded
-  time.
+The proofs stop short in these places:
+- **Modifiers in `replay`.** If a modifier is held at the start, or the recording has an accepted
+  press of it, even a tap that latches it, then which keys get it is only tested. Whether it ends up
+  latched or locked is still proved.
+- **Repeats in `replay`.** A key's repeats are proved to end at its `:up` event. That this comes at
+  the recorded time is only tested.
+- **Advice.** Counting errors and presses is only tested. So is that advice mends anything, or that
+  a time it chooses is no longer than needed.
+
+The exact rules are in src/press_rule.stet, src/latch_rule.stet, src/repeat_rule.stet,
+src/gap_rule.stet and src/advice.stet, and those about whole runs of calls are in proved.stet.
 
 ## What's only tested
 These are compared with a plain model, on random typing:
 - That a held key does repeat, on time, and that `next_deadline` isn't early.
-- The order in which different keys are accepted, overtaking and ties included, and the two cases
-  above.
+- The order in which different keys are accepted, overtaking and ties included, and the two cases in
+  `replay` above.
 - The `:latched`, `:locked` and `:unlatched` cues, and just when a used latch comes up.
 
 These have tests of their own:
@@ -252,6 +255,7 @@ These have tests of their own:
 - Layouts, and which sessions `Practice.new` refuses.
 - The count of errors, which is compared with the textbook edit distance, and the count of accepted
   presses for a key that's given a time, which is compared with the filter's cues.
+- That a bounce time can go right up to its limits, in whole milliseconds.
 - That the search finds anything. The proofs would let it always keep the current settings. On small
   random sessions, starting with no filtering, it's compared with trying every slow-key time and
   every allowed bounce time by itself. It's also compared with every slow-key time beside a current
