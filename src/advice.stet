@@ -15,6 +15,9 @@ pub fn Practice.recommend(self, current: Settings, longest_wait: Threshold? = no
   claim @may_advise(current, result.settings, slow_limit(longest_wait))
   claim @needs_each_change(current, result.settings)
 
+  // New settings type at least half as many characters as the target has.
+  claim result.settings == current or 2 * result.after.typed.char_count() >= @target.size
+
   // It does better than the general thresholds alone, or else it's just those.
   claim if @tune_general(current, slow_limit(longest_wait)) returns general {
     result.settings == general
