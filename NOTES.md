@@ -19,6 +19,8 @@
 8. One key's own timings never change whether or when a press of another key is accepted.
 9. Advice keeps every own timing that I have.
 10. Advice never chooses a slow-key time for me that's longer than my longest wait, margin included.
+11. Advice either keeps my settings, or gives ones that type at least half as many characters as the
+    target has.
 
 Rules 1 to 7 hold however own timings are set or changed, with the timings that apply to each key.
 

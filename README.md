@@ -126,6 +126,10 @@ timings that the person has, never changes or removes one, and never adds an own
 
 - Use a target of a sentence or more, with some double letters, and show the person
   `advice.after.typed`. If they typed some other text, the advice means nothing.
+- **If the advised settings would type fewer than half as many characters as the target has, the
+  person gets their current settings instead,** whole. Exactly half is enough, and no second-best is
+  looked for. This comes before every other rule of advice. Someone who stops early can pass just
+  the part of the target that they reached.
 - A newly chosen bounce time, general or for one key, is at most three quarters of the person's
   usual gap, and at most their average time per character, margin included. Each limit is rounded
   down to a whole millisecond. A second strike that no such time stops is taken for a typo, though
@@ -217,11 +221,14 @@ which can make a long press too brief. They say nothing of a call that panics or
   after the last repeat, or the new `delay` after a change of its pace. A change of settings that
   types nothing, and leaves the key's pace alone, may end its repeats but never moves them.
   `next_deadline` is never later than a press or a repeat is due.
-- **Recommended settings never make more errors on the session than the current ones,** nor than the
-  advised general thresholds alone. Undoing the change to any one general threshold would add
-  errors. Taking away any one added own time would add at least three, and its key has at least
-  three presses accepted. `recommend` checks all that on every call, and what's proved is that no
-  answer skips those checks.
+- **Recommended settings never make more errors on the session than the current ones,** nor, if
+  they're new, than the advised general thresholds alone. Undoing the change to any one general
+  threshold would add errors. Taking away any one added own time would add at least three, and its
+  key has at least three presses accepted. `recommend` checks all that on every call, and what's
+  proved is that no answer skips those checks.
+- **Advice either keeps the settings, or gives ones that type at least half as many characters as
+  the target has.** That's checked on every call too. The best settings that the search finds are
+  advised just when they pass.
 - **Advice changes only thresholds, and keeps every own timing.** It never shortens the repeat
   delay. All that it can add is a slow-key time or a bounce time that an ordinary key lacks.
 - **A newly chosen bounce time is never more than three quarters of the usual gap** in the raw

@@ -6,8 +6,9 @@ pub data Advice { settings: Settings, before: Score, after: Score }
 
 // Recommends the general slow-key time, bounce time and repeat delay, and then own times for the
 // keys that need them. If it can't find any settings that make fewer errors than the current ones,
-// it recommends those. It chooses no slow-key time that's longer than `longest_wait`, though one
-// that the person already has may stay.
+// it recommends those, as it does if the best that it finds would type less than half as much as
+// the target has. It chooses no slow-key time that's longer than `longest_wait`, though one that
+// the person already has may stay.
 pub fn Practice.recommend(self, current: Settings, longest_wait: Threshold? = none) -> Advice {
   claim @score(result.settings).errors <= @score(current).errors
   claim result.settings == current or @score(result.settings).errors < @score(current).errors
@@ -18,10 +19,9 @@ pub fn Practice.recommend(self, current: Settings, longest_wait: Threshold? = no
   // New settings type at least half as many characters as the target has.
   claim result.settings == current or 2 * result.after.typed.char_count() >= @target.size
 
-  // It does better than the general thresholds alone, or else it's just those.
-  claim if @tune_general(current, slow_limit(longest_wait)) returns general {
-    result.settings == general
-      or result.settings.own != current.own and result.after.errors < @errors(general)
+  // If the best that's found type that much, they're the advice. There's no second-best.
+  claim if @tune(current, slow_limit(longest_wait)) returns best and @score(best) returns score {
+    result.settings == if 2 * score.typed.char_count() >= @target.size { best } else { current }
   }
 
   // No key is given a new wait that's longer than the person will put up with.
@@ -30,9 +30,16 @@ pub fn Practice.recommend(self, current: Settings, longest_wait: Threshold? = no
     if longest_wait is some(wait) { slow == current.slow_for(key) or slow <= wait }
   }
 
-  max_slow = slow_limit(longest_wait)
-  settings = @add_own_times(@tune_general(current, max_slow), current, max_slow)
-  Advice { settings, before: @score(current), after: @score(settings) }
+  settings = @tune(current, slow_limit(longest_wait))
+  before = @score(current)
+  after = @score(settings)
+
+  // They may have stopped early, and then any slip that gets through passes for some of the rest.
+  if 2 * after.typed.char_count() < @target.size {
+    return Advice { settings: current, before, after: before }
+  }
+
+  Advice { settings, before, after }
 }
 
 // No time is longer than this.
@@ -48,6 +55,19 @@ fn slow_limit(longest_wait: Threshold?) -> Threshold {
 }
 
 claim every time: Threshold { time <= slow_limit(none) }
+
+// The best settings that the search can find.
+fn Practice.tune(self, current: Settings, max_slow: Threshold) -> Settings {
+  claim identical(result, current) or @errors(result) < @errors(current)
+  claim @may_advise(current, result, max_slow) and @needs_each_change(current, result)
+
+  // They do better than the general thresholds alone, or else they're just those.
+  claim if @tune_general(current, max_slow) returns general {
+    result == general or result.own != current.own and @errors(result) < @errors(general)
+  }
+
+  @add_own_times(@tune_general(current, max_slow), current, max_slow)
+}
 
 fn Practice.tune_general(self, current: Settings, max_slow: Threshold) -> Settings {
   claim identical(result, current) or @errors(result) < @errors(current)

@@ -161,7 +161,7 @@ test "from no filtering, the advice does as well as any slow-key or bounce time"
   var rng = random.new(seed)
   practice = any_session(edit rng)
   current = Settings { sticky: Sticky.all[rng.below(3)], own: any_own(edit rng, false) }
-  errors = practice.recommend(current).after.errors
+  errors = practice.errors(practice.tune(current, no_limit))
   for value in practice.values_above(0s) {
     expect errors <= practice.score(Settings { ..current, slow: value }).errors
     if value <= practice.longest_bounce() {
@@ -180,7 +180,7 @@ test "with an own bounce time past the limit, it does as well as any slow-key ti
   if not meant.is_empty() { practice.target = meant }
   if bounce <= practice.longest_bounce() { return }
 
-  errors = practice.recommend(Settings { sticky, bounce }).after.errors
+  errors = practice.errors(practice.tune(Settings { sticky, bounce }, no_limit))
   for slow in practice.values_above(0s) {
     expect errors <= practice.score(Settings { sticky, bounce, slow }).errors
   }

@@ -169,7 +169,7 @@ test "a bounce time can reach the time per character, counted from the first eve
 
 test "characters that were never reached don't shorten the time per character" {
   // The four presses take 1200 ms.
-  practice = session("abcdefgh", "0+a 100-a 300+a 400-a 900+b 1000-b 1100+c 1200-c")
+  practice = session("abcdef", "0+a 100-a 300+a 400-a 900+b 1000-b 1100+c 1200-c")
   expect practice.recommend(Settings {}).settings == Settings { bounce: 300ms }
 }
 
