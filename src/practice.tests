@@ -11,6 +11,8 @@ const some_keys: List<KeyId> = [
   :modifier(:left_control),
 ]
 
+const letters: List<(Char, KeyId)> = [('a', :code(30)), ('b', :code(48)), ('c', :code(46))]
+
 const knobs: List<Knob> = general_knobs + [:own_slow(30), :own_bounce(30)]
 
 // With so few keys and such short times, presses often overlap and tie with thresholds.
@@ -224,10 +226,73 @@ test "with a longest wait, the advice does as well as any time that's allowed" (
   }
 }
 
+// Each tap is a key, and when it starts and how long it lasts, in ms.
+fn session_of(target: Str, taps: [(KeyId, Int, Int)]) -> Practice {
+  events = taps.flat_map(((key, at, hold)) => [
+    RawEvent.down(at * 1ms, key),
+    RawEvent.up((at + hold) * 1ms, key),
+  ])
+  Practice.new(target, events.sorted_by(event => event.at), Layout.us())
+}
+
+// A few letters from someone who brushes any key, modifiers included, and strikes keys twice.
+fn slipping_session(edit rng: random.Rng) -> Practice {
+  var target = "", taps = List<(KeyId, Int, Int)>(), now = 0
+  for _ in 0..rng.between(1, 6) {
+    if rng.chance(0.4) {
+      taps.push((some_keys[rng.below(some_keys.size)], now, rng.below(8)))
+      now += rng.between(5, 30)
+    }
+
+    (letter, key) = letters[rng.below(letters.size)]
+    target.push_char(letter)
+    for strike in 0..if rng.chance(0.4) { 2 } else { 1 } {
+      if strike > 0 { now += rng.between(1, 15) }
+      hold = rng.between(4, 25)
+      taps.push((key, now, hold))
+      now += hold
+    }
+
+    now += rng.between(-3, 40)
+  }
+
+  session_of(target, taps)
+}
+
+// Either general time may be off, too short or too long. No key repeats.
+fn any_times(edit rng: random.Rng) -> Settings {
+  Settings {
+    sticky: Sticky.all[rng.below(3)],
+    slow: max(rng.between(-20, 40), 0) * 500us,
+    bounce: max(rng.between(-20, 60), 0) * 500us,
+    own: any_own(edit rng, false),
+  }
+}
+
+// Each whole millisecond that a general time may be changed to, as far as it could matter.
+fn Practice.allowed_times(self, knob: Knob, wait: Duration?) -> List<Duration> {
+  longest = if knob is :slow { wait else 60ms } else { @longest_bounce() }
+  List.filled_by(min(longest.ms(), 60) + 1, ms => ms * 1ms)
+}
+
+test "from any settings, advice does as well as any change to just one general time" (seed: u64) {
+  var rng = random.new(seed)
+  for _ in 0..10 {
+    practice = slipping_session(edit rng)
+    current = any_times(edit rng)
+    wait: Threshold? = if rng.chance(0.5) { rng.below(40) * 500us } else { none }
+    errors = practice.errors(practice.tune(current, slow_limit(wait)))
+    for knob in [Knob.slow, Knob.bounce] {
+      for time in practice.allowed_times(knob, wait) {
+        expect errors <= practice.errors(knob.set_in(current, time))
+      }
+    }
+  }
+}
+
 // Someone whose keys each have their own ways. Times are short, so that all can be tried, and keys
 // may overlap.
 fn uneven_session(edit rng: random.Rng, length: Int) -> Practice {
-  letters: List<(Char, KeyId)> = [('a', :code(30)), ('b', :code(48)), ('c', :code(46))]
   holds = letters.map(_ => rng.between(1, 25))
   brushes = letters.map(_ => rng.float())
   bounces = letters.map(_ => rng.float())
@@ -258,11 +323,7 @@ fn uneven_session(edit rng: random.Rng, length: Int) -> Practice {
     now = max(now + rng.between(-6, 30), 0)
   }
 
-  events = taps.flat_map(((key, at, hold)) => [
-    RawEvent.down(at * 1ms, key),
-    RawEvent.up((at + hold) * 1ms, key),
-  ])
-  Practice.new(target, events.sorted_by(event => event.at), Layout.us())
+  session_of(target, taps)
 }
 
 // Tries every millisecond that could matter in an uneven session.
