@@ -21,6 +21,8 @@
 10. Advice never chooses a slow-key time for me that's longer than my longest wait, margin included.
 11. Advice either keeps my settings, or gives ones that type at least half as many characters as the
     target has.
+12. Unless rule 11 keeps my settings, and if no key repeats, advice makes no more errors than the best
+    allowed change to just my general slow-key time, or just my general bounce time.
 
 Rules 1 to 7 hold however own timings are set or changed, with the timings that apply to each key.
 

@@ -139,6 +139,9 @@ timings that the person has, never changes or removes one, and never adds an own
   differ, and no ordinary key is down in between. Modifiers play no part, and nor do the downs and
   ups that the filter ignores. The usual gap is the middle one in order of length, or the longer of
   the two middle ones. If no gap counts, the time per character is the only limit.
+- Advice doesn't miss what changing just one of the two general times would mend, within that time's
+  limits and with repeats left out. **Where neither time helps alone, it may miss that both together
+  would,** as with a brushed modifier that latches, and a bounce that nothing stops yet.
 - A slow-key time makes repeats start later. Its margin goes no more than halfway to where it would
   add an error by costing a repeat that was meant, such as the last of "zzz". The repeat delay is
   never shortened, so if the slow-key time costs such a repeat even without its margin, there may be
@@ -264,9 +267,8 @@ These have tests of their own:
   presses for a key that's given a time, which is compared with the filter's cues.
 - That a bounce time can go right up to its limits, in whole milliseconds.
 - That the search finds anything. The proofs would let it always keep the current settings. On small
-  random sessions, starting with no filtering, it's compared with trying every slow-key time and
-  every allowed bounce time by itself. It's also compared with every slow-key time beside a current
-  bounce time that's past the limit. The search for one own time is compared with trying every
+  random sessions, starting from any settings, it's compared with every allowed change to just the
+  slow-key time, or just the bounce time. The search for one own time is compared with trying every
   millisecond, on short sessions, and on long ones with no latches. The rest is tried on examples
   and simulated typists, and not on real ones.
 - That a slow-key time is the lowest that does best within a longest wait, and that a bounce time

@@ -163,18 +163,27 @@ fn Practice.tune_contact(self, current: Settings, max_slow: Threshold) -> Settin
     else panic("there are two tries")
   var best = @settle_contact(found, current, max_slow)
 
-  // Those tries can't reach a bounce time past the limit, but the person may keep their own.
-  if current.bounce > @longest_bounce() {
-    with_own = @lowest_best(current, :slow, 0s, max_slow)
-    if @contact_errors(with_own) < @contact_errors(best) {
-      best = @settle_contact(with_own, current, max_slow)
-    }
+  // Those tries start from nothing, and can miss what one time mends beside the person's other one.
+  for knob in [Knob.bounce, Knob.slow] {
+    alone = @tune_alone(current, knob, max_slow)
+    if @contact_errors(alone) < @contact_errors(best) { best = alone }
   }
 
   if best.slow <= max_slow { return best }
 
   // They keep a slow-key time that's past their wait, so no bounce time was chosen to suit it.
-  @settle_contact(@lowest_best(current, :bounce, 0s, max_slow), current, max_slow)
+  @tune_alone(current, :bounce, max_slow)
+}
+
+// Changes just one of the two general times, if that helps.
+fn Practice.tune_alone(self, current: Settings, knob: Knob, max_slow: Threshold) -> Settings {
+  proved require knob is :slow | :bounce
+
+  claim changes_only_thresholds(current, result) and identical(result.own, current.own)
+  claim result.bounce == current.bounce or @is_within_pace(result.bounce)
+  claim result.slow == current.slow or result.slow <= max_slow
+
+  @settle_contact(@lowest_best(current, knob, 0s, max_slow), current, max_slow)
 }
 
 // Each change is something to get used to, so one that doesn't help is taken back. The others get
