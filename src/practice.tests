@@ -290,6 +290,56 @@ test "from any settings, advice does as well as any change to just one general t
   }
 }
 
+// The lowest allowed time that does best, and that time with its margin, by trying every
+// millisecond.
+fn Practice.plain_time(
+  self,
+  settings: Settings,
+  knob: Knob,
+  wait: Duration?,
+) -> (Duration, Duration) {
+  low = @allowed_times(knob, wait).min_by(time => @contact_errors(knob.set_in(settings, time)))
+    else panic("zero is always allowed")
+  if low == 0s { return (low, low) }
+
+  errors = @contact_errors(knob.set_in(settings, low))
+  var room = 0s
+  while room < max(low, 40ms)
+      and @contact_errors(knob.set_in(settings, low + room + 1ms)) <= errors {
+    room += 1ms
+  }
+
+  longest = if knob is :slow { wait else no_limit } else { @longest_bounce() }
+  (low, min(low + room / 2, longest).round_down(1ms))
+}
+
+test "a general time that's changed alone is the lowest that does best, plus margin" (seed: u64) {
+  var rng = random.new(seed)
+  for _ in 0..10 {
+    practice = if rng.chance(0.7) {
+      slipping_session(edit rng)
+    } else {
+      uneven_session(edit rng, rng.between(10, 25))
+    }
+
+    pace = Repeat { delay: rng.between(4, 20) * 1ms, interval: 3ms }
+    current = Settings { ..any_times(edit rng), repeat: if rng.chance(0.3) { pace } else { none } }
+    wait: Threshold? = if rng.chance(0.5) { rng.below(40) * 500us } else { none }
+    advised = practice.recommend(current, wait).settings
+    [knob] = [Knob.slow, Knob.bounce].filter(it => it.value_in(advised) != it.value_in(current))
+      else continue
+
+    time = knob.value_in(advised)
+    (lowest, with_margin) = practice.plain_time(current, knob, wait)
+    expect time <= with_margin
+
+    // An added own time may do some of its work, and a meant repeat may cut its margin short.
+    if advised.own == current.own {
+      expect time == with_margin or time >= lowest and knob is :slow and current.repeat is not none
+    }
+  }
+}
+
 // Someone whose keys each have their own ways. Times are short, so that all can be tried, and keys
 // may overlap.
 fn uneven_session(edit rng: random.Rng, length: Int) -> Practice {
