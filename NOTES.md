@@ -1,11 +1,11 @@
 # Notes
 
 ## Open questions about the spec
-- **Should advice lower a slow-key time that I already have, just because it's past my longest
-  wait?** Here the wait limits only the times that advice chooses. Rule 9 keeps a key's own time,
-  and rule 6 keeps a general one if all shorter ones do worse. The general one also stays if a
-  shorter one only does as well, since advice makes no change that mends nothing. Say that it's
-  300 ms, my longest wait is 200 ms, and 151 ms would make no errors either. The advice keeps 300 ms.
+- **In rule 13, do the own times that advice adds count toward "the lowest that does best"?** Here
+  they don't, since the general thresholds come first. So a general slow-key time that was chosen for
+  some of my palms stays as it is, even if Space then gets its own time for the rest. Only where an
+  added time gets one of two changed general times taken back is the other chosen again. It's then
+  the lower of its best with the added times and without them, which can cost a few errors.
 
 ## Rules that must always hold
 1. A modifier that I latch applies to exactly one accepted key.
@@ -23,6 +23,8 @@
     target has.
 12. Unless rule 11 keeps my settings, and if no key repeats, advice makes no more errors than the best
     allowed change to just my general slow-key time, or just my general bounce time.
+13. If no key repeats, and advice changes only one of those two, that one is no longer than the lowest
+    that does best beside the other, plus its margin.
 
 Rules 1 to 7 hold however own timings are set or changed, with the timings that apply to each key.
 
@@ -59,11 +61,12 @@ Rules 1 to 7 hold however own timings are set or changed, with the timings that 
   allowed. A chosen one, general or own, is the lowest that does best within it. Its margin is worked
   out as with no longest wait, and then cut short there. Bounce times and the repeat delay aren't
   limited by it, and are chosen to suit the slow-key times that it leaves.
-- A general slow-key time that I already have may stay past my longest wait, and the bounce time is
-  then chosen to suit it. If it's changed at all, it's to a time within the wait.
+- A general slow-key time that I already have stays past my longest wait if a shorter one only does
+  as well. If it's changed at all, it's to a time within the wait.
 - The slow-key time and the bounce time, and their margins, are chosen with all repeats off, own
   ones included. The slow-key margin is then also tried with the person's current repeats, where a
   repeat counts as meant if the millisecond that loses it adds an error.
+- If changing both general times and changing just one do equally well, either may be advised.
 - The general thresholds are chosen first. Advice may then give an ordinary key an own slow-key time
   or bounce time that it lacks, but never an own repeat. It never does worse than the general
   thresholds alone, and if it adds nothing, they stand as they were chosen. It doesn't take one back

@@ -142,6 +142,9 @@ timings that the person has, never changes or removes one, and never adds an own
 - Advice doesn't miss what changing just one of the two general times would mend, within that time's
   limits and with repeats left out. **Where neither time helps alone, it may miss that both together
   would,** as with a brushed modifier that latches, and a bounce that nothing stops yet.
+- Where it changes one of those two and keeps the other, the changed one is the lowest whole
+  millisecond that does best beside the kept one, plus a margin. It can be lower still if an added
+  own time does some of its work.
 - A slow-key time makes repeats start later. Its margin goes no more than halfway to where it would
   add an error by costing a repeat that was meant, such as the last of "zzz". The repeat delay is
   never shortened, so if the slow-key time costs such a repeat even without its margin, there may be
@@ -189,9 +192,10 @@ advice, so filtering and scores don't change.
 - It doesn't limit bounce times or the repeat delay. They're chosen to suit the slow-key times that
   it leaves, so a bounce time may do the work of a slow-key time that's ruled out.
 - **A longer slow-key time that the person already has can stay.** A key's own always does, and the
-  general one does unless a time within the wait makes fewer errors. To have every time within the
-  wait, lower or remove the longer ones in the settings that you pass. The advice may then make more
-  errors than the person's real settings do.
+  general one does unless a time within the wait makes fewer errors. The two are compared with
+  repeats left out, so it can stay though it costs a repeat that was meant. To have every time within
+  the wait, lower or remove the longer ones in the settings that you pass. The advice may then make
+  more errors than the person's real settings do.
 
 ## What's proved
 These rules hold however late the calls are, and with whatever timings apply to each key. They go by
@@ -271,6 +275,8 @@ These have tests of their own:
   slow-key time, or just the bounce time. The search for one own time is compared with trying every
   millisecond, on short sessions, and on long ones with no latches. The rest is tried on examples
   and simulated typists, and not on real ones.
+- That a general time that's changed alone is the lowest that does best beside the other, plus its
+  margin. On small random sessions, that's compared with trying every millisecond.
 - That a slow-key time is the lowest that does best within a longest wait, and that a bounce time
   does its work where it can. On small random sessions, those are compared with every millisecond
   that's allowed. That a margin goes right up to the wait, and that the repeat delay suits the

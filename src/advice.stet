@@ -73,7 +73,7 @@ fn Practice.tune_general(self, current: Settings, max_slow: Threshold) -> Settin
   claim identical(result, current) or @errors(result) < @errors(current)
   claim @may_advise(current, result, max_slow) and @needs_each_change(current, result)
 
-  tuned = @drop_needless_changes(@tune_delay(@tune_contact(current, max_slow)), current, max_slow)
+  tuned = @settle(@tune_delay(@tune_contact(current, max_slow)), current, max_slow)
   if @errors(tuned) < @errors(current) { tuned } else { current }
 }
 
@@ -161,18 +161,20 @@ fn Practice.tune_contact(self, current: Settings, max_slow: Threshold) -> Settin
   tries = [@take_turns(off, :bounce, :slow, max_slow), @take_turns(off, :slow, :bounce, max_slow)]
   found = tries.min_by(settings => (@contact_errors(settings), settings.slow + settings.bounce))
     else panic("there are two tries")
-  var best = @settle_contact(found, current, max_slow)
+  together = @settle_contact(found, current, max_slow)
 
-  // Those tries start from nothing, and can miss what one time mends beside the person's other one.
-  for knob in [Knob.bounce, Knob.slow] {
-    alone = @tune_alone(current, knob, max_slow)
-    if @contact_errors(alone) < @contact_errors(best) { best = alone }
+  // Those tries start from nothing. Beside the person's own value of one time, the other may mend
+  // more, or need to be less.
+  bounce_alone = @tune_alone(current, :bounce, max_slow)
+  slow_alone = @tune_alone(current, :slow, max_slow)
+  favorite = match sole_change(together, current) {
+    some(:bounce) => bounce_alone
+    some(:slow) => slow_alone
+    else => together
   }
 
-  if best.slow <= max_slow { return best }
-
-  // They keep a slow-key time that's past their wait, so no bounce time was chosen to suit it.
-  @tune_alone(current, :bounce, max_slow)
+  [favorite, bounce_alone, slow_alone].min_by(settings => @contact_errors(settings))
+    else panic("there are three choices")
 }
 
 // Changes just one of the two general times, if that helps.
@@ -262,6 +264,27 @@ fn Practice.least_useful_delay(self, settings: Settings, delay: Threshold) -> Th
   })
 
   values[..useless].last() else delay
+}
+
+// Takes back the changes that aren't needed. If that leaves one general time without the other,
+// it's chosen again, and so is the repeat delay that suited it.
+fn Practice.settle(self, tuned: Settings, current: Settings, max_slow: Threshold) -> Settings {
+  claim @needs_each_change(current, result)
+  claim if @may_advise(current, tuned, max_slow) { @may_advise(current, result, max_slow) }
+
+  settings = @drop_needless_changes(tuned, current, max_slow)
+  knob = sole_change(settings, current) else return settings
+  if knob == sole_change(tuned, current) { return settings }
+
+  var alone = @tune_alone(Settings { ..current, own: settings.own }, knob, max_slow)
+
+  // Added own times may shorten it, but they're no reason to lengthen it, since it comes first.
+  if settings.own != current.own and knob == sole_change(alone, current) {
+    first = @add_margin(@lowest_best(current, knob, 0s, max_slow), knob, max_slow)
+    alone = knob.set_in(alone, min(knob.value_in(alone), knob.value_in(first).round_down(1ms)))
+  }
+
+  @drop_needless_changes(@tune_delay(alone), current, max_slow)
 }
 
 // A margin, or a change to a later threshold, can do the work that an earlier change was made for.

@@ -49,7 +49,7 @@ fn Practice.add_own_times(
       }
     }
 
-    settings = @drop_needless_changes(settings, current, max_slow)
+    settings = @settle(settings, current, max_slow)
     if settings == before or not @is_short() and @errors(settings) > many_errors { break }
   }
 

@@ -113,9 +113,10 @@ test "a threshold that does no harm is left alone" {
 }
 
 test "a change is taken back if another one has made it needless" {
-  // The bounce time's margin stops the second B, which slow keys had been chosen for.
+  // The bounce time's margin stops the second B, which slow keys had been chosen for. It then needs
+  // a margin past that B's gap of 30 ms, as far as the usual gap allows.
   practice = session("ba", "0+b 90-b 120+b 130-b 180+a 280-a 290+a 390-a")
-  expect practice.recommend(Settings {}).settings == Settings { bounce: 31ms }
+  expect practice.recommend(Settings {}).settings == Settings { bounce: 37ms }
 }
 
 test "the settings are kept if nothing is better" {
@@ -190,7 +191,7 @@ test "thresholds are whole milliseconds, even if the clock is finer" {
 test "a longer bounce time that the person chose is left alone" {
   script = "0+x 10-x 50+y 60-y 100+a 200-a 700+a 800-a 850+b 900-b"
   expect session("ab", script).recommend(Settings { bounce: 600ms }).settings
-    == Settings { slow: 31ms, bounce: 600ms }
+    == Settings { slow: 30ms, bounce: 600ms }
 }
 
 test "advice can be given at the first and last times that there are" {

@@ -118,3 +118,11 @@ test "the longest wait that there is changes nothing" {
   expect practice.recommend(Settings {}, longest_wait: Duration.from_ms(Int.max_value()))
     == practice.recommend(Settings {})
 }
+
+test "a longer general time is compared with a shorter one with repeats left out" {
+  practice = us_session("azzz", [('a', 0, 400), ('z', 1000, 850)])
+  current = Settings { slow: 300ms, repeat: Repeat { delay: 500ms, interval: 100ms } }
+  expect practice.score(Settings { ..current, slow: 151ms }).errors == 0
+  advice = practice.recommend(current, longest_wait: 200ms)
+  expect advice.settings == current and advice.after.typed == "azz"
+}
