@@ -411,6 +411,53 @@ test "so it is in a long session, if no modifier latches" {
     == practice.plain_best(settings, knob, 3, wait)
 }
 
+// Someone who types runs of capitals, with Caps Lock or by latching and locking Shift. Their only
+// slips are a few brushes of one key, which outlast the other keys' presses and may land anywhere.
+fn capitals_session(edit rng: random.Rng, length: Int, brushed: KeyId) -> Practice {
+  shift: KeyId = :modifier(:left_shift)
+  var target = "", keys = List<KeyId>(), is_locked = false
+  for index in 0..length {
+    if index % 50 == 0 or rng.chance(0.02) {
+      keys += if brushed == :code(58) {
+        [brushed]
+      } else if is_locked {
+        [shift]
+      } else {
+        [shift, shift]
+      }
+
+      is_locked = not is_locked
+    }
+
+    is_latched = not is_locked and rng.chance(0.1)
+    if is_latched { keys.push(shift) }
+    (letter, key) = letters[rng.below(letters.size)]
+    target.push_char(if is_locked or is_latched { unicode.upper_char(letter) } else { letter })
+    keys.push(key)
+  }
+
+  var taps = List.filled_by(keys.size, index => {
+    (keys[index], index * 100, if keys[index] == brushed { rng.between(20, 40) } else { 5 })
+  })
+
+  after_shift = taps.filter(tap => tap.0 == shift)
+  for _ in 0..rng.between(3, 6) {
+    before = rng.choice(if rng.chance(0.8) { after_shift } else { taps }) else taps[0]
+    taps.push((brushed, before.1 + 50, rng.between(6, 19)))
+  }
+
+  session_of(target, taps)
+}
+
+test "an own time is as good as any, however long the session and far a press reaches" (seed: u64) {
+  var rng = random.new(seed)
+  code: u32 = if rng.chance(0.5) { 58 } else { 30 }
+  practice = capitals_session(edit rng, rng.between(400, 600), :code(code))
+  settings = Settings { sticky: :latch_or_lock }
+  expect practice.best_own_time(settings, :own_slow(code), no_limit)
+    == practice.plain_best(settings, :own_slow(code), 1, none)
+}
+
 test "advice that adds own times keeps mine, and asks enough of each" (seed: u64) {
   var rng = random.new(seed)
   practice = uneven_session(edit rng, rng.between(15, 30))
