@@ -162,9 +162,12 @@ timings that the person has, never changes or removes one, and never adds an own
   with AltGr and Caps Lock. Dead keys aren't modeled.
 - `Practice.new` fails if the target is empty, if events are out of order, or if an ordinary key is
   held for longer than its `max_hold`, which is a minute by default.
-- The search isn't exhaustive, and past 500 presses it takes shortcuts to find own times. For a very
-  unsteady typist, it takes about 0.03 s on a sentence, 0.3 s on 450 characters, and 2 to 8 s on
-  4,500, or 10 s if the text is nothing like the target.
+- A session's length doesn't hide an own time for a key whose one press can change many characters,
+  such as a stray Caps Lock, or a palm that keeps Shift from locking. **Past 500 presses, advice can
+  miss own times that only mend enough together,** as when one key's extra letters stand in for
+  another's missing ones.
+- The search isn't exhaustive. For a very unsteady typist, it takes about 0.03 s on a sentence, 0.3 s
+  on 450 characters, and 2 to 8 s on 4,500, or 10 s if the text is nothing like the target.
 
 ## A longest wait
 
@@ -273,8 +276,8 @@ These have tests of their own:
 - That the search finds anything. The proofs would let it always keep the current settings. On small
   random sessions, starting from any settings, it's compared with every allowed change to just the
   slow-key time, or just the bounce time. The search for one own time is compared with trying every
-  millisecond, on short sessions, and on long ones with no latches. The rest is tried on examples
-  and simulated typists, and not on real ones.
+  millisecond, on short sessions and long ones, with Caps Lock, latches and locks. The rest is tried
+  on examples and simulated typists, and not on real ones.
 - That a general time that's changed alone is the lowest that does best beside the other, plus its
   margin. On small random sessions, that's compared with trying every millisecond.
 - That a slow-key time is the lowest that does best within a longest wait, and that a bounce time

@@ -163,18 +163,17 @@ fn Practice.tune_contact(self, current: Settings, max_slow: Threshold) -> Settin
     else panic("there are two tries")
   together = @settle_contact(found, current, max_slow)
 
-  // Those tries start from nothing. Beside the person's own value of one time, the other may mend
-  // more, or need to be less.
-  bounce_alone = @tune_alone(current, :bounce, max_slow)
-  slow_alone = @tune_alone(current, :slow, max_slow)
-  favorite = match sole_change(together, current) {
-    some(:bounce) => bounce_alone
-    some(:slow) => slow_alone
-    else => together
+  // Those tries start from nothing. Beside the person's own value of one time, the other may need
+  // to be less, or may mend more. If that value is zero, the tries have already done as well.
+  sole = sole_change(together, current)
+  var best = if sole is some(knob) { @tune_alone(current, knob, max_slow) } else { together }
+  for (knob, other) in [(Knob.bounce, current.slow), (Knob.slow, current.bounce)] {
+    if knob == sole or other == 0s { continue }
+    alone = @tune_alone(current, knob, max_slow)
+    if @contact_errors(alone) < @contact_errors(best) { best = alone }
   }
 
-  [favorite, bounce_alone, slow_alone].min_by(settings => @contact_errors(settings))
-    else panic("there are three choices")
+  best
 }
 
 // Changes just one of the two general times, if that helps.

@@ -28,8 +28,12 @@ fn Practice.add_own_times(
   if @errors(general) < least_mended { return general }
   var settings = if @is_short() { @add_all_that_help(general, current, max_slow) } else { general }
 
-  // Mending one key can uncover another's errors, or move its best time. A long session only has
-  // time for a second look at the keys that got nothing, and not even that if many errors are left.
+  // In a long session, keys that reach far go first, so that the rest aren't tuned on spoiled text.
+  practiced = @practiced_codes()
+  far = practiced.filter(code => not @is_short() and @reaches_far(general, code))
+  var codes = far + practiced.filter(code => not far.has(code))
+
+  // Mending one key can uncover another's errors, or move its best time.
   max_rounds = if @is_short() { 4 } else { 2 }
   for round in 0..max_rounds {
     invariant if @may_advise(current, general, max_slow) {
@@ -39,22 +43,38 @@ fn Practice.add_own_times(
     invariant round == 0 or @needs_each_change(current, settings)
 
     before = settings
-    for code in @practiced_codes() {
+    for code in codes {
       invariant if @may_advise(current, general, max_slow) {
         @may_advise(current, settings, max_slow)
       }
 
-      if @is_short() or own_timings(settings, :code(code)) == own_timings(current, :code(code)) {
-        settings = @tune_key(settings, code, current, max_slow)
-      }
+      settings = @tune_key(settings, code, current, max_slow)
     }
 
     settings = @settle(settings, current, max_slow)
-    if settings == before or not @is_short() and @errors(settings) > many_errors { break }
+    if settings == before { break }
+    if not @is_short() { codes = @worth_second_look(codes, far, settings, current) }
   }
 
   is_better = settings.own != current.own and @errors(settings) < @errors(general)
   if is_better { settings } else { general }
+}
+
+// A long session only has time for a second look at the keys that got nothing, and not even that if
+// many errors are left. But one key that reaches far can hide all that another mends.
+fn Practice.worth_second_look(
+  self,
+  codes: [u32],
+  far: [u32],
+  settings: Settings,
+  current: Settings,
+) -> List<u32> {
+  has_time = @errors(settings) <= many_errors
+  given = added_knobs(settings, current).map(knob => knob.key())
+  codes.filter(code => {
+    has_time and not given.has(:code(code))
+      or far.has(code) and far.any(other => other != code and given.has(:code(other)))
+  })
 }
 
 // The ordinary keys that were pressed often enough to be given a time.
@@ -162,19 +182,11 @@ fn Practice.best_own_time(self, settings: Settings, knob: Knob, max_slow: Thresh
   claim if knob.is_slow() and result is some(best) { best <= max_slow }
 
   tried = knob.as_tried(settings)
-  lengths = @turning_lengths(tried, knob).sorted()
-  var values = [0s] + just_past(lengths).filter(point => point > 0s)
   longest = if knob.is_bounce() { @longest_bounce() } else { max_slow }
-  values.retain(value => value <= longest)
-
-  // A long session needs two shortcuts. A value has to mend enough errors even with repeats off.
-  // And dropping a press, or swapping it with another, is taken to change two characters at most,
-  // so a value with many errors rules out its neighbors. A press that locks a modifier can change
-  // more.
-  (least_gain, most_changed) = if @is_short() { (1, @presses.size) } else { (least_mended, 2) }
-
-  positions = values.map(value => most_changed * lengths.partition_point(length => length < value))
-  best = try first_cheapest(positions, @errors(tried) - least_gain, choice => {
+  values = ([0s] + @turning_points(tried, knob).filter(point => point > 0s)).filter(
+    value => value <= longest
+  )
+  best = try first_cheapest(@changes_below(values, tried, knob), @errors(tried) - 1, choice => {
     @errors(knob.set_in(tried, values[choice]))
   })
 

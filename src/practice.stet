@@ -1,12 +1,12 @@
 // A practice session: a text that the person was asked to type, and the raw events of their try.
-part advice, knob, own_advice, turning_points
+part advice, knob, own_advice, reach, turning_points
 
 import ./cheapest { first_cheapest }
 import ./distance { distance_up_to, edit_distance }
 import ./filter { Filter }
 import ./gap_rule { is_within_usual_gap }
 import ./gaps { gap_limit }
-import ./keys { KeyEvent, KeyId, RawEvent, Time }
+import ./keys { KeyEvent, KeyId, Modifier, Output, RawEvent, Time }
 import ./layout { Layout }
 import ./settings { Repeat, Settings, Threshold, Timings }
 
@@ -95,6 +95,10 @@ fn Practice.type_with(self, settings: Settings) -> List<Char> {
 }
 
 fn Practice.events_with(self, settings: Settings) -> List<KeyEvent> {
+  @output_with(settings).events
+}
+
+fn Practice.output_with(self, settings: Settings) -> Output {
   var filter = Filter.new(settings)
   var output = filter.replay(@events)
 
@@ -104,5 +108,5 @@ fn Practice.events_with(self, settings: Settings) -> List<KeyEvent> {
     output.append(filter.change_settings(last.at, Settings { sticky: settings.sticky }))
   }
 
-  output.events
+  output
 }

@@ -400,7 +400,7 @@ test "an own time is the lowest whole millisecond that does best" (seed: u64) {
     == practice.plain_best(settings, knob, 1, wait)
 }
 
-test "so it is in a long session, if no modifier latches" {
+test "so it is in a long session" {
   var rng = random.new(each(0..6))
   practice = uneven_session(edit rng, 400)
   knob: Knob = each(:own_slow(30), :own_bounce(30))
@@ -408,7 +408,7 @@ test "so it is in a long session, if no modifier latches" {
   expect not practice.is_short()
   wait: Threshold? = each(none, rng.below(50) * 500us)
   expect practice.best_own_time(settings, knob, slow_limit(wait))
-    == practice.plain_best(settings, knob, 3, wait)
+    == practice.plain_best(settings, knob, 1, wait)
 }
 
 // Someone who types runs of capitals, with Caps Lock or by latching and locking Shift. Their only
@@ -456,6 +456,49 @@ test "an own time is as good as any, however long the session and far a press re
   settings = Settings { sticky: :latch_or_lock }
   expect practice.best_own_time(settings, :own_slow(code), no_limit)
     == practice.plain_best(settings, :own_slow(code), 1, none)
+}
+
+// Taps in quick succession, many of them of modifiers, so that those often latch and lock.
+fn tapping_session(edit rng: random.Rng) -> Practice {
+  keys = some_keys + [:code(30), :code(48), :modifier(:left_shift), :modifier(:left_shift)]
+  var taps = List<(KeyId, Int, Int)>(), now = 0
+  for _ in 0..rng.below(40) {
+    hold = rng.below(12)
+    taps.push((keys[rng.below(keys.size)], now, hold))
+    now += max(hold + rng.between(-2, 4), 0)
+  }
+
+  session_of("a", taps)
+}
+
+fn Practice.keeps_within_reach(self, settings: Settings, knob: Knob) -> Bool {
+  values = @allowed_times(if knob.is_slow() { :slow } else { :bounce }, 30ms)
+  changes = @changes_below(values, settings, knob)
+  typed = values.map(value => @type_with(knob.set_in(settings, value)))
+  for step in 1..values.size {
+    if edit_distance(typed[step - 1], typed[step]) > changes[step] - changes[step - 1] {
+      return false
+    }
+  }
+
+  true
+}
+
+test "no step of an own time changes more characters than the search allows for" (seed: u64) {
+  var rng = random.new(seed)
+  for _ in 0..10 {
+    practice = if rng.chance(0.5) { any_session(edit rng) } else { tapping_session(edit rng) }
+    code: u32 = if rng.chance(0.9) { 30 } else { 58 }
+    knob: Knob = if rng.chance(0.6) { :own_slow(code) } else { :own_bounce(code) }
+    settings = if rng.chance(0.5) { any_settings(edit rng, knob) } else { any_times(edit rng) }
+    expect practice.keeps_within_reach(settings, knob)
+  }
+}
+
+test "nor does one that leaves a press waiting behind another when the recording stops" {
+  events = [RawEvent.down(0s, :code(48)), RawEvent.down(0s, :code(30))]
+  practice = Practice.new("a", events, Layout.us())
+  expect practice.keeps_within_reach(Settings { slow: 1ms }, :own_slow(30))
 }
 
 test "advice that adds own times keeps mine, and asks enough of each" (seed: u64) {

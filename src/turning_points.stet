@@ -13,18 +13,23 @@ fn Practice.trial_values(self, settings: Settings, knob: Knob) -> List<Duration>
 
 // The whole milliseconds, in order, at which raising a threshold can change what's typed.
 fn Practice.turning_points(self, settings: Settings, knob: Knob) -> List<Duration> {
-  just_past(@turning_lengths(settings, knob))
+  if knob is :repeat_delay { return just_past(@last_chances(settings)) }
+  just_past(@turns(settings, knob).map(turn => turn.length))
 }
 
-// For each thing that raising a threshold can change, the highest value that leaves it alone.
-fn Practice.turning_lengths(self, settings: Settings, knob: Knob) -> List<Duration> {
-  match knob {
-    :slow | :own_slow(_) => @longest_waits(settings, knob) + @meetings(settings, knob)
-    :bounce | :own_bounce(_) => @presses.filter_map(
-      press => if knob.applies_to(press.key, settings) { press.gap } else { none }
-    )
-    :repeat_delay => @last_chances(settings)
+// A time that's longer than `length` can change what becomes of the press that starts at `start`.
+// Where it meets another press, there are two that change.
+data Turn { start: Time, length: Duration, presses: Size = 1 }
+
+// All that raising a slow-key time or a bounce time can change.
+fn Practice.turns(self, settings: Settings, knob: Knob) -> List<Turn> {
+  if knob.is_slow() {
+    return @longest_waits(settings, knob) + @meetings(settings, knob)
   }
+
+  @presses
+    .filter(press => knob.applies_to(press.key, settings))
+    .filter_map(press => Turn { start: press.start, length: try press.gap })
 }
 
 // The first whole millisecond after each length, in order.
@@ -34,16 +39,16 @@ fn just_past(lengths: [Duration]) -> List<Duration> {
   points
 }
 
-// How long ordinary keys had been down when a modifier came up. A longer slow-key time accepts them
-// without it.
-fn Practice.modifier_overlaps(self) -> List<(KeyId, Duration)> {
-  var overlaps = List<(KeyId, Duration)>(), down = Map<KeyId, Time>()
+// When ordinary keys went down, and how long after that a modifier came up. A longer slow-key time
+// accepts them without it.
+fn Practice.modifier_overlaps(self) -> List<(KeyId, Time, Duration)> {
+  var overlaps = List<(KeyId, Time, Duration)>(), down = Map<KeyId, Time>()
   for event in @events {
     if event.is_down {
       if not down.has(event.key) { down[event.key] = event.at }
     } else if down.swap_remove(event.key) is not none and event.key is :modifier(_) {
       for key, since in down {
-        if key is :code(_) { overlaps.push((key, event.at - since)) }
+        if key is :code(_) { overlaps.push((key, since, event.at - since)) }
       }
     }
   }
@@ -53,11 +58,13 @@ fn Practice.modifier_overlaps(self) -> List<(KeyId, Duration)> {
 
 // For each press and each repeat that could be typed, the longest slow-key time that would leave
 // time for it, before its key or a modifier comes up.
-fn Practice.longest_waits(self, settings: Settings, knob: Knob) -> List<Duration> {
-  var waits = List<Duration>()
-  for (key, span) in @presses.map(press => (press.key, press.hold)) + @modifier_overlaps() {
+fn Practice.longest_waits(self, settings: Settings, knob: Knob) -> List<Turn> {
+  var waits = List<Turn>()
+  holds = @presses.map(press => (press.key, press.start, press.hold))
+  for (key, start, span) in holds + @modifier_overlaps() {
     if knob.applies_to(key, settings) {
-      waits.extend(stroke_times(span, settings.repeat_for(key)).map(time => span - time))
+      times = stroke_times(span, settings.repeat_for(key))
+      waits.extend(times.map(time => Turn { start, length: span - time }))
     }
   }
 
@@ -66,8 +73,8 @@ fn Practice.longest_waits(self, settings: Settings, knob: Knob) -> List<Duration
 
 // The slow-key times near which a press meets an overlapping one whose slow-key time stays put. One
 // then overtakes the other, or ends the other's repeats.
-fn Practice.meetings(self, settings: Settings, knob: Knob) -> List<Duration> {
-  var waits = List<Duration>()
+fn Practice.meetings(self, settings: Settings, knob: Knob) -> List<Turn> {
+  var waits = List<Turn>()
   for index, later in @presses {
     for earlier in reverse @presses[..index] {
       if earlier.start + earlier.hold < later.start { break }
@@ -80,19 +87,21 @@ fn Practice.meetings(self, settings: Settings, knob: Knob) -> List<Duration> {
   }
 
   // A tie may go either way.
-  waits + waits.map(wait => wait - 1us)
+  waits + waits.map(wait => Turn { ..wait, length: wait.length - 1us })
 }
 
 // The slow-key times with which `moved` is accepted just as `fixed` is accepted or repeats, or
 // repeats just as `fixed` is accepted.
-fn waits_that_meet(moved: Press, fixed: Press, settings: Settings) -> List<Duration> {
+fn waits_that_meet(moved: Press, fixed: Press, settings: Settings) -> List<Turn> {
   slow = settings.slow_for(fixed.key)
   tie = fixed.start + slow - moved.start
   if slow > fixed.hold or tie > moved.hold { return [] }
 
   later = stroke_times(fixed.hold - slow, settings.repeat_for(fixed.key)).map(time => tie + time)
   earlier = stroke_times(tie, settings.repeat_for(moved.key))[1..].map(time => tie - time)
-  (later + earlier).filter(wait => 0s <= wait <= moved.hold)
+  (later + earlier)
+    .filter(wait => 0s <= wait <= moved.hold)
+    .map(length => Turn { start: moved.start, length, presses: 2 })
 }
 
 // When a key is typed, counting from its acceptance, if it has this long to repeat in.
