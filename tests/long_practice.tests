@@ -58,3 +58,17 @@ test "and a second strike that repeats" {
   expect advice.settings == Settings { own: only(space, Timings { ..timings, bounce: 675ms }) }
   expect advice.before.errors == 17 and advice.after.errors == 0
 }
+
+test "Caps Lock's time is chosen again once another key's time shows what it spoils" {
+  // The As are too brief for the slow keys that stop my brushes. Until they're typed, the stray
+  // Caps Locks around them do no harm.
+  times = each(20, 40)
+  phrase = [(caps_lock, 400)] + typing("h") + [(caps_lock, 400)] + typing("ello there ")
+  brushes = typing("qwyuiop").map(((key, _)) => (key, 60))
+  brief = typing("aaaaa").map(((key, _)) => (key, 40))
+  start = [(caps_lock, 150)] + brushes + brushes + [(caps_lock, 250)] + brief + [(caps_lock, 250)]
+  holds = start + List.filled(times, phrase).flat_map(it => it) + brief
+  practice = steady_session("aaaaa{"Hello there ".repeat(times)}aaaaa", holds)
+  advice = practice.recommend(Settings { slow: 80ms })
+  expect advice.settings.slow_for(caps_lock) == 325ms and advice.after.errors == 0
+}
