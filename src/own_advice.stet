@@ -34,8 +34,7 @@ fn Practice.add_own_times(
   var codes = far + practiced.filter(code => not far.has(code))
 
   // Mending one key can uncover another's errors, or move its best time.
-  max_rounds = if @is_short() { 4 } else { 2 }
-  for round in 0..max_rounds {
+  for round in 0..4 {
     invariant if @may_advise(current, general, max_slow) {
       @may_advise(current, settings, max_slow)
     }
@@ -53,28 +52,18 @@ fn Practice.add_own_times(
 
     settings = @settle(settings, current, max_slow)
     if settings == before { break }
-    if not @is_short() { codes = @worth_second_look(codes, far, settings, current) }
+    if @is_short() { continue }
+
+    // A long session only has time for more looks at the keys that reach far, and a second at those
+    // that got nothing. Each gets fewer if many errors are left.
+    has_time = @errors(settings) <= many_errors
+    if round > 0 and not has_time { break }
+    given = added_knobs(settings, current).map(knob => knob.key())
+    codes.retain(code => far.has(code) or round == 0 and has_time and not given.has(:code(code)))
   }
 
   is_better = settings.own != current.own and @errors(settings) < @errors(general)
   if is_better { settings } else { general }
-}
-
-// A long session only has time for a second look at the keys that got nothing, and not even that if
-// many errors are left. But one key that reaches far can hide all that another mends.
-fn Practice.worth_second_look(
-  self,
-  codes: [u32],
-  far: [u32],
-  settings: Settings,
-  current: Settings,
-) -> List<u32> {
-  has_time = @errors(settings) <= many_errors
-  given = added_knobs(settings, current).map(knob => knob.key())
-  codes.filter(code => {
-    has_time and not given.has(:code(code))
-      or far.has(code) and far.any(other => other != code and given.has(:code(other)))
-  })
 }
 
 // The ordinary keys that were pressed often enough to be given a time.
