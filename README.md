@@ -165,8 +165,9 @@ timings that the person has, never changes or removes one, and never adds an own
 - A session's length doesn't hide an own time for a key whose one press can change many characters,
   such as a stray Caps Lock, or a palm that keeps Shift from locking. **Past 500 presses, advice can
   miss own times that only mend enough together,** as when one key's extra letters stand in for
-  another's missing ones. It also chooses a key's times only once, unless one press of it can change
-  over 20 characters, so they can miss a few errors that another key's time then uncovers.
+  another's missing ones. And unless one press of a key can change over 20 characters, with repeats
+  left out, the key is looked at twice at most, and not again once it has a time. So advice can miss
+  errors of its that only show after another key is mended.
 - The search isn't exhaustive. For a very unsteady typist, it takes about 0.03 s on a sentence, 0.3 s
   on 450 characters, and 2 to 8 s on 4,500, or 10 s if the text is nothing like the target.
 

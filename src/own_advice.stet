@@ -31,7 +31,9 @@ fn Practice.add_own_times(
   // In a long session, keys that reach far go first, so that the rest aren't tuned on spoiled text.
   practiced = @practiced_codes()
   far = practiced.filter(code => not @is_short() and @reaches_far(general, code))
-  var codes = far + practiced.filter(code => not far.has(code))
+  near = practiced.filter(code => not far.has(code))
+  var codes = far + near
+  var left_by = Map<u32, Settings>()  // The settings just after the latest look at each key.
 
   // Mending one key can uncover another's errors, or move its best time.
   for round in 0..4 {
@@ -47,19 +49,21 @@ fn Practice.add_own_times(
         @may_advise(current, settings, max_slow)
       }
 
+      if left_by.get(code) == settings { continue }
       settings = @tune_key(settings, code, current, max_slow)
+      left_by[code] = settings
     }
 
     settings = @settle(settings, current, max_slow)
     if settings == before { break }
     if @is_short() { continue }
 
-    // A long session only has time for more looks at the keys that reach far, and a second at those
-    // that got nothing. Each gets fewer if many errors are left.
+    // A long session only has time for a second look at the keys that got nothing, and then more at
+    // those that reach far. Each gets fewer if many errors are left.
     has_time = @errors(settings) <= many_errors
     if round > 0 and not has_time { break }
     given = added_knobs(settings, current).map(knob => knob.key())
-    codes.retain(code => far.has(code) or round == 0 and has_time and not given.has(:code(code)))
+    codes = near.filter(code => round == 0 and has_time and not given.has(:code(code))) + far
   }
 
   is_better = settings.own != current.own and @errors(settings) < @errors(general)

@@ -1,4 +1,5 @@
-// Asks for advice on 4,500 characters, from someone whose every key needs its own times.
+// Asks for advice on 4,500 characters, from someone whose every key needs its own times, and from
+// someone who brushes Caps Lock.
 import keyfilter { KeyId, Layout, Practice, RawEvent, Repeat, Settings, Threshold }
 import random
 
@@ -20,6 +21,23 @@ fn is_advised_well(practice: Practice, longest_wait: Threshold?, max_errors: Int
   Console.print("{advice.before.errors} errors became {advice.after.errors}, in {elapsed}.")
   Console.print("{advice.settings.own.size} keys got times of their own.")
   advice.after.errors <= max_errors and elapsed <= time_limit
+}
+
+// Any press of Caps Lock can change all that follows, so the search can't skip any of its times.
+fn stray_caps_locks() -> Practice {
+  target = "Hello there ".repeat(375)
+  layout = Layout.us()
+  caps_lock: KeyId = :code(58)
+  var rng = random.new(1), events = List<RawEvent>()
+  for character in target.chars {
+    key = layout.key_for(character) else panic("the target has only keys that a US keyboard has")
+    if rng.chance(0.002) { tap(edit events, caps_lock, 600, rng.between(120, 250)) }
+    if character == 'H' { tap(edit events, caps_lock, 600, rng.between(300, 900)) }
+    tap(edit events, key, 600, rng.between(60, 200))
+    if character == 'H' { tap(edit events, caps_lock, 600, rng.between(300, 900)) }
+  }
+
+  Practice.new(target, events, layout)
 }
 
 fn main() -> u8 {
@@ -46,6 +64,10 @@ fn main() -> u8 {
   practice = Practice.new(target, events, layout)
 
   // A longest wait should cost only the brushes that outlast it.
-  passes = [is_advised_well(practice, none, 45), is_advised_well(practice, wait, 45 + long_brushes)]
+  passes = [
+    is_advised_well(practice, none, 45),
+    is_advised_well(practice, wait, 45 + long_brushes),
+    is_advised_well(stray_caps_locks(), none, 0),
+  ]
   if passes.has(false) { 1 } else { 0 }
 }
