@@ -329,13 +329,21 @@ fn Practice.lowest_best(
   longest_bounce = @longest_bounce()
   tried = knob.as_tried(settings)
   var best = settings, limit = @errors(tried)
+  var counted = List<Char>(), errors = @target.size  // The latest text whose errors were counted.
   for value in [least] + @trial_values(tried, knob).filter(point => point > least) {
     if knob is :bounce and value > longest_bounce { break }
     if knob is :slow and value > max_slow { break }
     events = @events_with(knob.set_in(tried, value))
-    if distance_up_to(@layout.characters(events), @target, limit) is some(errors) {
-      best = knob.set_in(settings, value)
-      limit = errors - 1
+    typed = @layout.characters(events)
+
+    // Many errors are slow to count. A text that's much like one with far too many has too many.
+    if distance_up_to(typed, counted, errors - limit - 1) is none {
+      errors = edit_distance(typed, @target)
+      counted = typed
+      if errors <= limit {
+        best = knob.set_in(settings, value)
+        limit = errors - 1
+      }
     }
 
     // Too few strokes are left already, and a higher value would only drop more.
