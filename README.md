@@ -169,7 +169,8 @@ timings that the person has, never changes or removes one, and never adds an own
   left out, the key is looked at twice at most, and not again once it has a time. So advice can miss
   errors of its that only show after another key is mended.
 - The search isn't exhaustive. For a very unsteady typist, it takes about 0.03 s on a sentence, 0.3 s
-  on 450 characters, and 2 to 8 s on 4,500, or 10 s if the text is nothing like the target.
+  on 450 characters, and 2 to 8 s on 4,500, or 10 s if the text is nothing like the target. Hundreds
+  of Caps Locks or locked modifiers on top of that can take it to twice as long.
 
 ## A longest wait
 
