@@ -377,17 +377,11 @@ fn uneven_session(edit rng: random.Rng, length: Int) -> Practice {
 }
 
 // Tries every millisecond that could matter in an uneven session.
-fn Practice.plain_best(
-  self,
-  settings: Settings,
-  knob: Knob,
-  least_gain: Int,
-  wait: Duration?,
-) -> Duration? {
+fn Practice.plain_best(self, settings: Settings, knob: Knob, wait: Duration?) -> Duration? {
   longest = if knob.is_slow() { wait else 60ms } else { @longest_bounce() }
   values = List.filled_by(60, ms => ms * 1ms).filter(value => value <= longest)
   best = try values.min_by(value => @errors(knob.set_in(settings, value)))
-  if @errors(knob.set_in(settings, best)) <= @errors(settings) - least_gain { best } else { none }
+  if @errors(knob.set_in(settings, best)) < @errors(settings) { best } else { none }
 }
 
 test "an own time is the lowest whole millisecond that does best" (seed: u64) {
@@ -397,7 +391,7 @@ test "an own time is the lowest whole millisecond that does best" (seed: u64) {
   settings = knob.put_back(any_settings(edit rng, knob), Settings {})
   wait: Threshold? = each(none, rng.below(50) * 500us)
   expect practice.best_own_time(settings, knob, slow_limit(wait))
-    == practice.plain_best(settings, knob, 1, wait)
+    == practice.plain_best(settings, knob, wait)
 }
 
 test "so it is in a long session" {
@@ -408,7 +402,7 @@ test "so it is in a long session" {
   expect not practice.is_short()
   wait: Threshold? = each(none, rng.below(50) * 500us)
   expect practice.best_own_time(settings, knob, slow_limit(wait))
-    == practice.plain_best(settings, knob, 1, wait)
+    == practice.plain_best(settings, knob, wait)
 }
 
 // Someone who types runs of capitals, with Caps Lock or by latching and locking Shift. Their only
@@ -455,7 +449,7 @@ test "an own time is as good as any, however long the session and far a press re
   practice = capitals_session(edit rng, rng.between(400, 600), :code(code))
   settings = Settings { sticky: :latch_or_lock }
   expect practice.best_own_time(settings, :own_slow(code), no_limit)
-    == practice.plain_best(settings, :own_slow(code), 1, none)
+    == practice.plain_best(settings, :own_slow(code), none)
 }
 
 // Taps in quick succession, many of them of modifiers, so that those often latch and lock.
