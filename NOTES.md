@@ -1,12 +1,5 @@
 # Notes
 
-## Open questions about the spec
-- **In rule 13, do the own times that advice adds count toward "the lowest that does best"?** Here
-  they don't, since the general thresholds come first. So a general slow-key time that was chosen for
-  some of my palms stays as it is, even if Space then gets its own time for the rest. Only where an
-  added time gets one of two changed general times taken back is the other chosen again. It's then
-  the lower of its best with the added times and without them, which can cost a few errors.
-
 ## Rules that must always hold
 1. A modifier that I latch applies to exactly one accepted key.
 2. A press that's rejected types nothing, and never uses up my latch.
@@ -71,6 +64,11 @@ Rules 1 to 7 hold however own timings are set or changed, with the timings that 
   or bounce time that it lacks, but never an own repeat. It never does worse than the general
   thresholds alone, and if it adds nothing, they stand as they were chosen. It doesn't take one back
   to try an own time in its place.
+- Added own times don't count toward the lowest general time that does best. So a general slow-key
+  time that was chosen for some of my palms stays as it is, even if Space then gets its own time for
+  the rest. Only where an added time gets one of two changed general times taken back is the other
+  chosen again. It's then the lower of its best with the added times and without them, which can cost
+  a few errors.
 - In the advised settings, taking away any one added time would add at least three errors, each key
   that was given one has at least three presses accepted, an added bounce time is within both limits
   on a new one, and putting back any one changed general threshold would add errors.
