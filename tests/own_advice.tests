@@ -214,3 +214,13 @@ test "the general thresholds come first, even if an own time would have done bet
   advice = us_session("a b c d", taps).recommend(Settings {})
   expect advice.settings == Settings { slow: 225ms } and advice.after.typed == "a b c "
 }
+
+test "an added time doesn't count toward the lowest general time that does best" {
+  // The general time is chosen for the brush of X and for the briefest palm.
+  taps = each_second("ax   b  c  d", [120, 40, 100, 150, 400, 120, 150, 400, 120, 150, 400, 120])
+  practice = us_session("a b c d", taps)
+  advice = practice.recommend(Settings {})
+  expect advice.settings == Settings { slow: 110ms, own: only(space, Timings { slow: 226ms }) }
+  expect advice.before.errors == 5 and advice.after.errors == 0
+  expect practice.score(Settings { ..advice.settings, slow: 61ms }).errors == 0
+}
