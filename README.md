@@ -260,7 +260,7 @@ The proofs stop short in these places:
   a time it chooses is no longer than needed.
 
 The exact rules are in src/press_rule.stet, src/latch_rule.stet, src/repeat_rule.stet,
-src/gap_rule.stet and src/advice.stet, and those about whole runs of calls are in proved.stet.
+src/gap_rule.stet and src/advice_rule.stet, and those about whole runs of calls are in proved.stet.
 
 ## What's only tested
 These are compared with a plain model, on random typing:

@@ -77,79 +77,6 @@ fn Practice.tune_general(self, current: Settings, max_slow: Threshold) -> Settin
   if @errors(tuned) < @errors(current) { tuned } else { current }
 }
 
-// A bounce time that's chosen, whether general or a key's own, is no longer than the person's
-// average time per character, nor than three quarters of their usual gap between keys. A slow-key
-// time that's chosen is no longer than `max_slow`.
-spec fn Practice.may_advise(
-  self,
-  current: Settings,
-  advised: Settings,
-  max_slow: Threshold,
-) -> Bool {
-  changes_only_thresholds(current, advised)
-    and keeps_own_timings(current, advised)
-    and chooses_slow_within(current, advised, max_slow)
-    and (advised.bounce == current.bounce or @is_within_pace(advised.bounce))
-    and every key: KeyId {
-      if own_timings(advised, key).bounce is some(bounce) {
-        own_timings(current, key).bounce == bounce or @is_within_pace(bounce)
-      }
-    }
-}
-
-spec fn chooses_slow_within(current: Settings, advised: Settings, max_slow: Threshold) -> Bool {
-  (advised.slow == current.slow or advised.slow <= max_slow) and every key: KeyId {
-    if own_timings(advised, key).slow is some(slow) {
-      own_timings(current, key).slow == slow or slow <= max_slow
-    }
-  }
-}
-
-// All that may be added is a slow-key time or a bounce time that an ordinary key lacks.
-spec fn keeps_own_timings(current: Settings, advised: Settings) -> Bool {
-  every key: KeyId {
-    had = own_timings(current, key)
-    now = own_timings(advised, key)
-    now.repeat == had.repeat
-      and (now.slow == had.slow or had.slow is none and key is :code(_))
-      and (now.bounce == had.bounce or had.bounce is none and key is :code(_))
-  }
-}
-
-// Putting back any one general threshold that was changed would add errors. Taking away any one
-// added time would add three, and its key still has three presses accepted.
-spec fn Practice.needs_each_change(self, current: Settings, advised: Settings) -> Bool {
-  every knob: Knob {
-    if @errors(advised) returns errors
-        and @errors(knob.put_back(advised, current)) returns without {
-      match knob {
-        :slow | :bounce | :repeat_delay =>
-          without > errors or knob.put_back(advised, current) == advised
-        :own_slow(code) | :own_bounce(code) => if knob.is_added(advised, current) {
-          without >= errors + 3
-            and if @count_accepted(:code(code), advised) returns accepted { accepted >= 3 }
-        }
-      }
-    }
-  }
-}
-
-// The repeat delay may only grow, and the rest of the settings are matters of taste.
-spec fn changes_only_thresholds(current: Settings, advised: Settings) -> Bool {
-  advised.sticky == current.sticky
-    and advised.repeat?.interval == current.repeat?.interval
-    and if advised.repeat is some(pace) and current.repeat is some(was) { pace.delay >= was.delay }
-}
-
-// Whether a time is within both the person's average for one character and their gap's limit.
-spec fn Practice.is_within_pace(self, time: Duration) -> Bool {
-  time == 0s
-    or @events.first() is some(first)
-      and @events.last() is some(last)
-      and time.micros() * min(@target.size, @presses.size) <= last.at.micros() - first.at.micros()
-      and is_within_usual_gap(time, @events)
-}
-
 fn Practice.tune_contact(self, current: Settings, max_slow: Threshold) -> Settings {
   claim changes_only_thresholds(current, result) and identical(result.own, current.own)
   claim result.bounce == current.bounce or @is_within_pace(result.bounce)
@@ -358,71 +285,6 @@ fn Practice.lowest_best(
 fn count_strokes(events: [KeyEvent]) -> Size {
   events.count(event => event.key is :code(_) and event.action is not :up)
 }
-
-// A threshold that only just stops today's mistakes would miss tomorrow's. This raises it by half,
-// or by 20 ms if that's more, but only halfway to where it would start to add errors. For the
-// slow-key time, that includes losing a repeat that was meant. It's then cut short at its limit.
-fn Practice.add_margin(self, settings: Settings, knob: Knob, max_slow: Threshold) -> Settings {
-  claim identical(result, settings)
-    or identical(result, knob.set_in(settings, knob.value_in(result)))
-      and if knob.is_bounce() {
-        @is_within_pace(knob.value_in(result))
-      } else if knob.is_slow() {
-        min(knob.value_in(settings), max_slow) <= knob.value_in(result) <= max_slow
-      } else {
-        knob.value_in(result) >= knob.value_in(settings)
-      }
-
-  low = knob.value_in(settings)
-  if low == 0s { return settings }
-
-  tried = knob.as_tried(settings)
-  errors = @errors(tried)
-  var room = max(low, 40ms)
-  for point in @turning_points(tried, knob) {
-    invariant room >= 0s
-
-    clear = point - 1ms - low
-    if 0s <= clear < room and @errors(knob.set_in(tried, point)) > errors { room = clear }
-  }
-
-  if knob.is_slow() and tried != settings { room = @room_for_repeats(settings, knob, room) }
-
-  raised = low + (room / 2).round_down(1ms)
-  knob.set_in(settings, match knob {
-    :slow | :own_slow(_) => min(raised, max_slow)
-    :bounce | :own_bounce(_) => min(raised, @longest_bounce())
-    :repeat_delay => raised
-  })
-}
-
-// How far a slow-key time can rise, up to `room`, before it adds an error by losing a repeat.
-// Each step is compared with the one before, or stopping a stray repeat would hide that error. One
-// key's own time can also add a stray repeat, by letting the key before it repeat for longer.
-fn Practice.room_for_repeats(self, settings: Settings, knob: Knob, room: Duration) -> Duration {
-  claim if room >= 0s { result >= 0s }
-
-  start = @events_with(settings)
-  var errors = edit_distance(@layout.characters(start), @target), repeats = count_repeats(start)
-  for point in @turning_points(settings, knob) {
-    clear = point - 1ms - knob.value_in(settings)
-    if not (0s <= clear < room) { continue }
-    events = @events_with(knob.set_in(settings, point))
-    typed = @layout.characters(events)
-    lost = repeats - count_repeats(events)
-
-    // Usually all that were lost were strays, and a lower limit is quicker to check.
-    no_more_errors = distance_up_to(typed, @target, errors - max(lost, 0))
-      else distance_up_to(typed, @target, errors)
-    if no_more_errors is none and (lost > 0 or lost < 0 and knob is :own_slow(_)) { return clear }
-    errors = no_more_errors else edit_distance(typed, @target)
-    repeats = count_repeats(events)
-  }
-
-  room
-}
-
-fn count_repeats(events: [KeyEvent]) -> Size { events.count(event => event.action is :repeat) }
 
 // A second strike that comes at about the person's usual pace is a typo and not a bounce. A bounce
 // time that stopped it would also stop double letters, even if this session has none.

@@ -1,5 +1,5 @@
 // A practice session: a text that the person was asked to type, and the raw events of their try.
-part advice, knob, own_advice, reach, turning_points
+part advice, advice_rule, knob, margin, own_advice, reach, turning_points
 
 import ./cheapest { first_cheapest }
 import ./distance { distance_up_to, edit_distance }
