@@ -74,3 +74,16 @@ spec fn Practice.is_within_pace(self, time: Duration) -> Bool {
       and time.micros() * min(@target.size, @presses.size) <= last.at.micros() - first.at.micros()
       and is_within_usual_gap(time, @events)
 }
+
+// What each step of the search keeps true of the settings so far.
+spec fn Search.allows(self, settings: Settings) -> Bool {
+  @practice.may_advise(@current, settings, @max_slow)
+}
+
+// The same for a step that leaves own timings alone.
+spec fn Search.allows_general_change(self, before: Settings, after: Settings) -> Bool {
+  changes_only_thresholds(before, after)
+    and identical(after.own, before.own)
+    and (after.slow == before.slow or after.slow <= @max_slow)
+    and (after.bounce == before.bounce or @practice.is_within_pace(after.bounce))
+}

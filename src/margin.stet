@@ -4,38 +4,29 @@ part of practice
 // A threshold that only just stops today's mistakes would miss tomorrow's. This raises it by half,
 // or by 20 ms if that's more, but only halfway to where it would start to add errors. For the
 // slow-key time, that includes losing a repeat that was meant. It's then cut short at its limit.
-fn Practice.add_margin(self, settings: Settings, knob: Knob, max_slow: Threshold) -> Settings {
+fn Search.add_margin(self, settings: Settings, knob: Knob) -> Settings {
   claim identical(result, settings)
     or identical(result, knob.set_in(settings, knob.value_in(result)))
-      and if knob.is_bounce() {
-        @is_within_pace(knob.value_in(result))
-      } else if knob.is_slow() {
-        min(knob.value_in(settings), max_slow) <= knob.value_in(result) <= max_slow
-      } else {
-        knob.value_in(result) >= knob.value_in(settings)
-      }
+      and min(knob.value_in(settings), @limit(knob)) <= knob.value_in(result) <= @limit(knob)
 
   low = knob.value_in(settings)
   if low == 0s { return settings }
 
   tried = knob.as_tried(settings)
-  errors = @errors(tried)
+  errors = @practice.errors(tried)
   var room = max(low, 40ms)
-  for point in @turning_points(tried, knob) {
+  for point in @practice.turning_points(tried, knob) {
     invariant room >= 0s
 
     clear = point - 1ms - low
-    if 0s <= clear < room and @errors(knob.set_in(tried, point)) > errors { room = clear }
+    if 0s <= clear < room and @practice.errors(knob.set_in(tried, point)) > errors { room = clear }
   }
 
-  if knob.is_slow() and tried != settings { room = @room_for_repeats(settings, knob, room) }
+  if knob.is_slow() and tried != settings {
+    room = @practice.room_for_repeats(settings, knob, room)
+  }
 
-  raised = low + (room / 2).round_down(1ms)
-  knob.set_in(settings, match knob {
-    :slow | :own_slow(_) => min(raised, max_slow)
-    :bounce | :own_bounce(_) => min(raised, @longest_bounce())
-    :repeat_delay => raised
-  })
+  knob.set_in(settings, min(low + (room / 2).round_down(1ms), @limit(knob)))
 }
 
 // How far a slow-key time can rise, up to `room`, before it adds an error by losing a repeat.

@@ -13,60 +13,52 @@ const many_errors = 1000
 fn Practice.is_short(self) -> Bool { @presses.size <= 500 }
 
 // Adds own times to the general advice. It's returned as it is if none would do better.
-fn Practice.add_own_times(
-  self,
-  general: Settings,
-  current: Settings,
-  max_slow: Threshold,
-) -> Settings {
-  claim if @may_advise(current, general, max_slow) { @may_advise(current, result, max_slow) }
+fn Search.add_own_times(self, general: Settings) -> Settings {
+  claim if @allows(general) { @allows(result) }
   claim identical(result, general)
-    or result.own != current.own
-      and @errors(result) < @errors(general)
-      and @needs_each_change(current, result)
+    or result.own != @current.own
+      and @practice.errors(result) < @practice.errors(general)
+      and @practice.needs_each_change(@current, result)
 
-  if @errors(general) < least_mended { return general }
-  var settings = if @is_short() { @add_all_that_help(general, current, max_slow) } else { general }
+  if @practice.errors(general) < least_mended { return general }
+  var settings = if @practice.is_short() { @add_all_that_help(general) } else { general }
 
   // In a long session, keys that reach far go first, so that the rest aren't tuned on spoiled text.
-  practiced = @practiced_codes()
-  far = practiced.filter(code => not @is_short() and @reaches_far(general, code))
+  practiced = @practice.practiced_codes()
+  far = practiced.filter(code => not @practice.is_short() and @practice.reaches_far(general, code))
   near = practiced.filter(code => not far.has(code))
   var codes = far + near
   var left_by = Map<u32, Settings>()  // The settings just after the latest look at each key.
 
   // Mending one key can uncover another's errors, or move its best time.
   for round in 0..4 {
-    invariant if @may_advise(current, general, max_slow) {
-      @may_advise(current, settings, max_slow)
-    }
+    invariant if @allows(general) { @allows(settings) }
 
-    invariant round == 0 or @needs_each_change(current, settings)
+    invariant round == 0 or @practice.needs_each_change(@current, settings)
 
     before = settings
     for code in codes {
-      invariant if @may_advise(current, general, max_slow) {
-        @may_advise(current, settings, max_slow)
-      }
+      invariant if @allows(general) { @allows(settings) }
 
       if left_by.get(code) == settings { continue }
-      settings = @tune_key(settings, code, current, max_slow)
+      settings = @tune_key(settings, code)
       left_by[code] = settings
     }
 
-    settings = @settle(settings, current, max_slow)
+    settings = @settle(settings)
     if settings == before { break }
-    if @is_short() { continue }
+    if @practice.is_short() { continue }
 
     // A long session only has time for a second look at the keys that got nothing, and then more at
     // those that reach far. Each gets fewer if many errors are left.
-    has_time = @errors(settings) <= many_errors
+    has_time = @practice.errors(settings) <= many_errors
     if round > 0 and not has_time { break }
-    given = added_knobs(settings, current).map(knob => knob.key())
+    given = added_knobs(settings, @current).map(knob => knob.key())
     codes = near.filter(code => round == 0 and has_time and not given.has(:code(code))) + far
   }
 
-  is_better = settings.own != current.own and @errors(settings) < @errors(general)
+  is_better =
+    settings.own != @current.own and @practice.errors(settings) < @practice.errors(general)
   if is_better { settings } else { general }
 }
 
@@ -82,18 +74,13 @@ fn Practice.practiced_codes(self) -> List<u32> {
 
 // One key's extra letter can stand in for another's missing one, so that mending either alone gains
 // too little. So the search starts with every own time that helps at all.
-fn Practice.add_all_that_help(
-  self,
-  general: Settings,
-  current: Settings,
-  max_slow: Threshold,
-) -> Settings {
-  claim if @may_advise(current, general, max_slow) { @may_advise(current, result, max_slow) }
+fn Search.add_all_that_help(self, general: Settings) -> Settings {
+  claim if @allows(general) { @allows(result) }
 
   var settings = general
-  for code in @practiced_codes() {
+  for code in @practice.practiced_codes() {
     for knob in [Knob.own_slow(code), Knob.own_bounce(code)] {
-      if not knob.is_own_in(current) and @best_own_time(settings, knob, max_slow) is some(best) {
+      if not knob.is_own_in(@current) and @best_own_time(settings, knob) is some(best) {
         settings = knob.set_in(settings, best)
       }
     }
@@ -103,42 +90,26 @@ fn Practice.add_all_that_help(
 }
 
 // Chooses a key's added times afresh. As with the general ones, each has a turn at going first.
-fn Practice.tune_key(
-  self,
-  settings: Settings,
-  code: u32,
-  current: Settings,
-  max_slow: Threshold,
-) -> Settings {
-  claim if @may_advise(current, settings, max_slow) { @may_advise(current, result, max_slow) }
+fn Search.tune_key(self, settings: Settings, code: u32) -> Settings {
+  claim if @allows(settings) { @allows(result) }
 
   slow = Knob.own_slow(code)
   bounce = Knob.own_bounce(code)
-  start = slow.put_back(bounce.put_back(settings, current), current)
-  tries = [
-    @take_own_turns(start, slow, bounce, current, max_slow),
-    @take_own_turns(start, bounce, slow, current, max_slow),
-  ]
+  start = slow.put_back(bounce.put_back(settings, @current), @current)
+  tries = [@take_own_turns(start, slow, bounce), @take_own_turns(start, bounce, slow)]
 
-  tries.min_by(tried => (@errors(tried), slow.value_in(tried) + bounce.value_in(tried)))
+  tries.min_by(tried => (@practice.errors(tried), slow.value_in(tried) + bounce.value_in(tried)))
     else panic("there are two tries")
 }
 
-fn Practice.take_own_turns(
-  self,
-  start: Settings,
-  first: Knob,
-  second: Knob,
-  current: Settings,
-  max_slow: Threshold,
-) -> Settings {
+fn Search.take_own_turns(self, start: Settings, first: Knob, second: Knob) -> Settings {
   proved require first.key() is not none and second.key() is not none
 
-  claim if @may_advise(current, start, max_slow) { @may_advise(current, result, max_slow) }
+  claim if @allows(start) { @allows(result) }
 
   var settings = start
   for knob in [first, second, first, second] {
-    tuned = @tune_own_time(settings, knob, current, max_slow)
+    tuned = @tune_own_time(settings, knob)
     if tuned == settings { break }
     settings = tuned
   }
@@ -147,50 +118,42 @@ fn Practice.take_own_turns(
 }
 
 // Chooses one own time afresh, or leaves the key without it. The person's own are left alone.
-fn Practice.tune_own_time(
-  self,
-  settings: Settings,
-  knob: Knob,
-  current: Settings,
-  max_slow: Threshold,
-) -> Settings {
+fn Search.tune_own_time(self, settings: Settings, knob: Knob) -> Settings {
   proved require knob.key() is not none
 
-  claim if @may_advise(current, settings, max_slow) { @may_advise(current, result, max_slow) }
+  claim if @allows(settings) { @allows(result) }
 
-  if knob.is_own_in(current) { return settings }
-  without = knob.put_back(settings, current)
-  best = @best_own_time(without, knob, max_slow) else return without
+  if knob.is_own_in(@current) { return settings }
+  without = knob.put_back(settings, @current)
+  best = @best_own_time(without, knob) else return without
   lowest = knob.set_in(without, best)
 
   // Without this step the proof needs a long search.
-  prove if @may_advise(current, settings, max_slow) { @may_advise(current, lowest, max_slow) }
-  tuned = @add_margin(lowest, knob, max_slow)
-  if @is_warranted(knob, tuned, current) { tuned } else { without }
+  prove if @allows(settings) { @allows(lowest) }
+  tuned = @add_margin(lowest, knob)
+  if @is_warranted(knob, tuned) { tuned } else { without }
 }
 
 // The lowest value that makes the fewest errors, or none if that isn't worth a closer look.
-fn Practice.best_own_time(self, settings: Settings, knob: Knob, max_slow: Threshold) -> Threshold? {
-  claim if knob.is_bounce() and result is some(best) { @is_within_pace(best) }
-  claim if knob.is_slow() and result is some(best) { best <= max_slow }
+fn Search.best_own_time(self, settings: Settings, knob: Knob) -> Threshold? {
+  claim if result is some(best) { best <= @limit(knob) }
 
   tried = knob.as_tried(settings)
-  longest = if knob.is_bounce() { @longest_bounce() } else { max_slow }
-  values = ([0s] + @turning_points(tried, knob).filter(point => point > 0s)).filter(
-    value => value <= longest
-  )
-  best = try first_cheapest(@changes_below(values, tried, knob), @errors(tried) - 1, choice => {
-    @errors(knob.set_in(tried, values[choice]))
+  values = @values_to_try(tried, knob)
+  changes = @practice.changes_below(values, tried, knob)
+  best = try first_cheapest(changes, @practice.errors(tried) - 1, choice => {
+    @practice.errors(knob.set_in(tried, values[choice]))
   })
 
   values[best]
 }
 
 // Whether an added time mends enough errors, and leaves enough of its key's presses.
-fn Practice.is_warranted(self, knob: Knob, settings: Settings, current: Settings) -> Bool {
+fn Search.is_warranted(self, knob: Knob, settings: Settings) -> Bool {
   key = knob.key() else panic("only an own time is added")
-  @count_accepted(key, settings) >= least_accepted
-    and @errors(knob.put_back(settings, current)) >= @errors(settings) + least_mended
+  @practice.count_accepted(key, settings) >= least_accepted
+    and @practice.errors(knob.put_back(settings, @current))
+      >= @practice.errors(settings) + least_mended
 }
 
 fn Practice.count_accepted(self, key: KeyId, settings: Settings) -> Size {

@@ -115,8 +115,8 @@ test "skipping the delays that type too much doesn't change which is best" (seed
   settings = any_settings(edit rng, :repeat_delay)
   delay = Knob.repeat_delay.value_in(settings)
   least = practice.least_useful_delay(settings, delay)
-  expect practice.lowest_best(settings, :repeat_delay, least, no_limit)
-    == practice.lowest_best(settings, :repeat_delay, delay, no_limit)
+  expect Search.new(practice, settings).lowest_best(settings, :repeat_delay, least)
+    == Search.new(practice, settings).lowest_best(settings, :repeat_delay, delay)
 }
 
 test "a margin goes no more than halfway to where errors would rise" (seed: u64) {
@@ -129,7 +129,7 @@ test "a margin goes no more than halfway to where errors would rise" (seed: u64)
     if rng.chance(0.5) { practice.target = practice.type_with(settings) + ['z'] }
     errors = practice.errors(settings)
     low = knob.value_in(settings)
-    margin = knob.value_in(practice.add_margin(settings, knob, no_limit)) - low
+    margin = knob.value_in(Search.new(practice, settings).add_margin(settings, knob)) - low
     for value in practice.values_above(low).filter(it => it <= low + margin * 2) {
       expect practice.errors(knob.set_in(settings, value)) <= errors
     }
@@ -145,7 +145,7 @@ test "the slow-key margin is cut short just where a repeat would add an error" (
 
   // The target has some of the repeats, so others are strays.
   practice.target = practice.type_with(repeating).filter(_ => rng.chance(0.8)) + ['z']
-  var expected = knob.value_in(practice.add_margin(plain, knob, no_limit))
+  var expected = knob.value_in(Search.new(practice, plain).add_margin(plain, knob))
   for slow in practice.values_above(low) {
     above = knob.set_in(repeating, slow)
     below = knob.set_in(repeating, slow - 1ms)
@@ -156,14 +156,14 @@ test "the slow-key margin is cut short just where a repeat would add an error" (
     }
   }
 
-  expect knob.value_in(practice.add_margin(repeating, knob, no_limit)) == expected
+  expect knob.value_in(Search.new(practice, repeating).add_margin(repeating, knob)) == expected
 }
 
 test "from no filtering, the advice does as well as any slow-key or bounce time" (seed: u64) {
   var rng = random.new(seed)
   practice = any_session(edit rng)
   current = Settings { sticky: Sticky.all[rng.below(3)], own: any_own(edit rng, false) }
-  errors = practice.errors(practice.tune(current, no_limit))
+  errors = practice.errors(Search.new(practice, current).tune())
   for value in practice.values_above(0s) {
     expect errors <= practice.score(Settings { ..current, slow: value }).errors
     if value <= practice.longest_bounce() {
@@ -182,7 +182,7 @@ test "with an own bounce time past the limit, it does as well as any slow-key ti
   if not meant.is_empty() { practice.target = meant }
   if bounce <= practice.longest_bounce() { return }
 
-  errors = practice.errors(practice.tune(Settings { sticky, bounce }, no_limit))
+  errors = practice.errors(Search.new(practice, Settings { sticky, bounce }).tune())
   for slow in practice.values_above(0s) {
     expect errors <= practice.score(Settings { sticky, bounce, slow }).errors
   }
@@ -194,7 +194,7 @@ test "within a longest wait, a slow-key time is the lowest that does best" (seed
   settings = Settings { ..any_settings(edit rng, :slow), slow: 0s }
   wait = rng.below(20) * 500us
   allowed = List.filled_by(wait.ms() + 1, ms => Settings { ..settings, slow: ms * 1ms })
-  expect practice.lowest_best(settings, :slow, 0s, slow_limit(wait))
+  expect Search.new(practice, settings, wait).lowest_best(settings, :slow)
     == allowed.min_by(tried => practice.errors(tried))
 }
 
@@ -211,7 +211,7 @@ test "with a longest wait, the advice does as well as any time that's allowed" (
   meant = practice.type_with(Settings { ..current, bounce: rng.below(4) * 1ms })
   if rng.chance(0.5) and not meant.is_empty() { practice.target = meant }
 
-  advised = practice.tune_general(current, slow_limit(wait))
+  advised = Search.new(practice, current, wait).tune_general()
   errors = practice.errors(advised)
   expect advised.slow == current.slow or advised.slow <= wait
   for value in practice.values_above(-1ms) {
@@ -281,7 +281,7 @@ test "from any settings, advice does as well as any change to just one general t
     practice = slipping_session(edit rng)
     current = any_times(edit rng)
     wait: Threshold? = if rng.chance(0.5) { rng.below(40) * 500us } else { none }
-    errors = practice.errors(practice.tune(current, slow_limit(wait)))
+    errors = practice.errors(Search.new(practice, current, wait).tune())
     for knob in [Knob.slow, Knob.bounce] {
       for time in practice.allowed_times(knob, wait) {
         expect errors <= practice.errors(knob.set_in(current, time))
@@ -390,7 +390,7 @@ test "an own time is the lowest whole millisecond that does best" (seed: u64) {
   knob: Knob = each(:own_slow(30), :own_bounce(30))
   settings = knob.put_back(any_settings(edit rng, knob), Settings {})
   wait: Threshold? = each(none, rng.below(50) * 500us)
-  expect practice.best_own_time(settings, knob, slow_limit(wait))
+  expect Search.new(practice, settings, wait).best_own_time(settings, knob)
     == practice.plain_best(settings, knob, wait)
 }
 
@@ -401,7 +401,7 @@ test "so it is in a long session" {
   settings = knob.put_back(Settings { ..any_settings(edit rng, knob), sticky: :off }, Settings {})
   expect not practice.is_short()
   wait: Threshold? = each(none, rng.below(50) * 500us)
-  expect practice.best_own_time(settings, knob, slow_limit(wait))
+  expect Search.new(practice, settings, wait).best_own_time(settings, knob)
     == practice.plain_best(settings, knob, wait)
 }
 
@@ -448,7 +448,7 @@ test "an own time is as good as any, however long the session and far a press re
   code: u32 = if rng.chance(0.5) { 58 } else { 30 }
   practice = capitals_session(edit rng, rng.between(400, 600), :code(code))
   settings = Settings { sticky: :latch_or_lock }
-  expect practice.best_own_time(settings, :own_slow(code), no_limit)
+  expect Search.new(practice, settings).best_own_time(settings, :own_slow(code))
     == practice.plain_best(settings, :own_slow(code), none)
 }
 
@@ -505,7 +505,7 @@ test "advice that adds own times keeps mine, and asks enough of each" (seed: u64
   }
 
   wait: Threshold? = each(none, rng.below(40) * 500us)
-  general = practice.tune_general(current, slow_limit(wait))
+  general = Search.new(practice, current, wait).tune_general()
   advice = practice.recommend(current, wait)
   advised = advice.settings
   errors = advice.after.errors
