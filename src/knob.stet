@@ -104,15 +104,6 @@ fn Knob.is_added(self, settings: Settings, current: Settings) -> Bool {
   @is_own_in(settings) and not @is_own_in(current)
 }
 
-// Which of the general slow-key and bounce times has been changed, if just one has.
-fn sole_change(settings: Settings, current: Settings) -> Knob? {
-  match (settings.slow == current.slow, settings.bounce == current.bounce) {
-    (false, true) => :slow
-    (true, false) => :bounce
-    else => none
-  }
-}
-
 // The own times that have been added to `current`.
 fn added_knobs(settings: Settings, current: Settings) -> List<Knob> {
   claim every knob: Knob { result.has(knob) == knob.is_added(settings, current) }

@@ -1,11 +1,6 @@
 // Searches for the keys that need times of their own, once the general thresholds are chosen.
 part of practice
 
-// A few slips mustn't make a key hard to use. So an added time has to mend this many errors, and
-// leave this many of its key's presses accepted.
-const least_mended = 3
-const least_accepted = 3
-
 // With more errors than this left, there are more values to try, and each takes longer.
 const many_errors = 1000
 
@@ -45,7 +40,7 @@ fn Search.add_own_times(self, general: Settings) -> Settings {
       left_by[code] = settings
     }
 
-    settings = @settle(settings)
+    settings = @keep_needed_changes(settings)
     if settings == before { break }
     if @practice.is_short() { continue }
 
@@ -146,16 +141,4 @@ fn Search.best_own_time(self, settings: Settings, knob: Knob) -> Threshold? {
   })
 
   values[best]
-}
-
-// Whether an added time mends enough errors, and leaves enough of its key's presses.
-fn Search.is_warranted(self, knob: Knob, settings: Settings) -> Bool {
-  key = knob.key() else panic("only an own time is added")
-  @practice.count_accepted(key, settings) >= least_accepted
-    and @practice.errors(knob.put_back(settings, @current))
-      >= @practice.errors(settings) + least_mended
-}
-
-fn Practice.count_accepted(self, key: KeyId, settings: Settings) -> Size {
-  @events_with(settings).count(event => event.key == key and event.action is :down)
 }

@@ -1,5 +1,6 @@
 // A practice session: a text that the person was asked to type, and the raw events of their try.
-part advice, advice_rule, knob, margin, own_advice, reach, search, turning_points
+part advice, advice_rule, general_advice, knob, margin, needed_changes, own_advice
+part reach, search, turning_points
 
 import ./cheapest { first_cheapest }
 import ./distance { distance_up_to, edit_distance }
@@ -92,7 +93,9 @@ pub fn Practice.score(self, settings: Settings) -> Score {
 
 fn Practice.errors(self, settings: Settings) -> Int { edit_distance(@type_with(settings), @target) }
 
-fn Practice.contact_errors(self, settings: Settings) -> Int { @errors(without_repeats(settings)) }
+fn Practice.errors_without_repeats(self, settings: Settings) -> Int {
+  @errors(without_repeats(settings))
+}
 
 fn Practice.type_with(self, settings: Settings) -> List<Char> {
   @layout.characters(@events_with(settings))

@@ -163,7 +163,7 @@ test "from no filtering, the advice does as well as any slow-key or bounce time"
   var rng = random.new(seed)
   practice = any_session(edit rng)
   current = Settings { sticky: Sticky.all[rng.below(3)], own: any_own(edit rng, false) }
-  errors = practice.errors(Search.new(practice, current).tune())
+  errors = practice.errors(Search.new(practice, current).best_settings())
   for value in practice.values_above(0s) {
     expect errors <= practice.score(Settings { ..current, slow: value }).errors
     if value <= practice.longest_bounce() {
@@ -182,7 +182,7 @@ test "with an own bounce time past the limit, it does as well as any slow-key ti
   if not meant.is_empty() { practice.target = meant }
   if bounce <= practice.longest_bounce() { return }
 
-  errors = practice.errors(Search.new(practice, Settings { sticky, bounce }).tune())
+  errors = practice.errors(Search.new(practice, Settings { sticky, bounce }).best_settings())
   for slow in practice.values_above(0s) {
     expect errors <= practice.score(Settings { sticky, bounce, slow }).errors
   }
@@ -211,7 +211,7 @@ test "with a longest wait, the advice does as well as any time that's allowed" (
   meant = practice.type_with(Settings { ..current, bounce: rng.below(4) * 1ms })
   if rng.chance(0.5) and not meant.is_empty() { practice.target = meant }
 
-  advised = Search.new(practice, current, wait).tune_general()
+  advised = Search.new(practice, current, wait).best_general_settings()
   errors = practice.errors(advised)
   expect advised.slow == current.slow or advised.slow <= wait
   for value in practice.values_above(-1ms) {
@@ -281,7 +281,7 @@ test "from any settings, advice does as well as any change to just one general t
     practice = slipping_session(edit rng)
     current = any_times(edit rng)
     wait: Threshold? = if rng.chance(0.5) { rng.below(40) * 500us } else { none }
-    errors = practice.errors(Search.new(practice, current, wait).tune())
+    errors = practice.errors(Search.new(practice, current, wait).best_settings())
     for knob in [Knob.slow, Knob.bounce] {
       for time in practice.allowed_times(knob, wait) {
         expect errors <= practice.errors(knob.set_in(current, time))
@@ -298,14 +298,15 @@ fn Practice.plain_time(
   knob: Knob,
   wait: Duration?,
 ) -> (Duration, Duration) {
-  low = @allowed_times(knob, wait).min_by(time => @contact_errors(knob.set_in(settings, time)))
+  low = @allowed_times(knob, wait)
+      .min_by(time => @errors_without_repeats(knob.set_in(settings, time)))
     else panic("zero is always allowed")
   if low == 0s { return (low, low) }
 
-  errors = @contact_errors(knob.set_in(settings, low))
+  errors = @errors_without_repeats(knob.set_in(settings, low))
   var room = 0s
   while room < max(low, 40ms)
-      and @contact_errors(knob.set_in(settings, low + room + 1ms)) <= errors {
+      and @errors_without_repeats(knob.set_in(settings, low + room + 1ms)) <= errors {
     room += 1ms
   }
 
@@ -505,7 +506,7 @@ test "advice that adds own times keeps mine, and asks enough of each" (seed: u64
   }
 
   wait: Threshold? = each(none, rng.below(40) * 500us)
-  general = Search.new(practice, current, wait).tune_general()
+  general = Search.new(practice, current, wait).best_general_settings()
   advice = practice.recommend(current, wait)
   advised = advice.settings
   errors = advice.after.errors
