@@ -27,13 +27,14 @@ fn untried_alone(together: Settings, current: Settings) -> List<Knob> {
 fn Search.choose_together(self) -> Settings {
   claim @allows_general_change(@current, result)
 
-  // A bounce is often brief too, so whichever threshold is tuned first takes on some of the other's
-  // work, perhaps at the cost of a real press. So each has a turn at going first.
-  off = Settings { ..@current, slow: 0s, bounce: 0s }
-  tries = [@take_turns(off, :bounce, :slow), @take_turns(off, :slow, :bounce)]
-  var settings = tries.min_by(
-    tried => (@practice.errors_without_repeats(tried), tried.slow + tried.bounce)
-  ) else panic("there are two tries")
+  var settings = choose_pair(
+    Settings { ..@current, slow: 0s, bounce: 0s },
+    :bounce,
+    :slow,
+    choose: (so_far, knob) => @lowest_best(so_far, knob),
+    errors: tried => @practice.errors_without_repeats(tried),
+  )
+
   if not @improves_on(@current, settings) { return @current }
 
   // This can't wait for `keep_needed_changes`. The slow-key time that's left decides whether the
@@ -41,23 +42,6 @@ fn Search.choose_together(self) -> Settings {
   for knob in [Knob.slow, Knob.bounce] {
     helps = @errors_mended(knob, without_repeats(settings)) > 0
     settings = if helps { @add_margin(settings, knob) } else { knob.put_back(settings, @current) }
-  }
-
-  settings
-}
-
-fn Search.take_turns(self, start: Settings, first: Knob, second: Knob) -> Settings {
-  proved require first is :slow | :bounce and second is :slow | :bounce
-
-  claim @allows_general_change(start, result)
-
-  var settings = @lowest_best(start, first)
-  for knob in [second, first, second] {
-    tuned = @lowest_best(settings, knob)
-
-    // Each is now at its best for the other, so more turns would change nothing.
-    if tuned == settings { break }
-    settings = tuned
   }
 
   settings

@@ -36,7 +36,7 @@ fn Search.add_own_times(self, general: Settings) -> Settings {
       invariant if @allows(general) { @allows(settings) }
 
       if left_by.get(code) == settings { continue }
-      settings = @tune_key(settings, code)
+      settings = @choose_for_key(settings, code)
       left_by[code] = settings
     }
 
@@ -84,36 +84,23 @@ fn Search.add_all_that_help(self, general: Settings) -> Settings {
   settings
 }
 
-// Chooses a key's added times afresh. As with the general ones, each has a turn at going first.
-fn Search.tune_key(self, settings: Settings, code: u32) -> Settings {
+// Chooses a key's added times afresh.
+fn Search.choose_for_key(self, settings: Settings, code: u32) -> Settings {
   claim if @allows(settings) { @allows(result) }
 
   slow = Knob.own_slow(code)
   bounce = Knob.own_bounce(code)
-  start = slow.put_back(bounce.put_back(settings, @current), @current)
-  tries = [@take_own_turns(start, slow, bounce), @take_own_turns(start, bounce, slow)]
-
-  tries.min_by(tried => (@practice.errors(tried), slow.value_in(tried) + bounce.value_in(tried)))
-    else panic("there are two tries")
-}
-
-fn Search.take_own_turns(self, start: Settings, first: Knob, second: Knob) -> Settings {
-  proved require first.key() is not none and second.key() is not none
-
-  claim if @allows(start) { @allows(result) }
-
-  var settings = start
-  for knob in [first, second, first, second] {
-    tuned = @tune_own_time(settings, knob)
-    if tuned == settings { break }
-    settings = tuned
-  }
-
-  settings
+  choose_pair(
+    slow.put_back(bounce.put_back(settings, @current), @current),
+    slow,
+    bounce,
+    choose: (so_far, knob) => @choose_own_time(so_far, knob),
+    errors: tried => @practice.errors(tried),
+  )
 }
 
 // Chooses one own time afresh, or leaves the key without it. The person's own are left alone.
-fn Search.tune_own_time(self, settings: Settings, knob: Knob) -> Settings {
+fn Search.choose_own_time(self, settings: Settings, knob: Knob) -> Settings {
   proved require knob.key() is not none
 
   claim if @allows(settings) { @allows(result) }

@@ -106,3 +106,37 @@ fn Search.lowest_best(self, settings: Settings, knob: Knob, least: Threshold = 0
 fn count_strokes(events: [KeyEvent]) -> Size {
   events.count(event => event.key is :code(_) and event.action is not :up)
 }
+
+// Chooses a slow-key time and a bounce time that apply to the same keys, one at a time. A bounce is
+// often brief too, so whichever is chosen first takes on some of the other's work, perhaps at the
+// cost of a real press. So both orders are tried, and a full tie goes to the one that's given.
+fn choose_pair(
+  start: Settings,
+  first: Knob,
+  second: Knob,
+  choose: fn(Settings, Knob) -> Settings,
+  errors: fn(Settings) -> Int,
+) -> Settings {
+  tries = [take_turns(start, first, second, choose), take_turns(start, second, first, choose)]
+  tries.min_by(tried => (errors(tried), first.value_in(tried) + second.value_in(tried)))
+    else panic("there are two tries")
+}
+
+fn take_turns(
+  start: Settings,
+  first: Knob,
+  second: Knob,
+  choose: fn(Settings, Knob) -> Settings,
+) -> Settings {
+  var settings = start
+  for knob in [first, second, first, second] {
+    chosen = choose(settings, knob)
+
+    // Each is now at its best for the other. Or else this is the first turn, and the rest would
+    // only repeat the other order.
+    if chosen == settings { break }
+    settings = chosen
+  }
+
+  settings
+}
