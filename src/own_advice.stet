@@ -1,5 +1,8 @@
-// Searches for the keys that need times of their own, once the general thresholds are chosen.
+// Searches for the keys that need times of their own, once the general thresholds are chosen. It
+// goes in rounds, since mending one key can uncover another's errors, or move its best time.
 part of practice
+
+const max_rounds = 4
 
 // With more errors than this left, there are more values to try, and each takes longer.
 const many_errors = 1000
@@ -16,45 +19,84 @@ fn Search.add_own_times(self, general: Settings) -> Settings {
       and @practice.needs_each_change(@current, result)
 
   if @practice.errors(general) < least_mended { return general }
-  var settings = if @practice.is_short() { @add_all_that_help(general) } else { general }
-
-  // In a long session, keys that reach far go first, so that the rest aren't tuned on spoiled text.
-  practiced = @practice.practiced_codes()
-  far = practiced.filter(code => not @practice.is_short() and @practice.reaches_far(general, code))
-  near = practiced.filter(code => not far.has(code))
-  var codes = far + near
-  var left_by = Map<u32, Settings>()  // The settings just after the latest look at each key.
-
-  // Mending one key can uncover another's errors, or move its best time.
-  for round in 0..4 {
-    invariant if @allows(general) { @allows(settings) }
-
-    invariant round == 0 or @practice.needs_each_change(@current, settings)
-
-    before = settings
-    for code in codes {
-      invariant if @allows(general) { @allows(settings) }
-
-      if left_by.get(code) == settings { continue }
-      settings = @choose_for_key(settings, code)
-      left_by[code] = settings
-    }
-
-    settings = @keep_needed_changes(settings)
-    if settings == before { break }
-    if @practice.is_short() { continue }
-
-    // A long session only has time for a second look at the keys that got nothing, and then more at
-    // those that reach far. Each gets fewer if many errors are left.
-    has_time = @practice.errors(settings) <= many_errors
-    if round > 0 and not has_time { break }
-    given = added_knobs(settings, @current).map(knob => knob.key())
-    codes = near.filter(code => round == 0 and has_time and not given.has(:code(code))) + far
-  }
-
+  settings = if @practice.is_short() { @short_rounds(general) } else { @long_rounds(general) }
   is_better =
     settings.own != @current.own and @practice.errors(settings) < @practice.errors(general)
   if is_better { settings } else { general }
+}
+
+// In a short session, each round looks at every key, until one changes nothing.
+fn Search.short_rounds(self, general: Settings) -> Settings {
+  claim if @allows(general) { @allows(result) }
+  claim @practice.needs_each_change(@current, result)
+
+  codes = @practice.practiced_codes()
+  var progress = Progress { settings: @add_all_that_help(general, codes) }
+  for _ in 0..max_rounds {
+    if not @run_round(edit progress, codes) { break }
+  }
+
+  progress.settings
+}
+
+// A long session only has time to keep looking at the keys that reach far. The others are looked at
+// twice at most. Here too, a round that changes nothing is the last.
+fn Search.long_rounds(self, general: Settings) -> Settings {
+  claim if @allows(general) { @allows(result) }
+  claim @practice.needs_each_change(@current, result)
+
+  codes = @practice.practiced_codes()
+  far = codes.filter(code => @practice.reaches_far(general, code))
+  near = codes.filter(code => not far.has(code))
+  var progress = Progress { settings: general }
+
+  // The first round has every key. The far ones go first, so the rest aren't tuned on spoiled text.
+  if not @run_round(edit progress, far + near) { return progress.settings }
+
+  // The second has the near keys that got nothing, unless many errors are left, and the far ones.
+  var again = @given_nothing(near, progress.settings)
+  if @leaves_many_errors(progress.settings) { again.clear() }
+  if not @run_round(edit progress, again + far) { return progress.settings }
+
+  // The rest have only the far ones, and are left out if many errors are left.
+  for _ in 2..max_rounds {
+    if @leaves_many_errors(progress.settings) or not @run_round(edit progress, far) { break }
+  }
+
+  progress.settings
+}
+
+fn Search.leaves_many_errors(self, settings: Settings) -> Bool {
+  @practice.errors(settings) > many_errors
+}
+
+// Those of these keys that have had no time added.
+fn Search.given_nothing(self, codes: [u32], settings: Settings) -> List<u32> {
+  given = added_knobs(settings, @current).map(knob => knob.key())
+  codes.filter(code => not given.has(:code(code)))
+}
+
+// The settings so far, and what they were just after the latest look at each key.
+type Progress { settings: Settings, after_look: Map<u32, Settings> = Map() }
+
+// Looks at each of these keys in order, and then keeps only the changes that are needed. Returns
+// whether the settings have changed.
+fn Search.run_round(self, edit progress: Progress, codes: [u32]) -> Bool {
+  claim if @allows(old progress.settings) { @allows(progress.settings) }
+  claim @practice.needs_each_change(@current, progress.settings)
+
+  before = progress.settings
+  for code in codes {
+    invariant if @allows(before) { @allows(progress.settings) }
+
+    // Another look at the same settings would find the same times.
+    if progress.after_look.get(code) == progress.settings { continue }
+    progress.settings = @choose_for_key(progress.settings, code)
+    progress.after_look[code] = progress.settings
+  }
+
+  progress.settings = @keep_needed_changes(progress.settings)
+  progress.settings != before
 }
 
 // The ordinary keys that were pressed often enough to be given a time.
@@ -69,11 +111,11 @@ fn Practice.practiced_codes(self) -> List<u32> {
 
 // One key's extra letter can stand in for another's missing one, so that mending either alone gains
 // too little. So the search starts with every own time that helps at all.
-fn Search.add_all_that_help(self, general: Settings) -> Settings {
+fn Search.add_all_that_help(self, general: Settings, codes: [u32]) -> Settings {
   claim if @allows(general) { @allows(result) }
 
   var settings = general
-  for code in @practice.practiced_codes() {
+  for code in codes {
     for knob in [Knob.own_slow(code), Knob.own_bounce(code)] {
       if not knob.is_own_in(@current) and @best_own_time(settings, knob) is some(best) {
         settings = knob.set_in(settings, best)
