@@ -87,3 +87,18 @@ spec fn Search.allows_general_change(self, before: Settings, after: Settings) ->
     and (after.slow == before.slow or after.slow <= @max_slow)
     and (after.bounce == before.bounce or @practice.is_within_pace(after.bounce))
 }
+
+// Whichever of those two suits a search for this knob and its partner.
+spec fn Search.allows_turns(self, knob: Knob, before: Settings, after: Settings) -> Bool {
+  if knob.is_general() {
+    @allows_general_change(before, after)
+  } else {
+    if @allows(before) { @allows(after) }
+  }
+}
+
+// Whether these are the general slow-key and bounce times, or one key's own, in either order.
+spec fn is_pair(first: Knob, second: Knob) -> Bool {
+  first.key() == second.key()
+    and (first.is_slow() and second.is_bounce() or first.is_bounce() and second.is_slow())
+}

@@ -27,19 +27,14 @@ fn untried_alone(together: Settings, current: Settings) -> List<Knob> {
 fn Search.choose_together(self) -> Settings {
   claim @allows_general_change(@current, result)
 
-  var settings = choose_pair(
-    Settings { ..@current, slow: 0s, bounce: 0s },
-    :bounce,
-    :slow,
-    choose: (so_far, knob) => @lowest_best(so_far, knob),
-    errors: tried => @practice.errors_without_repeats(tried),
-  )
-
+  var settings = @choose_pair(Settings { ..@current, slow: 0s, bounce: 0s }, :bounce, :slow)
   if not @improves_on(@current, settings) { return @current }
 
   // This can't wait for `keep_needed_changes`. The slow-key time that's left decides whether the
   // bounce time helps and how much margin it can have, and both decide the delay.
   for knob in [Knob.slow, Knob.bounce] {
+    invariant @allows_general_change(@current, settings)
+
     helps = @errors_mended(knob, without_repeats(settings)) > 0
     settings = if helps { @add_margin(settings, knob) } else { knob.put_back(settings, @current) }
   }

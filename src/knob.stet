@@ -6,6 +6,8 @@ type Knob = slow | bounce | repeat_delay | own_slow(u32) | own_bounce(u32)
 
 const general_knobs: List<Knob> = [:slow, :bounce, :repeat_delay]
 
+fn Knob.is_general(self) -> Bool { @key() is none }
+
 fn Knob.is_slow(self) -> Bool { self is :slow | :own_slow(_) }
 
 fn Knob.is_bounce(self) -> Bool { self is :bounce | :own_bounce(_) }

@@ -132,18 +132,12 @@ fn Search.choose_for_key(self, settings: Settings, code: u32) -> Settings {
 
   slow = Knob.own_slow(code)
   bounce = Knob.own_bounce(code)
-  choose_pair(
-    slow.put_back(bounce.put_back(settings, @current), @current),
-    slow,
-    bounce,
-    choose: (so_far, knob) => @choose_own_time(so_far, knob),
-    errors: tried => @practice.errors(tried),
-  )
+  @choose_pair(slow.put_back(bounce.put_back(settings, @current), @current), slow, bounce)
 }
 
 // Chooses one own time afresh, or leaves the key without it. The person's own are left alone.
 fn Search.choose_own_time(self, settings: Settings, knob: Knob) -> Settings {
-  proved require knob.key() is not none
+  proved require not knob.is_general()
 
   claim if @allows(settings) { @allows(result) }
 

@@ -110,27 +110,33 @@ fn count_strokes(events: [KeyEvent]) -> Size {
 // Chooses a slow-key time and a bounce time that apply to the same keys, one at a time. A bounce is
 // often brief too, so whichever is chosen first takes on some of the other's work, perhaps at the
 // cost of a real press. So both orders are tried, and a full tie goes to the one that's given.
-fn choose_pair(
-  start: Settings,
-  first: Knob,
-  second: Knob,
-  choose: fn(Settings, Knob) -> Settings,
-  errors: fn(Settings) -> Int,
-) -> Settings {
-  tries = [take_turns(start, first, second, choose), take_turns(start, second, first, choose)]
-  tries.min_by(tried => (errors(tried), first.value_in(tried) + second.value_in(tried)))
-    else panic("there are two tries")
+fn Search.choose_pair(self, start: Settings, first: Knob, second: Knob) -> Settings {
+  proved require is_pair(first, second)
+
+  claim @allows_turns(first, start, result)
+
+  tries = [@take_turns(start, first, second), @take_turns(start, second, first)]
+  tries.min_by(tried => {
+    // Own times are chosen after the repeat delay, so repeats can count for them.
+    errors = @practice.errors(if first.is_general() { without_repeats(tried) } else { tried })
+    (errors, first.value_in(tried) + second.value_in(tried))
+  }) else panic("there are two tries")
 }
 
-fn take_turns(
-  start: Settings,
-  first: Knob,
-  second: Knob,
-  choose: fn(Settings, Knob) -> Settings,
-) -> Settings {
+fn Search.take_turns(self, start: Settings, first: Knob, second: Knob) -> Settings {
+  proved require is_pair(first, second)
+
+  claim @allows_turns(first, start, result)
+
   var settings = start
   for knob in [first, second, first, second] {
-    chosen = choose(settings, knob)
+    invariant @allows_turns(first, start, settings)
+
+    chosen = if knob.is_general() {
+      @lowest_best(settings, knob)
+    } else {
+      @choose_own_time(settings, knob)
+    }
 
     // Each is now at its best for the other. Or else this is the first turn, and the rest would
     // only repeat the other order.
