@@ -3,17 +3,13 @@
 
 pub module
 
+import ./src/contacts
 import ./src/filter
 import ./src/keys
 import ./src/layout
 import ./src/practice
-import ./src/settings
 import ./src/press_rule
-import ./src/contacts
-
-pub type Contact = contacts.Contact
-
-pub type KeyHistory = press_rule.KeyHistory
+import ./src/settings
 
 pub type Filter = filter.Filter
 pub type Settings = settings.Settings
@@ -40,3 +36,9 @@ pub type Score = practice.Score
 pub type Advice = practice.Advice
 pub type Layout = layout.Layout
 pub type Keycap = layout.Keycap
+
+// These two are for a caller's proofs, and no running code needs them. Filter's claims say which
+// presses count in terms of `Filter.key_history`, which returns a KeyHistory, and that has a
+// Contact.
+pub type KeyHistory = press_rule.KeyHistory
+pub type Contact = contacts.Contact

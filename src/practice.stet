@@ -7,7 +7,7 @@ import ./distance { distance_up_to, edit_distance }
 import ./filter { Filter }
 import ./gap_rule { is_within_usual_gap }
 import ./gaps { gap_limit }
-import ./keys { KeyEvent, KeyId, Modifier, Output, RawEvent, Time }
+import ./keys { Cue, KeyEvent, KeyId, Modifier, Output, RawEvent, Time }
 import ./layout { Layout }
 import ./settings { Repeat, Settings, Threshold, Timings }
 

@@ -13,13 +13,13 @@ fn Practice.reaches_far(self, settings: Settings, code: u32) -> Bool {
 // So two values' errors differ by no more than their numbers do. No key may repeat.
 fn Practice.changes_below(self, values: [Duration], settings: Settings, knob: Knob) -> List<Int> {
   reaches = @reaches(settings, knob)
-  turns = @turns(settings, knob).sorted_by(turn => turn.length)
+  cutoffs = @cutoffs(settings, knob).sorted_by(cutoff => cutoff.length)
   var totals: List<Int> = [0]
-  for index, turn in turns {
-    totals.push(totals[index] + turn.presses * reaches[turn.start])
+  for index, cutoff in cutoffs {
+    totals.push(totals[index] + cutoff.presses * reaches[cutoff.start])
   }
 
-  values.map(value => totals[turns.partition_point(turn => turn.length < value)])
+  values.map(value => totals[cutoffs.partition_point(cutoff => cutoff.length < value)])
 }
 
 // For each press of the knob's key, by its start, the most characters that change if it's dropped.

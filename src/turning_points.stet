@@ -14,22 +14,22 @@ fn Practice.trial_values(self, settings: Settings, knob: Knob) -> List<Duration>
 // The whole milliseconds, in order, at which raising a threshold can change what's typed.
 fn Practice.turning_points(self, settings: Settings, knob: Knob) -> List<Duration> {
   if knob is :repeat_delay { return just_past(@last_chances(settings)) }
-  just_past(@turns(settings, knob).map(turn => turn.length))
+  just_past(@cutoffs(settings, knob).map(cutoff => cutoff.length))
 }
 
 // A time that's longer than `length` can change what becomes of the press that starts at `start`.
 // Where it meets another press, there are two that change.
-data Turn { start: Time, length: Duration, presses: Size = 1 }
+data Cutoff { start: Time, length: Duration, presses: Size = 1 }
 
 // All that raising a slow-key time or a bounce time can change.
-fn Practice.turns(self, settings: Settings, knob: Knob) -> List<Turn> {
+fn Practice.cutoffs(self, settings: Settings, knob: Knob) -> List<Cutoff> {
   if knob.is_slow() {
-    return @longest_waits(settings, knob) + @meetings(settings, knob)
+    return @cutoffs_at_releases(settings, knob) + @cutoffs_at_overlaps(settings, knob)
   }
 
   @presses
     .filter(press => knob.applies_to(press.key, settings))
-    .filter_map(press => Turn { start: press.start, length: try press.gap })
+    .filter_map(press => Cutoff { start: press.start, length: try press.gap })
 }
 
 // The first whole millisecond after each length, in order.
@@ -58,41 +58,41 @@ fn Practice.modifier_overlaps(self) -> List<(KeyId, Time, Duration)> {
 
 // For each press and each repeat that could be typed, the longest slow-key time that would leave
 // time for it, before its key or a modifier comes up.
-fn Practice.longest_waits(self, settings: Settings, knob: Knob) -> List<Turn> {
-  var waits = List<Turn>()
+fn Practice.cutoffs_at_releases(self, settings: Settings, knob: Knob) -> List<Cutoff> {
+  var cutoffs = List<Cutoff>()
   holds = @presses.map(press => (press.key, press.start, press.hold))
   for (key, start, span) in holds + @modifier_overlaps() {
     if knob.applies_to(key, settings) {
       times = stroke_times(span, settings.repeat_for(key))
-      waits.extend(times.map(time => Turn { start, length: span - time }))
+      cutoffs.extend(times.map(time => Cutoff { start, length: span - time }))
     }
   }
 
-  waits
+  cutoffs
 }
 
 // The slow-key times near which a press meets an overlapping one whose slow-key time stays put. One
 // then overtakes the other, or ends the other's repeats.
-fn Practice.meetings(self, settings: Settings, knob: Knob) -> List<Turn> {
-  var waits = List<Turn>()
+fn Practice.cutoffs_at_overlaps(self, settings: Settings, knob: Knob) -> List<Cutoff> {
+  var cutoffs = List<Cutoff>()
   for index, later in @presses {
     for earlier in reverse @presses[..index] {
       if earlier.start + earlier.hold < later.start { break }
       match (knob.applies_to(earlier.key, settings), knob.applies_to(later.key, settings)) {
-        (true, false) => waits.extend(waits_that_meet(earlier, later, settings))
-        (false, true) => waits.extend(waits_that_meet(later, earlier, settings))
+        (true, false) => cutoffs.extend(cutoffs_between(earlier, later, settings))
+        (false, true) => cutoffs.extend(cutoffs_between(later, earlier, settings))
         else => {}
       }
     }
   }
 
   // A tie may go either way.
-  waits + waits.map(wait => Turn { ..wait, length: wait.length - 1us })
+  cutoffs + cutoffs.map(cutoff => Cutoff { ..cutoff, length: cutoff.length - 1us })
 }
 
 // The slow-key times with which `moved` is accepted just as `fixed` is accepted or repeats, or
 // repeats just as `fixed` is accepted.
-fn waits_that_meet(moved: Press, fixed: Press, settings: Settings) -> List<Turn> {
+fn cutoffs_between(moved: Press, fixed: Press, settings: Settings) -> List<Cutoff> {
   slow = settings.slow_for(fixed.key)
   tie = fixed.start + slow - moved.start
   if slow > fixed.hold or tie > moved.hold { return [] }
@@ -100,8 +100,8 @@ fn waits_that_meet(moved: Press, fixed: Press, settings: Settings) -> List<Turn>
   later = stroke_times(fixed.hold - slow, settings.repeat_for(fixed.key)).map(time => tie + time)
   earlier = stroke_times(tie, settings.repeat_for(moved.key))[1..].map(time => tie - time)
   (later + earlier)
-    .filter(wait => 0s <= wait <= moved.hold)
-    .map(length => Turn { start: moved.start, length, presses: 2 })
+    .filter(length => 0s <= length <= moved.hold)
+    .map(length => Cutoff { start: moved.start, length, presses: 2 })
 }
 
 // When a key is typed, counting from its acceptance, if it has this long to repeat in.
@@ -137,9 +137,23 @@ fn Practice.repeat_spans(self, settings: Settings) -> List<Duration> {
   var filter = Filter.new(without_repeats(settings))
   output = filter.replay(@events)
 
-  // Any event ends a key's repeats, but for the release of an earlier key.
+  // Only the events show releases, and only the cues show every accepted press, so each gives its
+  // own list. The lists line up, since each accepted press of an ordinary key has one :down event
+  // and one :accepted cue. Times couldn't pair them, as several presses may be accepted at once.
+  by_event = spans_to_next_event(output.events, end)
+  var spans = List<Duration>()
+  for index, (key, by_press) in spans_to_next_press(output.cues, end, settings) {
+    if Knob.repeat_delay.applies_to(key, settings) { spans.push(min(by_event[index], by_press)) }
+  }
+
+  spans
+}
+
+// For each press of an ordinary key, the time until an event ends its repeats. Any event does, but
+// for the release of an earlier key.
+fn spans_to_next_event(events: [KeyEvent], end: Time) -> List<Duration> {
   var spans = List<Duration>(), latest: KeyEvent? = none
-  for event in output.events {
+  for event in events {
     is_ordinary = event.key is :code(_)
     if is_ordinary and event.action is :up and event.key != latest?.key { continue }
     if latest is some(press) { spans.push(event.at - press.at) }
@@ -147,21 +161,26 @@ fn Practice.repeat_spans(self, settings: Settings) -> List<Duration> {
   }
 
   if latest is some(press) { spans.push(end - press.at) }
+  spans
+}
 
-  // So does the next accepted press, even of a modifier that's down already, which sends no event.
-  // One that has waited for slow keys goes ahead of a repeat that's due at the same time.
-  accepted = output.cues.filter(cue => cue.kind is :accepted)
-  var general = List<Duration>(), press_count = 0
+// For each accepted press of an ordinary key, that key and the time until the next accepted press.
+// That ends its repeats too, even if it's of a modifier that's down already, which sends no event.
+fn spans_to_next_press(cues: [Cue], end: Time, settings: Settings) -> List<(KeyId, Duration)> {
+  accepted = cues.filter(cue => cue.kind is :accepted)
+  var spans = List<(KeyId, Duration)>()
   for index, cue in accepted {
     if cue.key is :modifier(_) { continue }
-    if accepted.get(index + 1) is some(next) {
-      lead = if settings.slow_for(next.key) > 0s { 1us } else { 0s }
-      spans[press_count] = min(spans[press_count], next.at - lead - cue.at)
+
+    // A press that has waited for slow keys goes ahead of a repeat that's due at the same time.
+    until = match accepted.get(index + 1) {
+      some(next) if settings.slow_for(next.key) > 0s => next.at - 1us
+      some(next) => next.at
+      none => end
     }
 
-    if Knob.repeat_delay.applies_to(cue.key, settings) { general.push(spans[press_count]) }
-    press_count += 1
+    spans.push((cue.key, until - cue.at))
   }
 
-  general
+  spans
 }
