@@ -2,16 +2,11 @@
 import random
 import unicode
 import ./settings { Repeat, Sticky, Timings }
+import /tests/taps { Tap, a, b, c, caps_lock, session_of, shift }
 
-const some_keys: List<KeyId> = [
-  :code(30),
-  :code(48),
-  :code(58),
-  :modifier(:left_shift),
-  :modifier(:left_control),
-]
+const some_keys: List<KeyId> = [a, b, caps_lock, shift, :modifier(:left_control)]
 
-const letters: List<(Char, KeyId)> = [('a', :code(30)), ('b', :code(48)), ('c', :code(46))]
+const letters: List<(Char, KeyId)> = [('a', a), ('b', b), ('c', c)]
 
 const knobs: List<Knob> = general_knobs + [:own_slow(30), :own_bounce(30)]
 
@@ -226,18 +221,9 @@ test "with a longest wait, the advice does as well as any time that's allowed" (
   }
 }
 
-// Each tap is a key, and when it starts and how long it lasts, in ms.
-fn session_of(target: Str, taps: [(KeyId, Int, Int)]) -> Practice {
-  events = taps.flat_map(((key, at, hold)) => [
-    RawEvent.down(at * 1ms, key),
-    RawEvent.up((at + hold) * 1ms, key),
-  ])
-  Practice.new(target, events.sorted_by(event => event.at), Layout.us())
-}
-
 // A few letters from someone who brushes any key, modifiers included, and strikes keys twice.
 fn slipping_session(edit rng: random.Rng) -> Practice {
-  var target = "", taps = List<(KeyId, Int, Int)>(), now = 0
+  var target = "", taps = List<Tap>(), now = 0
   for _ in 0..rng.between(1, 6) {
     if rng.chance(0.4) {
       taps.push((some_keys[rng.below(some_keys.size)], now, rng.below(8)))
@@ -347,12 +333,12 @@ fn uneven_session(edit rng: random.Rng, length: Int) -> Practice {
   holds = letters.map(_ => rng.between(1, 25))
   brushes = letters.map(_ => rng.float())
   bounces = letters.map(_ => rng.float())
-  var target = "", taps = List<(KeyId, Int, Int)>(), now = 0
+  var target = "", taps = List<Tap>(), now = 0
   for _ in 0..length {
     which = rng.below(letters.size)
     (letter, key) = letters[which]
     has_shift = rng.chance(0.1)
-    if has_shift { taps.push((:modifier(:left_shift), now, rng.between(5, 25))) }
+    if has_shift { taps.push((shift, now, rng.between(5, 25))) }
     target.push_char(if has_shift { unicode.upper_char(letter) } else { letter })
     if rng.chance(brushes[which]) {
       brush = max(holds[which] - rng.between(1, 4), 0)
@@ -409,11 +395,10 @@ test "so it is in a long session" {
 // Someone who types runs of capitals, with Caps Lock or by latching and locking Shift. Their only
 // slips are a few brushes of one key, which outlast the other keys' presses and may land anywhere.
 fn capitals_session(edit rng: random.Rng, length: Int, brushed: KeyId) -> Practice {
-  shift: KeyId = :modifier(:left_shift)
   var target = "", keys = List<KeyId>(), is_locked = false
   for index in 0..length {
     if index % 50 == 0 or rng.chance(0.02) {
-      keys += if brushed == :code(58) {
+      keys += if brushed == caps_lock {
         [brushed]
       } else if is_locked {
         [shift]
@@ -455,8 +440,8 @@ test "an own time is as good as any, however long the session and far a press re
 
 // Taps in quick succession, many of them of modifiers, so that those often latch and lock.
 fn tapping_session(edit rng: random.Rng) -> Practice {
-  keys = some_keys + [:code(30), :code(48), :modifier(:left_shift), :modifier(:left_shift)]
-  var taps = List<(KeyId, Int, Int)>(), now = 0
+  keys = some_keys + [a, b, shift, shift]
+  var taps = List<Tap>(), now = 0
   for _ in 0..rng.below(40) {
     hold = rng.below(12)
     taps.push((keys[rng.below(keys.size)], now, hold))
@@ -491,7 +476,7 @@ test "no step of an own time changes more characters than the search allows for"
 }
 
 test "nor does one that leaves a press waiting behind another when the recording stops" {
-  events = [RawEvent.down(0s, :code(48)), RawEvent.down(0s, :code(30))]
+  events = [RawEvent.down(0s, b), RawEvent.down(0s, a)]
   practice = Practice.new("a", events, Layout.us())
   expect practice.keeps_within_reach(Settings { slow: 1ms }, :own_slow(30))
 }

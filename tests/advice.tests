@@ -1,6 +1,7 @@
-import keyfilter { KeyId, Layout, Practice, RawEvent, Repeat, Settings, Sticky }
+import keyfilter { Layout, Practice, RawEvent, Repeat, Settings, Sticky }
 import random
-import ./helpers { session }
+import ./helpers { events, key, session }
+import ./taps { Tap, a, add_tap, b, caps_lock, session_of, shift, us_key }
 
 test "brushes are stopped by a slow-key time between them and the real presses" {
   advice = session("hi", "0+g 60-g 100+h 181-h 300+i 450-i").recommend(Settings {})
@@ -177,7 +178,6 @@ test "characters that were never reached don't shorten the time per character" {
 test "thresholds are whole milliseconds, even if the clock is finer" {
   // The key is struck again after 10.4 ms, or after 200.4 ms, where the margin is cut short.
   (again, bounce) = each((50_400us, 31ms), (240_400us, 280ms))
-  a: KeyId = :code(30)
   events = [
     RawEvent.down(0s, a),
     RawEvent.up(40ms, a),
@@ -196,13 +196,13 @@ test "a longer bounce time that the person chose is left alone" {
 
 test "advice can be given at the first and last times that there are" {
   end = Duration.from_ms(Int.max_value())
-  key = each(KeyId.code(30), KeyId.modifier(:left_shift))
+  key = each(a, shift)
   events = [
     RawEvent.down(0s, key),
     RawEvent.up(each(0s, end - 1ms), key),
     RawEvent.down(end - 1ms, key),
     RawEvent.up(end, key),
-    RawEvent.down(end, :code(30)),
+    RawEvent.down(end, a),
   ]
 
   advice = Practice.new(each("a", "Aa"), events, Layout.us(), max_hold: end).recommend(Settings {
@@ -215,25 +215,19 @@ test "advice can be given at the first and last times that there are" {
   expect advice.after.errors <= advice.before.errors
 }
 
-fn tap(edit events: List<RawEvent>, key: KeyId, pause_ms: Int, hold_ms: Int) {
-  start = (events.last()?.at else 0s) + pause_ms * 1ms
-  events.extend([RawEvent.down(start, key), RawEvent.up(start + hold_ms * 1ms, key)])
-}
-
 // Someone who brushes keys, strikes them twice, and is slow to let go.
 fn unsteady_session(target: Str, edit rng: random.Rng) -> Practice {
-  layout = Layout.us()
-  var events = List<RawEvent>()
+  var taps = List<Tap>()
   for character in target.chars {
-    key = layout.key_for(character) else panic("the target has only keys that a US keyboard has")
-    if rng.chance(0.3) { tap(edit events, :code(2), 300, rng.between(10, 60)) }
-    tap(edit events, key, rng.between(300, 700), rng.between(150, 800))
+    key = us_key(character)
+    if rng.chance(0.3) { add_tap(edit taps, us_key('1'), 300, rng.between(10, 60)) }
+    add_tap(edit taps, key, rng.between(300, 700), rng.between(150, 800))
     if rng.chance(0.3) {
-      tap(edit events, key, rng.between(10, 90), rng.between(40, 250))
+      add_tap(edit taps, key, rng.between(10, 90), rng.between(40, 250))
     }
   }
 
-  Practice.new(target, events, layout)
+  session_of(target, taps)
 }
 
 test "an unsteady typist ends with no errors, in practice and in a new text" {
@@ -249,7 +243,7 @@ test "an unsteady typist ends with no errors, in practice and in a new text" {
 
 test "on any jumble of events, the advice is no worse and changes only thresholds" (seed: u64) {
   var rng = random.new(seed), events = List<RawEvent>(), now = 0s
-  keys: List<KeyId> = [:code(30), :code(48), :code(58), :modifier(:left_shift)]
+  keys = [a, b, caps_lock, shift]
   for _ in 0..rng.below(30) {
     now += rng.below(8) * 700us
     events.push(RawEvent { at: now, key: keys[rng.below(4)], is_down: rng.chance(0.5) })

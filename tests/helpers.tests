@@ -1,6 +1,7 @@
 // A short notation for key events. "10+a 90-a" presses A at 10 ms and releases it at 90 ms. In
 // the output, "60*a" is a repeat.
 import keyfilter { Filter, KeyId, Keycap, Layout, Modifier, Output, Practice, RawEvent, Timings }
+import ./taps { Tap, each_second }
 
 // A modifier goes by its name, and any other key by one character, whose number is its code.
 pub fn key(name: Str) -> KeyId {
@@ -55,26 +56,6 @@ pub fn session(target: Str, script: Str) -> Practice {
     letter => (u32(letter), Keycap { plain: Char(letter), shifted: Char(letter - 32) }),
   )
   Practice.new(target, raw(script), Layout { keycaps })
-}
-
-// A press on a US keyboard: its character, and when it starts and how long it lasts, in ms.
-pub type Tap = (Char, Int, Int)
-
-pub fn us_session(target: Str, taps: [Tap]) -> Practice {
-  layout = Layout.us()
-  var events = List<RawEvent>()
-  for (character, start, hold) in taps {
-    key = layout.key_for(character) else panic("a US keyboard has no such key")
-    events.extend([RawEvent.down(start * 1ms, key), RawEvent.up((start + hold) * 1ms, key)])
-  }
-
-  Practice.new(target, events.sorted_by(event => event.at), layout)
-}
-
-// A press starts at each whole second.
-pub fn each_second(keys: Str, holds: [Int]) -> List<Tap> {
-  characters = keys.char_list()
-  List.filled_by(holds.size, index => (characters[index], index * 1000, holds[index]))
 }
 
 pub fn only(key: KeyId, timings: Timings) -> Map<KeyId, Timings> { Map.of_pairs([(key, timings)]) }

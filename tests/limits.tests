@@ -1,6 +1,7 @@
 // The surprises that README.md lists under "Limits". If one is mended, take it out of there too.
 import keyfilter { Filter, Repeat, Score, Settings, Timings }
-import ./helpers { cues, each_second, events, own, play, session, us_session }
+import ./helpers { cues, events, own, play, session }
+import ./taps { each_second, session_of }
 
 const pace = Repeat { delay: 500ms, interval: 100ms }
 
@@ -57,7 +58,7 @@ test "one long rest on a key gives a long repeat delay" {
 test "the delay isn't chosen again to suit an added own time" {
   // The last A only has time to repeat once A is let off the general slow-key time.
   holds = List.filled(5, 140) + [300, 40, 300, 40, 300, 40, 300, 40, 300, 560]
-  practice = us_session("banananana", each_second("qwertbanananana", holds))
+  practice = session_of("banananana", each_second("qwertbanananana", holds))
   advice = practice.recommend(Settings { repeat: pace }, longest_wait: 150ms)
   expect advice.settings.repeat == pace and advice.after.typed == "bananananaa"
 

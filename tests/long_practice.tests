@@ -1,28 +1,12 @@
 // Advice on a long session, for a key whose one press can change many characters.
-import keyfilter { KeyId, Layout, Practice, RawEvent, Repeat, Settings, Timings }
-import ./helpers { only }
-
-const caps_lock: KeyId = :code(58)
-const space: KeyId = :code(57)
-
-// A key, and how long it's held, in ms.
-type Hold = (KeyId, Int)
-
-// A press starts at each whole second.
-fn steady_session(target: Str, holds: [Hold]) -> Practice {
-  var events = List<RawEvent>()
-  for index, (key, hold) in holds {
-    events.extend([RawEvent.down(index * 1s, key), RawEvent.up(index * 1s + hold * 1ms, key)])
-  }
-
-  Practice.new(target, events, Layout.us())
-}
+import keyfilter { Repeat, Settings, Timings }
+import ./helpers { key, only }
+import ./taps { Hold, b, caps_lock, one_per_second, session_of, shift, space, us_key }
 
 // A space is held for 400 ms, and a letter for 100.
 fn typing(text: Str) -> List<Hold> {
-  layout = Layout.us()
   text.char_list().map(character => {
-    key = layout.key_for(character) else panic("a US keyboard has no such key")
+    key = us_key(character)
     (key, if key == space { 400 } else { 100 })
   })
 }
@@ -32,17 +16,16 @@ test "a stray Caps Lock is stopped, however long I practice" {
   capital = [(caps_lock, 400)] + typing("h") + [(caps_lock, 400)]
   phrase = capital + typing("ello there ").map(((key, _)) => (key, 100))
   holds = [(caps_lock, 150)] + List.filled(times, phrase).flat_map(it => it)
-  advice = steady_session("Hello there ".repeat(times), holds).recommend(Settings {})
+  advice = session_of("Hello there ".repeat(times), one_per_second(holds)).recommend(Settings {})
   expect advice.settings == Settings { own: only(caps_lock, Timings { slow: 226ms }) }
   expect advice.before.errors == 10 * times and advice.after.errors == 0
 }
 
 test "so is a palm that uses up a latch, where I meant to lock Shift" {
   text = "hello there ".repeat(each(35, 60))
-  shift: Hold = (:modifier(:left_shift), 100)
   current = Settings { sticky: :latch_or_lock }
-  holds = [shift, (space, 150), shift] + typing(text)
-  advice = steady_session(text.upper_ascii(), holds).recommend(current)
+  holds = [(shift, 100), (space, 150), (shift, 100)] + typing(text)
+  advice = session_of(text.upper_ascii(), one_per_second(holds)).recommend(current)
   expect advice.settings == Settings { ..current, own: only(space, Timings { slow: 226ms }) }
   expect advice.after.errors == 0
 }
@@ -51,9 +34,9 @@ test "and a second strike that repeats" {
   // Space is struck again after 600 ms, and repeats 16 times. A general bounce time that stopped it
   // would stop the double Bs, which come just as soon.
   text = "hello bb ".repeat(each(40, 60))
-  holds = typing(text).map(((key, hold)) => (key, if key == :code(48) { 400 } else { hold }))
+  holds = typing(text).map(((key, hold)) => (key, if key == b { 400 } else { hold }))
   timings = Timings { repeat: :pace(Repeat { delay: 450ms, interval: 10ms }) }
-  practice = steady_session(text, holds + [(space, 600)])
+  practice = session_of(text, one_per_second(holds + [(space, 600)]))
   advice = practice.recommend(Settings { own: only(space, timings) })
   expect advice.settings == Settings { own: only(space, Timings { ..timings, bounce: 675ms }) }
   expect advice.before.errors == 17 and advice.after.errors == 0
@@ -68,7 +51,7 @@ test "Caps Lock's time is chosen again once another key's time shows what it spo
   brief = typing("aaaaa").map(((key, _)) => (key, 40))
   start = [(caps_lock, 150)] + brushes + brushes + [(caps_lock, 250)] + brief + [(caps_lock, 250)]
   holds = start + List.filled(times, phrase).flat_map(it => it) + brief
-  practice = steady_session("aaaaa{"Hello there ".repeat(times)}aaaaa", holds)
+  practice = session_of("aaaaa{"Hello there ".repeat(times)}aaaaa", one_per_second(holds))
   advice = practice.recommend(Settings { slow: 80ms })
   expect advice.settings.slow_for(caps_lock) == 325ms and advice.after.errors == 0
 }

@@ -1,11 +1,9 @@
 // Advice for someone who will only hold a key for so long.
-import keyfilter { KeyId, Practice, Repeat, Settings, Timings }
-import ./helpers { each_second, only, palms, us_session }
+import keyfilter { Practice, Repeat, Settings, Timings }
+import ./helpers { only, palms }
+import ./taps { a, d, each_second, h, i, s, session_of, space, z }
 
-const a: KeyId = :code(30)
-const space: KeyId = :code(57)
-
-fn brushed_hi() -> Practice { us_session("hi", each_second("shi", [100, 400, 400])) }
+fn brushed_hi() -> Practice { session_of("hi", each_second("shi", [100, 400, 400])) }
 
 test "the slow-key margin is cut short at my longest wait, in whole milliseconds" {
   expect brushed_hi().recommend(Settings {}).settings == Settings { slow: 151ms }
@@ -22,7 +20,7 @@ test "the settings are kept if no time within it helps" {
 }
 
 test "I don't wait the full time if a shorter one mends as much" {
-  practice = us_session("hi", [('s', 0, 40), ('d', 500, 200), ('h', 1000, 400), ('i', 2000, 400)])
+  practice = session_of("hi", [(s, 0, 40), (d, 500, 200), (h, 1000, 400), (i, 2000, 400)])
   expect practice.recommend(Settings {}).settings == Settings { slow: 300ms }
 
   advice = practice.recommend(Settings {}, longest_wait: 150ms)
@@ -30,7 +28,7 @@ test "I don't wait the full time if a shorter one mends as much" {
 }
 
 test "a bounce time does the work of a slow-key time that's ruled out" {
-  practice = us_session("hi", [('h', 0, 300), ('h', 500, 60), ('i', 1160, 300)])
+  practice = session_of("hi", [(h, 0, 300), (h, 500, 60), (i, 1160, 300)])
   unlimited = practice.recommend(Settings {})
   expect unlimited.settings == Settings { slow: 91ms } and unlimited.after.typed == "hi"
 
@@ -41,7 +39,7 @@ test "a bounce time does the work of a slow-key time that's ruled out" {
 test "the repeat delay suits the slow-key time that I really get" {
   pace = Repeat { delay: 500ms, interval: 100ms }
   current = Settings { slow: 30ms, repeat: pace }
-  practice = us_session("hi", each_second("shi", [100, 700, 400]))
+  practice = session_of("hi", each_second("shi", [100, 700, 400]))
   unlimited = practice.recommend(current)
   expect unlimited.settings == Settings { slow: 151ms, repeat: Repeat { ..pace, delay: 825ms } }
 
@@ -51,7 +49,7 @@ test "the repeat delay suits the slow-key time that I really get" {
 }
 
 test "a key's own slow-key time is kept within it too" {
-  practice = us_session("a b c d", palms())
+  practice = session_of("a b c d", palms())
   advice = practice.recommend(Settings {}, longest_wait: 200ms)
   expect advice.settings == Settings { own: only(space, Timings { slow: 200ms }) }
   expect advice.before.errors == 3 and advice.after.errors == 0
@@ -60,7 +58,7 @@ test "a key's own slow-key time is kept within it too" {
 
 test "a brief key is let off a general time that was cut short" {
   taps = each_second("qwertbanana", [60, 60, 60, 60, 60, 200, 40, 200, 40, 200, 40])
-  advice = us_session("banana", taps).recommend(Settings {}, longest_wait: 70ms)
+  advice = session_of("banana", taps).recommend(Settings {}, longest_wait: 70ms)
   expect advice.settings == Settings { slow: 70ms, own: only(a, Timings { slow: 0s }) }
   expect advice.before.errors == 5 and advice.after.errors == 0
 }
@@ -68,13 +66,13 @@ test "a brief key is let off a general time that was cut short" {
 test "a key's own bounce time does the work of an own slow-key time that's ruled out" {
   // Each space is struck again, more briefly, and later than a letter is doubled.
   taps = [0, 2000, 4000].flat_map(at => [
-    ('a', at, 100),
-    ('a', at + 200, 100),
-    (' ', at + 800, 400),
-    (' ', at + 1400, 150),
+    (a, at, 100),
+    (a, at + 200, 100),
+    (space, at + 800, 400),
+    (space, at + 1400, 150),
   ])
 
-  practice = us_session("aa aa aa ", taps)
+  practice = session_of("aa aa aa ", taps)
   expect practice.recommend(Settings {}).settings
     == Settings { own: only(space, Timings { slow: 226ms }) }
 
@@ -97,30 +95,30 @@ test "if it's lowered at all, it's to a time within my wait" {
 
 test "a longer own time that I have is kept, even if it drops real presses" {
   current = Settings { own: only(space, Timings { slow: each(300ms, 500ms) }) }
-  expect us_session("a b c d", palms()).recommend(current, longest_wait: 200ms).settings == current
+  expect session_of("a b c d", palms()).recommend(current, longest_wait: 200ms).settings == current
 }
 
 test "a bounce is mended beside a longer slow-key time that stays" {
-  taps = each_second("sdhi", [100, 100, 400, 400]) + [('h', 2440, 400)]
-  advice = us_session("hi", taps).recommend(Settings { slow: 300ms }, longest_wait: 50ms)
+  taps = each_second("sdhi", [100, 100, 400, 400]) + [(h, 2440, 400)]
+  advice = session_of("hi", taps).recommend(Settings { slow: 300ms }, longest_wait: 50ms)
   expect advice.settings == Settings { slow: 300ms, bounce: 61ms } and advice.after.typed == "hi"
 }
 
 test "that bounce time leaves to the slow-key time the strikes that it stops already" {
   // Within the wait, it would take a bounce time of 201 ms to stop the brief second I.
-  taps = [('h', 0, 400), ('h', 440, 400), ('i', 2000, 400), ('i', 2600, 100)]
-  advice = us_session("hi", taps).recommend(Settings { slow: 300ms }, longest_wait: 50ms)
+  taps = [(h, 0, 400), (h, 440, 400), (i, 2000, 400), (i, 2600, 100)]
+  advice = session_of("hi", taps).recommend(Settings { slow: 300ms }, longest_wait: 50ms)
   expect advice.settings == Settings { slow: 300ms, bounce: 61ms } and advice.after.typed == "hi"
 }
 
 test "the longest wait that there is changes nothing" {
-  practice = us_session("a b c d", palms())
+  practice = session_of("a b c d", palms())
   expect practice.recommend(Settings {}, longest_wait: Duration.from_ms(Int.max_value()))
     == practice.recommend(Settings {})
 }
 
 test "a longer general time is compared with a shorter one with repeats left out" {
-  practice = us_session("azzz", [('a', 0, 400), ('z', 1000, 850)])
+  practice = session_of("azzz", [(a, 0, 400), (z, 1000, 850)])
   current = Settings { slow: 300ms, repeat: Repeat { delay: 500ms, interval: 100ms } }
   expect practice.score(Settings { ..current, slow: 151ms }).errors == 0
   advice = practice.recommend(current, longest_wait: 200ms)

@@ -1,6 +1,7 @@
 // Advice for someone who needs a change to just one of the two general times.
 import keyfilter { Practice, Repeat, Settings, Threshold, Timings }
-import ./helpers { each_second, only, own, session, us_session }
+import ./helpers { key, only, own, session }
+import ./taps { a, b, c, each_second, h, i, session_of, space, x }
 
 test "a brushed modifier is mended beside a bounce that my bounce time stops already" {
   practice = session("hi", "0+left_shift 60-left_shift 1000+h 1200-h 1250+h 1450-h 2000+i 2400-i")
@@ -66,14 +67,8 @@ test "a bounce time is chosen again if own times let my slow-key time stay after
   holds = Map.of_pairs([('a', 40), ('c', 15), ('x', 80)])
   keys = "hidexdexdexdeadeadeadeadeadecdecdecde"
   taps = each_second(keys, keys.char_list().map(key => holds.get(key) else 400))
-  slips = [
-    ('h', 440, 400),
-    ('i', 1600, 60),
-    ('a', 14_600, 20),
-    ('a', 17_600, 20),
-    ('a', 20_600, 20),
-  ]
-  advice = us_session(keys.replace("x", ""), taps + slips).recommend(Settings { slow: 100ms })
+  slips = [(h, 440, 400), (i, 1600, 60), (a, 14_600, 20), (a, 17_600, 20), (a, 20_600, 20)]
+  advice = session_of(keys.replace("x", ""), taps + slips).recommend(Settings { slow: 100ms })
   expect advice.settings.slow == 100ms and advice.settings.bounce == 61ms
   expect advice.settings.own.size == 2 and advice.after.errors == 0
 }
@@ -83,13 +78,13 @@ test "a slow-key time isn't lengthened to do the work of an own bounce time" {
   // those, and is taken back. With no bounce time at all, 151 ms would be the best slow-key time.
   strikes = [(0, 40, 150), (4000, 200, 400), (8000, 200, 400), (12_000, 200, 400)]
   taps = strikes.flat_map(((at, gap, hold)) => [
-    ('a', at, 300),
-    ('a', at + 400, 300),
-    (' ', at + 1500, 400),
-    (' ', at + 1900 + gap, hold),
-    ('b', at + 3000, 300),
+    (a, at, 300),
+    (a, at + 400, 300),
+    (space, at + 1500, 400),
+    (space, at + 1900 + gap, hold),
+    (b, at + 3000, 300),
   ])
 
-  advice = us_session("aa b".repeat(4), taps + [('x', 16_000, 40)]).recommend(Settings {})
-  expect advice.settings == Settings { slow: 61ms, own: only(:code(57), Timings { bounce: 301ms }) }
+  advice = session_of("aa b".repeat(4), taps + [(x, 16_000, 40)]).recommend(Settings {})
+  expect advice.settings == Settings { slow: 61ms, own: only(space, Timings { bounce: 301ms }) }
 }

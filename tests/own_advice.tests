@@ -1,6 +1,7 @@
 // Advice for someone whose keys have, or need, timings of their own.
-import keyfilter { KeyId, Layout, Practice, RawEvent, Repeat, Score, Settings, Timings }
-import ./helpers { Tap, each_second, only, own, palms, session, us_session }
+import keyfilter { Layout, Practice, RawEvent, Repeat, Score, Settings, Timings }
+import ./helpers { events, key, only, own, palms, session }
+import ./taps { Tap, a, add_tap, b, c, e, each_second, session_of, space, us_key, x, z }
 
 test "a general time is chosen for the keys that have none of their own" {
   // A is briefer than the brush of X.
@@ -37,24 +38,20 @@ test "a longer delay is for the keys that have no repeat of their own" {
   expect advice.after.typed == "azzz"
 }
 
-const a: KeyId = :code(30)
-const b: KeyId = :code(48)
-const space: KeyId = :code(57)
-
 test "a palm on the space bar is stopped by a slow-key time of its own" {
-  advice = us_session("a b c d", palms()).recommend(Settings {})
+  advice = session_of("a b c d", palms()).recommend(Settings {})
   expect advice.settings == Settings { own: only(space, Timings { slow: 226ms }) }
   expect advice.before.errors == 3 and advice.after == Score { typed: "a b c d", errors: 0 }
 }
 
 test "two slips aren't enough for that" {
-  practice = us_session("a b c d", palms().filter(tap => tap.1 != 1000))
+  practice = session_of("a b c d", palms().filter(tap => tap.1 != 1000))
   expect practice.recommend(Settings {}).settings == Settings {}
 }
 
 test "a key that's always brief is let off the general slow-key time, with no margin" {
   taps = each_second("qwertbanana", [60, 60, 60, 60, 60, 200, 40, 200, 40, 200, 40])
-  advice = us_session("banana", taps).recommend(Settings {})
+  advice = session_of("banana", taps).recommend(Settings {})
   expect advice.settings == Settings { slow: 91ms, own: only(a, Timings { slow: 0s }) }
   expect advice.before.errors == 5 and advice.after.errors == 0
 }
@@ -63,12 +60,12 @@ test "a key that's always brief is let off the general slow-key time, with no ma
 fn doubled_spaces() -> Practice {
   var taps = List<Tap>()
   for character in "aa  bb  cc  dd".chars {
-    previous = taps.last() else ('.', -460, 100)
-    gap = if previous.0 != character { 360 } else if character == ' ' { 200 } else { 100 }
-    taps.push((character, previous.1 + 100 + gap, 100))
+    key = us_key(character)
+    gap = if taps.last()?.0 != key { 360 } else if key == space { 200 } else { 100 }
+    add_tap(edit taps, key, if taps.is_empty() { 0 } else { gap }, 100)
   }
 
-  us_session("aa bb cc dd", taps)
+  session_of("aa bb cc dd", taps)
 }
 
 test "a key that bounces gets a bounce time of its own, within the usual gap's limit" {
@@ -84,13 +81,13 @@ test "an own time that I have is kept, even if another would do better" {
 
 test "a key that has some own timings may get the one that it lacks" {
   timings = Timings { bounce: 50ms, repeat: :off }
-  advice = us_session("a b c d", palms()).recommend(Settings { own: only(space, timings) })
+  advice = session_of("a b c d", palms()).recommend(Settings { own: only(space, timings) })
   expect advice.settings == Settings { own: only(space, Timings { ..timings, slow: 226ms }) }
 }
 
 test "a key isn't given a time that leaves it fewer than three presses" {
   taps = each_second("a   b   c", [100, 150, 140, 400, 100, 130, 120, 400, 100])
-  expect us_session("a b c", taps).recommend(Settings { slow: 50ms }).settings.own.is_empty()
+  expect session_of("a b c", taps).recommend(Settings { slow: 50ms }).settings.own.is_empty()
 }
 
 test "a modifier is never given one" {
@@ -107,37 +104,35 @@ test "a modifier is never given one" {
 test "a general change is taken back once an own time does its work" {
   // A general slow-key time is chosen for the first palm, which is briefer than the letters.
   taps = each_second("a   b  c  d", [100, 30, 150, 400, 100, 150, 400, 100, 150, 400, 100])
-  advice = us_session("a b c d", taps).recommend(Settings {})
+  advice = session_of("a b c d", taps).recommend(Settings {})
   expect advice.settings == Settings { own: only(space, Timings { slow: 226ms }) }
 }
 
 test "an added time's margin stops short of letting the next letter overtake" {
   // B goes down 200 ms after the space before it.
-  taps = palms().map(tap => if tap.0 == 'b' { ('b', 2200, 100) } else { tap })
-  advice = us_session("a b c d", taps).recommend(Settings {})
+  taps = palms().map(tap => if tap.0 == b { (b, 2200, 100) } else { tap })
+  advice = session_of("a b c d", taps).recommend(Settings {})
   expect advice.settings == Settings { own: only(space, Timings { slow: 175ms }) }
 }
 
 test "and short of a repeat that was meant" {
   // The last space repeats once, until its slow-key time is 201 ms.
-  taps = palms().map(tap => if tap.1 == 8000 { (' ', 8000, 700) } else { tap })
+  taps = palms().map(tap => if tap.1 == 8000 { (space, 8000, 700) } else { tap })
   current = Settings {
     own: only(space, Timings { repeat: :pace(Repeat { ..pace, interval: 1s }) }),
   }
 
-  longer = taps + [(' ', 10_000, 150), (' ', 11_000, 400), ('e', 12_000, 100)]
-  advice = us_session("a b c  d e", longer).recommend(current)
+  longer = taps + [(space, 10_000, 150), (space, 11_000, 400), (e, 12_000, 100)]
+  advice = session_of("a b c  d e", longer).recommend(current)
   expect advice.settings.own.get(space)?.slow == 175ms and advice.after.errors == 0
 }
 
 test "and short of letting the key before it repeat" {
   // C is still down when the last space is pressed, and is due to repeat 200 ms after that.
-  taps = palms().map(tap => if tap.0 == 'c' { ('c', 6000, 2900) } else { tap })
-  current = Settings {
-    own: only(:code(46), Timings { repeat: :pace(Repeat { ..pace, delay: 2200ms }) }),
-  }
+  taps = palms().map(tap => if tap.0 == c { (c, 6000, 2900) } else { tap })
+  current = Settings { own: only(c, Timings { repeat: :pace(Repeat { ..pace, delay: 2200ms }) }) }
 
-  advice = us_session("a b c d", taps).recommend(current)
+  advice = session_of("a b c d", taps).recommend(current)
   expect advice.settings.own.get(space)?.slow == 175ms and advice.after.errors == 0
 }
 
@@ -149,21 +144,21 @@ test "several keys are mended in one session, and one may get both times" {
   for index, character in target.char_list() {
     now += if index > 0 and target[index - 1] == target[index] { 60 } else { 600 }
     if character is 'b' | 'n' {
-      taps.extend([('x', now, 60), ('z', now + 100, 60)])
+      taps.extend([(x, now, 60), (z, now + 100, 60)])
       now += 700
     }
 
     if character == ' ' {
-      taps.extend([(' ', now, 150), (' ', now + 750, 400), (' ', now + 1250, 400)])
+      taps.extend([(space, now, 150), (space, now + 750, 400), (space, now + 1250, 400)])
       now += 1650
     } else {
-      taps.push((character, now, if character == 'a' { 40 } else { 120 }))
-      if character == 'b' { taps.push(('b', now + 320, 120)) }
+      taps.push((us_key(character), now, if character == 'a' { 40 } else { 120 }))
+      if character == 'b' { taps.push((b, now + 320, 120)) }
       now += if character == 'b' { 440 } else { 120 }
     }
   }
 
-  advice = us_session(target, taps).recommend(Settings {})
+  advice = session_of(target, taps).recommend(Settings {})
   expect advice.after.errors == 0
   expect advice.settings.own == Map.of_pairs([
     (a, Timings { slow: 0s }),
@@ -176,13 +171,13 @@ test "in a long session, a key is mended whose errors were hidden by another's" 
   // Each A is too brief for the general time, and the palm just before it passes for a wrong
   // letter.
   once = each_second("b  a   cxyzx", [200, 400, 250, 40, 250, 250, 400, 200, 60, 60, 60, 60])
-  var taps: List<Tap> = [('a', 0, 200)]
+  var taps: List<Tap> = [(a, 0, 200)]
   for index in 1..=60 {
     taps += once.map(tap => (tap.0, tap.1 + index * 12_000, tap.2))
   }
 
   current = Settings { slow: 91ms }
-  advice = us_session("a" + "b a c".repeat(60), taps).recommend(current)
+  advice = session_of("a" + "b a c".repeat(60), taps).recommend(current)
   expect advice.after.errors == 0
   expect advice.settings.own
     == Map.of_pairs([(a, Timings { slow: 0s }), (space, Timings { slow: 325ms })])
@@ -211,14 +206,14 @@ test "advice can be given with own times at the ends of their range" {
 test "the general thresholds come first, even if an own time would have done better" {
   // D is briefer than the four palms, and the other letters are longer.
   taps = each_second("a   b  c  d", [300, 150, 150, 400, 300, 150, 400, 300, 150, 400, 100])
-  advice = us_session("a b c d", taps).recommend(Settings {})
+  advice = session_of("a b c d", taps).recommend(Settings {})
   expect advice.settings == Settings { slow: 225ms } and advice.after.typed == "a b c "
 }
 
 test "an added time doesn't count toward the lowest general time that does best" {
   // The general time is chosen for the brush of X and for the briefest palm.
   taps = each_second("ax   b  c  d", [120, 40, 100, 150, 400, 120, 150, 400, 120, 150, 400, 120])
-  practice = us_session("a b c d", taps)
+  practice = session_of("a b c d", taps)
   advice = practice.recommend(Settings {})
   expect advice.settings == Settings { slow: 110ms, own: only(space, Timings { slow: 226ms }) }
   expect advice.before.errors == 5 and advice.after.errors == 0

@@ -1,43 +1,44 @@
 // Advice for someone who may have stopped before the end of the target.
 import keyfilter { Keycap, Layout, Practice, Repeat, Settings }
-import ./helpers { each_second, raw, us_session }
+import ./helpers { events, raw }
+import ./taps { each_second, session_of }
 
 test "stopping early doesn't turn off the slow keys that were stopping my brushes" {
   taps = each_second("thre", [300, 300, 50, 300])
   current = Settings { slow: 100ms }
-  advice = us_session("the quick brown fox jumps over the lazy dog", taps).recommend(current)
+  advice = session_of("the quick brown fox jumps over the lazy dog", taps).recommend(current)
   expect advice.settings == current
   expect advice.after == advice.before and advice.after.typed == "the"
 }
 
 test "advice has to type half as many characters as the target has, and just half is enough" {
   taps = each_second("shi", [100, 400, 400])
-  advice = us_session("hint", taps).recommend(Settings {})
+  advice = session_of("hint", taps).recommend(Settings {})
   expect advice.settings == Settings { slow: 151ms } and advice.after.typed == "hi"
-  expect us_session("hinge", taps).recommend(Settings {}).settings == Settings {}
+  expect session_of("hinge", taps).recommend(Settings {}).settings == Settings {}
 }
 
 test "I get no second-best, though a shorter time would type enough" {
   // Stopping both brushes types two characters of five. Stopping just the first would type three.
-  practice = us_session("hiabc", each_second("sdhi", [40, 100, 400, 400]))
+  practice = session_of("hiabc", each_second("sdhi", [40, 100, 400, 400]))
   expect practice.score(Settings { slow: 61ms }).errors < practice.score(Settings {}).errors
   expect practice.recommend(Settings {}).settings == Settings {}
 }
 
 test "my settings are kept whole, even with a time that's past my longest wait" {
   current = Settings { slow: 500ms, repeat: Repeat { delay: 100ms, interval: 50ms } }
-  advice = us_session("hinge", each_second("shi", [100, 400, 400])).recommend(current, 120ms)
+  advice = session_of("hinge", each_second("shi", [100, 400, 400])).recommend(current, 120ms)
   expect advice.settings == current and advice.after == advice.before
 }
 
 test "it's what the advice types that counts, own times included" {
   // My settings type nothing.
-  practice = us_session("hint", each_second("shi", [100, 400, 400]))
+  practice = session_of("hint", each_second("shi", [100, 400, 400]))
   expect practice.recommend(Settings { slow: 500ms }).settings == Settings { slow: 151ms }
 
   // The general slow-key time alone types three characters of eleven, and with A's own it's six.
   taps = each_second("qwertqwertbanana", List.filled(10, 60) + [200, 40, 200, 40, 200, 40])
-  expect us_session("banana 1234", taps).recommend(Settings {}).after.typed == "banana"
+  expect session_of("banana 1234", taps).recommend(Settings {}).after.typed == "banana"
 }
 
 test "characters are counted, and not their bytes" {
