@@ -1,22 +1,28 @@
-// A short notation for key events. "10+a 90-a" presses A at 10 ms and releases it at 90 ms. In
-// the output, "60*a" is a repeat.
-import keyfilter { Filter, KeyId, Keycap, Layout, Modifier, Output, Practice, RawEvent, Timings }
-import ./taps { Tap, each_second }
+// A short notation for a US keyboard's events. "10+a 90-a" presses A at 10 ms and releases it at
+// 90 ms. In the output, "60*a" is a repeat.
+import keyfilter { Filter, KeyId, Modifier, Output, Practice, RawEvent, Timings }
+import ./taps { Tap, backspace, caps_lock, each_second, enter, space, us, us_key }
 
-// A modifier goes by its name, and any other key by one character, whose number is its code.
+const named_keys: List<(Text, KeyId)> = [
+  ("space", space),
+  ("enter", enter),
+  ("backspace", backspace),
+  ("caps_lock", caps_lock),
+]
+
+// A modifier or one of those goes by its name, and any other key by its character.
 pub fn key(name: Str) -> KeyId {
-  if Modifier.from_name(name) is some(modifier) { :modifier(modifier) } else { :code(name[0]) }
-}
-
-// Own timings, by the names of their keys.
-pub fn own(timings: [(Str, Timings)]) -> Map<KeyId, Timings> {
-  Map.of(timings, ((name, its)) => (key(name), its))
+  if Modifier.from_name(name) is some(modifier) { return :modifier(modifier) }
+  if named_keys.first_where(named => named.0 == name) is some((_, id)) { return id }
+  [character] = name.char_list() else panic("no key has this name")
+  us_key(character)
 }
 
 fn name_of(id: KeyId) -> Text {
+  if named_keys.first_where(named => named.1 == id) is some((name, _)) { return name }
   match id {
     :modifier(modifier) => modifier.name
-    :code(code) => "{Char(u8(code))}"
+    :code(code) => "{us.keycaps[code].plain}"
   }
 }
 
@@ -48,17 +54,10 @@ pub fn cues(output: Output) -> Text {
   output.cues.map(cue => "{cue.at.ms()} {name_of(cue.key)} {cue.kind.name}").join(", ")
 }
 
-// A session on a keyboard that has only letters. Any other key, such as < for Backspace, types
-// nothing.
-pub fn session(target: Str, script: Str) -> Practice {
-  keycaps = Map.of(
-    "abcdefghijklmnopqrstuvwxyz".bytes,
-    letter => (u32(letter), Keycap { plain: Char(letter), shifted: Char(letter - 32) }),
-  )
-  Practice.new(target, raw(script), Layout { keycaps })
-}
+pub fn session(target: Str, script: Str) -> Practice { Practice.new(target, raw(script), us) }
 
-pub fn only(key: KeyId, timings: Timings) -> Map<KeyId, Timings> { Map.of_pairs([(key, timings)]) }
+// Own timings for just one key.
+pub fn own(id: KeyId, timings: Timings) -> Map<KeyId, Timings> { Map.of_pairs([(id, timings)]) }
 
 // "a b c d", with a palm on the space bar before each space.
 pub fn palms() -> List<Tap> {

@@ -1,15 +1,15 @@
 import keyfilter { Filter, Keycap, Layout, Repeat, Settings }
 import ./helpers { play }
 
-// The tests' notation uses a character's number as its code, and here ^ is Caps Lock.
+// The layout has just A, the comma and Caps Lock, at their US scan codes.
 fn typed(script: Str) -> Text {
   layout = Layout {
     keycaps: Map.of_pairs([
-      (u32('a'), Keycap { plain: 'a', shifted: 'A' }),
-      (u32(','), Keycap { plain: ',', shifted: '<' }),
+      (30, Keycap { plain: 'a', shifted: 'A' }),
+      (51, Keycap { plain: ',', shifted: '<' }),
     ]),
-    alt_graph: Map.of_pairs([(u32('a'), Keycap { plain: 'ą', shifted: 'Ą' })]),
-    caps_lock: u32('^'),
+    alt_graph: Map.of_pairs([(30, Keycap { plain: 'ą', shifted: 'Ą' })]),
+    caps_lock: 58,
   }
 
   var filter = Filter.new(Settings { repeat: Repeat { delay: 1s, interval: 1s } })
@@ -22,8 +22,8 @@ expect typed("0+x 1-x 2+left_control 3+a") == ""
 expect typed("0+right_alt 1+a 2-a 3+, 4+left_control 5+left_shift 6+a") == "ąĄ"
 
 test "Caps Lock flips only letters, and its repeats don't toggle it" {
-  expect typed("0+^ 1500-^ 1600+a 1601-a 1602+, 1603+left_shift 1604+a") == "A,a"
-  expect typed("0+^ 1-^ 2+^ 3-^ 4+a") == "a"
+  expect typed("0+caps_lock 1500-caps_lock 1600+a 1601-a 1602+, 1603+left_shift 1604+a") == "A,a"
+  expect typed("0+caps_lock 1-caps_lock 2+caps_lock 3-caps_lock 4+a") == "a"
 }
 
 test "the US layout has every printable ASCII character, at its scan code" {

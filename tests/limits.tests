@@ -1,13 +1,13 @@
 // The surprises that README.md lists under "Limits". If one is mended, take it out of there too.
 import keyfilter { Filter, Repeat, Score, Settings, Timings }
 import ./helpers { cues, events, own, play, session }
-import ./taps { each_second, session_of }
+import ./taps { c, each_second, session_of }
 
 const pace = Repeat { delay: 500ms, interval: 100ms }
 
 test "a key can overtake its modifier, which then latches for the next key" {
   var filter =
-    Filter.new(Settings { sticky: :latch, slow: 300ms, own: own([("c", Timings { slow: 0s })]) })
+    Filter.new(Settings { sticky: :latch, slow: 300ms, own: own(c, Timings { slow: 0s }) })
   output = play(edit filter, "0+left_control 100+c 200-c 400-left_control 1000+w 1400-w")
   expect events(output) == "100+c 200-c 300+left_control 1300+w 1400-w 1400-left_control"
   expect cues(output).contains("300 left_control latched")
@@ -25,14 +25,14 @@ test "a modifier that bounces and is then held doesn't apply" {
 
 test "after release_all, a down for a key that's still held is a new press" {
   (bounce, sent, told) = each(
-    (0s, "0+/ 500-/ 530+/ 900-/", "0 / accepted, 530 / accepted"),
-    (100ms, "0+/ 500-/", "0 / accepted, 530 / bounced"),
+    (0s, "0+enter 500-enter 530+enter 900-enter", "0 enter accepted, 530 enter accepted"),
+    (100ms, "0+enter 500-enter", "0 enter accepted, 530 enter bounced"),
   )
 
   var filter = Filter.new(Settings { bounce })
-  var output = play(edit filter, "0+/")
+  var output = play(edit filter, "0+enter")
   output.append(filter.release_all(500ms))
-  output.append(play(edit filter, "530+/ 900-/"))
+  output.append(play(edit filter, "530+enter 900-enter"))
   expect events(output) == sent and cues(output) == told
 }
 
@@ -44,7 +44,7 @@ test "a shortcut counts as no error, so advice may let one through" {
 }
 
 test "a rejected Backspace counts as no error, so advice may stop it" {
-  script = "0+s 100-s 1000+h 1400-h 2000+x 2100-x 3000+< 3090-< 4000+i 4400-i"
+  script = "0+s 100-s 1000+h 1400-h 2000+x 2100-x 3000+backspace 3090-backspace 4000+i 4400-i"
   advice = session("hi", script).recommend(Settings {})
   expect advice.settings == Settings { slow: 151ms } and advice.after.errors == 0
 }

@@ -1,6 +1,6 @@
 // Advice on a long session, for a key whose one press can change many characters.
 import keyfilter { Repeat, Settings, Timings }
-import ./helpers { key, only }
+import ./helpers { key, own }
 import ./taps { Hold, b, caps_lock, one_per_second, session_of, shift, space, us_key }
 
 // A space is held for 400 ms, and a letter for 100.
@@ -17,7 +17,7 @@ test "a stray Caps Lock is stopped, however long I practice" {
   phrase = capital + typing("ello there ").map(((key, _)) => (key, 100))
   holds = [(caps_lock, 150)] + List.filled(times, phrase).flat_map(it => it)
   advice = session_of("Hello there ".repeat(times), one_per_second(holds)).recommend(Settings {})
-  expect advice.settings == Settings { own: only(caps_lock, Timings { slow: 226ms }) }
+  expect advice.settings == Settings { own: own(caps_lock, Timings { slow: 226ms }) }
   expect advice.before.errors == 10 * times and advice.after.errors == 0
 }
 
@@ -26,7 +26,7 @@ test "so is a palm that uses up a latch, where I meant to lock Shift" {
   current = Settings { sticky: :latch_or_lock }
   holds = [(shift, 100), (space, 150), (shift, 100)] + typing(text)
   advice = session_of(text.upper_ascii(), one_per_second(holds)).recommend(current)
-  expect advice.settings == Settings { ..current, own: only(space, Timings { slow: 226ms }) }
+  expect advice.settings == Settings { ..current, own: own(space, Timings { slow: 226ms }) }
   expect advice.after.errors == 0
 }
 
@@ -37,8 +37,8 @@ test "and a second strike that repeats" {
   holds = typing(text).map(((key, hold)) => (key, if key == b { 400 } else { hold }))
   timings = Timings { repeat: :pace(Repeat { delay: 450ms, interval: 10ms }) }
   practice = session_of(text, one_per_second(holds + [(space, 600)]))
-  advice = practice.recommend(Settings { own: only(space, timings) })
-  expect advice.settings == Settings { own: only(space, Timings { ..timings, bounce: 675ms }) }
+  advice = practice.recommend(Settings { own: own(space, timings) })
+  expect advice.settings == Settings { own: own(space, Timings { ..timings, bounce: 675ms }) }
   expect advice.before.errors == 17 and advice.after.errors == 0
 }
 

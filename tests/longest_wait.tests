@@ -1,6 +1,6 @@
 // Advice for someone who will only hold a key for so long.
 import keyfilter { Practice, Repeat, Settings, Timings }
-import ./helpers { only, palms }
+import ./helpers { own, palms }
 import ./taps { a, d, each_second, h, i, s, session_of, space, z }
 
 fn brushed_hi() -> Practice { session_of("hi", each_second("shi", [100, 400, 400])) }
@@ -51,7 +51,7 @@ test "the repeat delay suits the slow-key time that I really get" {
 test "a key's own slow-key time is kept within it too" {
   practice = session_of("a b c d", palms())
   advice = practice.recommend(Settings {}, longest_wait: 200ms)
-  expect advice.settings == Settings { own: only(space, Timings { slow: 200ms }) }
+  expect advice.settings == Settings { own: own(space, Timings { slow: 200ms }) }
   expect advice.before.errors == 3 and advice.after.errors == 0
   expect practice.recommend(Settings {}, longest_wait: 150ms).settings == Settings {}
 }
@@ -59,7 +59,7 @@ test "a key's own slow-key time is kept within it too" {
 test "a brief key is let off a general time that was cut short" {
   taps = each_second("qwertbanana", [60, 60, 60, 60, 60, 200, 40, 200, 40, 200, 40])
   advice = session_of("banana", taps).recommend(Settings {}, longest_wait: 70ms)
-  expect advice.settings == Settings { slow: 70ms, own: only(a, Timings { slow: 0s }) }
+  expect advice.settings == Settings { slow: 70ms, own: own(a, Timings { slow: 0s }) }
   expect advice.before.errors == 5 and advice.after.errors == 0
 }
 
@@ -74,10 +74,10 @@ test "a key's own bounce time does the work of an own slow-key time that's ruled
 
   practice = session_of("aa aa aa ", taps)
   expect practice.recommend(Settings {}).settings
-    == Settings { own: only(space, Timings { slow: 226ms }) }
+    == Settings { own: own(space, Timings { slow: 226ms }) }
 
   advice = practice.recommend(Settings {}, longest_wait: each(150ms, 0s))
-  expect advice.settings == Settings { own: only(space, Timings { bounce: 301ms }) }
+  expect advice.settings == Settings { own: own(space, Timings { bounce: 301ms }) }
   expect advice.after.errors == 0
 }
 
@@ -94,7 +94,7 @@ test "if it's lowered at all, it's to a time within my wait" {
 }
 
 test "a longer own time that I have is kept, even if it drops real presses" {
-  current = Settings { own: only(space, Timings { slow: each(300ms, 500ms) }) }
+  current = Settings { own: own(space, Timings { slow: each(300ms, 500ms) }) }
   expect session_of("a b c d", palms()).recommend(current, longest_wait: 200ms).settings == current
 }
 

@@ -1,6 +1,6 @@
 // Advice for someone who needs a change to just one of the two general times.
 import keyfilter { Practice, Repeat, Settings, Threshold, Timings }
-import ./helpers { key, only, own, session }
+import ./helpers { key, own, session }
 import ./taps { a, b, c, each_second, h, i, session_of, space, x }
 
 test "a brushed modifier is mended beside a bounce that my bounce time stops already" {
@@ -55,7 +55,7 @@ test "the bounce time is changed if it mends more than the slow-key time that wa
     0+left_shift 4-left_shift 25+a 38-a 73+left_control 75-left_control 82+a 99-a 110+a 122-a
     141+left_control 144-left_control 152+b 159-b 199+b 214-b 218+b 234-b 256+c 274-c
     """
-  timings = own([("b", Timings { slow: 4500us })])
+  timings = own(b, Timings { slow: 4500us })
   current = Settings { sticky: :latch_or_lock, slow: 10ms, bounce: 4ms, own: timings }
   advice = session("aabbc", script).recommend(current)
   expect advice.settings == Settings { ..current, bounce: 22ms } and advice.after.errors == 0
@@ -86,5 +86,5 @@ test "a slow-key time isn't lengthened to do the work of an own bounce time" {
   ])
 
   advice = session_of("aa b".repeat(4), taps + [(x, 16_000, 40)]).recommend(Settings {})
-  expect advice.settings == Settings { slow: 61ms, own: only(space, Timings { bounce: 301ms }) }
+  expect advice.settings == Settings { slow: 61ms, own: own(space, Timings { bounce: 301ms }) }
 }

@@ -1,24 +1,24 @@
 // Advice for someone whose keys have, or need, timings of their own.
 import keyfilter { Layout, Practice, RawEvent, Repeat, Score, Settings, Timings }
-import ./helpers { events, key, only, own, palms, session }
+import ./helpers { events, key, own, palms, session }
 import ./taps { Tap, a, add_tap, b, c, e, each_second, session_of, space, us_key, x, z }
 
 test "a general time is chosen for the keys that have none of their own" {
   // A is briefer than the brush of X.
-  current = Settings { own: own([("a", Timings { slow: 0s })]) }
+  current = Settings { own: own(a, Timings { slow: 0s }) }
   advice = session("ab", "0+x 60-x 300+a 340-a 600+b 800-b").recommend(current)
   expect advice.settings == Settings { ..current, slow: 91ms } and advice.after.typed == "ab"
 }
 
 test "the general slow-key time can rise to keep a key from overtaking" {
-  current = Settings { own: own([("a", Timings { slow: 300ms })]) }
+  current = Settings { own: own(a, Timings { slow: 300ms }) }
   advice = session("ab", "0+a 200+b 400-a 900-b").recommend(current)
   expect advice.before.typed == "ba" and advice.settings == Settings { ..current, slow: 150ms }
 }
 
 test "its margin stops short of where a key would be overtaken" {
   // B is accepted at 480 ms, so a slow-key time of 81 ms would put A after it.
-  current = Settings { own: own([("b", Timings { slow: 0s })]) }
+  current = Settings { own: own(b, Timings { slow: 0s }) }
   advice = session("ab", "0+x 60-x 400+a 480+b 700-a 800-b").recommend(current)
   expect advice.settings == Settings { ..current, slow: 70ms } and advice.after.typed == "ab"
 }
@@ -26,13 +26,13 @@ test "its margin stops short of where a key would be overtaken" {
 const pace = Repeat { delay: 500ms, interval: 100ms }
 
 test "and short of a meant repeat of a key that has its own" {
-  current = Settings { own: own([("z", Timings { repeat: :pace(pace) })]) }
+  current = Settings { own: own(z, Timings { repeat: :pace(pace) }) }
   advice = session("azzz", "0+s 60-s 500+a 700-a 1000+z 1675-z").recommend(current)
   expect advice.settings == Settings { ..current, slow: 68ms } and advice.after.typed == "azzz"
 }
 
 test "a longer delay is for the keys that have no repeat of their own" {
-  current = Settings { repeat: pace, own: own([("z", Timings { repeat: :pace(pace) })]) }
+  current = Settings { repeat: pace, own: own(z, Timings { repeat: :pace(pace) }) }
   advice = session("azzz", "0+a 799-a 1000+z 1610-z").recommend(current)
   expect advice.settings == Settings { ..current, repeat: Repeat { ..pace, delay: 1200ms } }
   expect advice.after.typed == "azzz"
@@ -40,7 +40,7 @@ test "a longer delay is for the keys that have no repeat of their own" {
 
 test "a palm on the space bar is stopped by a slow-key time of its own" {
   advice = session_of("a b c d", palms()).recommend(Settings {})
-  expect advice.settings == Settings { own: only(space, Timings { slow: 226ms }) }
+  expect advice.settings == Settings { own: own(space, Timings { slow: 226ms }) }
   expect advice.before.errors == 3 and advice.after == Score { typed: "a b c d", errors: 0 }
 }
 
@@ -52,7 +52,7 @@ test "two slips aren't enough for that" {
 test "a key that's always brief is let off the general slow-key time, with no margin" {
   taps = each_second("qwertbanana", [60, 60, 60, 60, 60, 200, 40, 200, 40, 200, 40])
   advice = session_of("banana", taps).recommend(Settings {})
-  expect advice.settings == Settings { slow: 91ms, own: only(a, Timings { slow: 0s }) }
+  expect advice.settings == Settings { slow: 91ms, own: own(a, Timings { slow: 0s }) }
   expect advice.before.errors == 5 and advice.after.errors == 0
 }
 
@@ -70,19 +70,19 @@ fn doubled_spaces() -> Practice {
 
 test "a key that bounces gets a bounce time of its own, within the usual gap's limit" {
   advice = doubled_spaces().recommend(Settings {})
-  expect advice.settings == Settings { own: only(space, Timings { bounce: 270ms }) }
+  expect advice.settings == Settings { own: own(space, Timings { bounce: 270ms }) }
   expect advice.before.errors == 3 and advice.after.errors == 0
 }
 
 test "an own time that I have is kept, even if another would do better" {
-  current = Settings { own: only(space, Timings { bounce: 50ms }) }
+  current = Settings { own: own(space, Timings { bounce: 50ms }) }
   expect doubled_spaces().recommend(current).settings == current
 }
 
 test "a key that has some own timings may get the one that it lacks" {
   timings = Timings { bounce: 50ms, repeat: :off }
-  advice = session_of("a b c d", palms()).recommend(Settings { own: only(space, timings) })
-  expect advice.settings == Settings { own: only(space, Timings { ..timings, slow: 226ms }) }
+  advice = session_of("a b c d", palms()).recommend(Settings { own: own(space, timings) })
+  expect advice.settings == Settings { own: own(space, Timings { ..timings, slow: 226ms }) }
 }
 
 test "a key isn't given a time that leaves it fewer than three presses" {
@@ -96,7 +96,7 @@ test "a modifier is never given one" {
   meant = "2000+left_alt 2400-left_alt 2500+x 2600-x 3000+left_alt 3400-left_alt 3500+x 3600-x"
   practice = session("abc", "{script} {more} {meant} 4000+left_alt 4400-left_alt 4500+x 4600-x")
   current = Settings { sticky: :latch }
-  expect practice.score(Settings { ..current, own: own([("left_alt", Timings { slow: 200ms })]) })
+  expect practice.score(Settings { ..current, own: own(key("left_alt"), Timings { slow: 200ms }) })
     == Score { typed: "abc", errors: 0 }
   expect practice.recommend(current).settings == current
 }
@@ -105,22 +105,20 @@ test "a general change is taken back once an own time does its work" {
   // A general slow-key time is chosen for the first palm, which is briefer than the letters.
   taps = each_second("a   b  c  d", [100, 30, 150, 400, 100, 150, 400, 100, 150, 400, 100])
   advice = session_of("a b c d", taps).recommend(Settings {})
-  expect advice.settings == Settings { own: only(space, Timings { slow: 226ms }) }
+  expect advice.settings == Settings { own: own(space, Timings { slow: 226ms }) }
 }
 
 test "an added time's margin stops short of letting the next letter overtake" {
   // B goes down 200 ms after the space before it.
   taps = palms().map(tap => if tap.0 == b { (b, 2200, 100) } else { tap })
   advice = session_of("a b c d", taps).recommend(Settings {})
-  expect advice.settings == Settings { own: only(space, Timings { slow: 175ms }) }
+  expect advice.settings == Settings { own: own(space, Timings { slow: 175ms }) }
 }
 
 test "and short of a repeat that was meant" {
   // The last space repeats once, until its slow-key time is 201 ms.
   taps = palms().map(tap => if tap.1 == 8000 { (space, 8000, 700) } else { tap })
-  current = Settings {
-    own: only(space, Timings { repeat: :pace(Repeat { ..pace, interval: 1s }) }),
-  }
+  current = Settings { own: own(space, Timings { repeat: :pace(Repeat { ..pace, interval: 1s }) }) }
 
   longer = taps + [(space, 10_000, 150), (space, 11_000, 400), (e, 12_000, 100)]
   advice = session_of("a b c  d e", longer).recommend(current)
@@ -130,7 +128,7 @@ test "and short of a repeat that was meant" {
 test "and short of letting the key before it repeat" {
   // C is still down when the last space is pressed, and is due to repeat 200 ms after that.
   taps = palms().map(tap => if tap.0 == c { (c, 6000, 2900) } else { tap })
-  current = Settings { own: only(c, Timings { repeat: :pace(Repeat { ..pace, delay: 2200ms }) }) }
+  current = Settings { own: own(c, Timings { repeat: :pace(Repeat { ..pace, delay: 2200ms }) }) }
 
   advice = session_of("a b c d", taps).recommend(current)
   expect advice.settings.own.get(space)?.slow == 175ms and advice.after.errors == 0
@@ -198,7 +196,7 @@ test "advice can be given with own times at the ends of their range" {
     repeat: :pace(Repeat { delay: each(end / 2, end), interval: end }),
   }
 
-  current = Settings { slow: each(0s, 1ms, end), own: only(each(a, b), timings) }
+  current = Settings { slow: each(0s, 1ms, end), own: own(each(a, b), timings) }
   advice = Practice.new(each("a", "baa"), events, Layout.us(), max_hold: end).recommend(current)
   expect advice.after.errors <= advice.before.errors and advice.settings.own == current.own
 }
@@ -215,7 +213,7 @@ test "an added time doesn't count toward the lowest general time that does best"
   taps = each_second("ax   b  c  d", [120, 40, 100, 150, 400, 120, 150, 400, 120, 150, 400, 120])
   practice = session_of("a b c d", taps)
   advice = practice.recommend(Settings {})
-  expect advice.settings == Settings { slow: 110ms, own: only(space, Timings { slow: 226ms }) }
+  expect advice.settings == Settings { slow: 110ms, own: own(space, Timings { slow: 226ms }) }
   expect advice.before.errors == 5 and advice.after.errors == 0
   expect practice.score(Settings { ..advice.settings, slow: 61ms }).errors == 0
 }

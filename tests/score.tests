@@ -14,7 +14,7 @@ test "a session is scored by what each of the settings would have typed" {
 }
 
 test "a mistake that was corrected still counts, and stopping it erases nothing" {
-  practice = session("hi", "0+h 90-h 100+h 190-h 500+< 600-< 700+i 800-i")
+  practice = session("hi", "0+h 90-h 100+h 190-h 500+backspace 600-backspace 700+i 800-i")
   expect practice.score(Settings {}).errors == 1
   expect practice.score(Settings { bounce: 50ms }).errors == 0
 }

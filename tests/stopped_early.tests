@@ -42,7 +42,7 @@ test "it's what the advice types that counts, own times included" {
 }
 
 test "characters are counted, and not their bytes" {
-  layout = Layout { keycaps: Map.of_pairs([(u32('e'), Keycap { plain: 'é', shifted: 'É' })]) }
+  layout = Layout { keycaps: Map.of_pairs([(18, Keycap { plain: 'é', shifted: 'É' })]) }
   events = raw("0+e 40-e 1000+e 1400-e")
   current = Settings { slow: 500ms }
   expect Practice.new("éééé", events, layout).recommend(current).after.typed == "éé"

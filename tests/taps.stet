@@ -2,7 +2,7 @@
 // that the script in test/ can use it too.
 import keyfilter { KeyId, Layout, Practice, RawEvent }
 
-const us = Layout.us()
+pub const us = Layout.us()
 
 // The key that has this character on it.
 pub fn us_key(character: Char) -> KeyId {
@@ -20,6 +20,8 @@ pub const s = us_key('s')
 pub const x = us_key('x')
 pub const z = us_key('z')
 pub const space = us_key(' ')
+pub const enter = us_key('\n')
+pub const backspace: KeyId = :code(14)
 pub const caps_lock: KeyId = :code(58)
 pub const shift: KeyId = :modifier(:left_shift)
 
