@@ -1,55 +1,13 @@
 // Checks the search's shortcuts against trying every millisecond.
 import random
-import unicode
-import ./settings { Repeat, Sticky, Timings }
-import /tests/taps { Tap, a, b, c, caps_lock, session_of, shift }
-
-const some_keys: List<KeyId> = [a, b, caps_lock, shift, :modifier(:left_control)]
-
-const letters: List<(Char, KeyId)> = [('a', a), ('b', b), ('c', c)]
+import ./random_sessions {
+  any_own, any_pace, any_session, any_times, capitals_session, slipping_session, tapping_session,
+  uneven_session,
+}
+import ./settings { Sticky }
+import /tests/taps { a, b }
 
 const knobs: List<Knob> = general_knobs + [:own_slow(30), :own_bounce(30)]
-
-// With so few keys and such short times, presses often overlap and tie with thresholds.
-fn any_session(edit rng: random.Rng) -> Practice {
-  var events = List<RawEvent>(), down = Set<KeyId>(), now = 0s
-  for _ in 0..rng.below(24) {
-    now += rng.below(8) * 500us
-    key = if rng.chance(0.4) and rng.choice(down.keys()) is some(held) {
-      held
-    } else {
-      some_keys[rng.below(some_keys.size)]
-    }
-
-    is_down = not down.swap_remove(key)
-    if is_down { down.add(key) }
-    events.push(RawEvent { at: now, key, is_down })
-  }
-
-  Practice.new("aAbab"[..rng.between(1, 5)], events, Layout.us())
-}
-
-fn any_pace(edit rng: random.Rng) -> Repeat {
-  Repeat { delay: rng.between(1, 4) * 1ms, interval: rng.between(1, 8) * 500us }
-}
-
-// Half of the time, some keys have timings of their own.
-fn any_own(edit rng: random.Rng, may_repeat: Bool) -> Map<KeyId, Timings> {
-  var own = Map<KeyId, Timings>()
-  for _ in 0..max(rng.between(-2, 3), 0) {
-    own[some_keys[rng.below(some_keys.size)]] = Timings {
-      slow: if rng.chance(0.7) { rng.below(10) * 500us } else { none },
-      bounce: if rng.chance(0.4) { rng.below(10) * 500us } else { none },
-      repeat: match rng.below(4) {
-        0 => :off
-        1 if may_repeat => :pace(any_pace(edit rng))
-        else => none
-      },
-    }
-  }
-
-  own
-}
 
 // As in the search, keys only repeat while the delay is being tuned, and the threshold that's being
 // tuned is a whole number of milliseconds.
@@ -71,6 +29,14 @@ fn Practice.values_above(self, low: Duration) -> List<Duration> {
   end = @events.last()?.at else 0s
   List.filled_by(max(end.ms() + 1 - low.ms(), 0), i => low + (i + 1) * 1ms)
 }
+
+// Each whole millisecond that a general time may be changed to, as far as it could matter.
+fn Practice.allowed_times(self, knob: Knob, wait: Duration?) -> List<Duration> {
+  longest = if knob is :slow { wait else 60ms } else { @longest_bounce() }
+  List.filled_by(min(longest.ms(), 60) + 1, ms => ms * 1ms)
+}
+
+// The values that the search tries, and those that it skips.
 
 test "what's typed changes only at a threshold's turning points" (seed: u64) {
   var rng = random.new(seed)
@@ -114,6 +80,38 @@ test "skipping the delays that type too much doesn't change which is best" (seed
     == Search.new(practice, settings).lowest_best(settings, :repeat_delay, delay)
 }
 
+fn Practice.keeps_within_reach(self, settings: Settings, knob: Knob) -> Bool {
+  values = @allowed_times(if knob.is_slow() { :slow } else { :bounce }, 30ms)
+  changes = @changes_below(values, settings, knob)
+  typed = values.map(value => @type_with(knob.set_in(settings, value)))
+  for step in 1..values.size {
+    if edit_distance(typed[step - 1], typed[step]) > changes[step] - changes[step - 1] {
+      return false
+    }
+  }
+
+  true
+}
+
+test "no step of an own time changes more characters than the search allows for" (seed: u64) {
+  var rng = random.new(seed)
+  for _ in 0..10 {
+    practice = if rng.chance(0.5) { any_session(edit rng) } else { tapping_session(edit rng) }
+    code: u32 = if rng.chance(0.9) { 30 } else { 58 }
+    knob: Knob = if rng.chance(0.6) { :own_slow(code) } else { :own_bounce(code) }
+    settings = if rng.chance(0.5) { any_settings(edit rng, knob) } else { any_times(edit rng) }
+    expect practice.keeps_within_reach(settings, knob)
+  }
+}
+
+test "nor does one that leaves a press waiting behind another when the recording stops" {
+  events = [RawEvent.down(0s, b), RawEvent.down(0s, a)]
+  practice = Practice.new("a", events, Layout.us())
+  expect practice.keeps_within_reach(Settings { slow: 1ms }, :own_slow(30))
+}
+
+// Margins.
+
 test "a margin goes no more than halfway to where errors would rise" (seed: u64) {
   var rng = random.new(seed)
   var practice = any_session(edit rng)
@@ -153,6 +151,8 @@ test "the slow-key margin is cut short just where a repeat would add an error" (
 
   expect knob.value_in(Search.new(practice, repeating).add_margin(repeating, knob)) == expected
 }
+
+// The general times.
 
 test "from no filtering, the advice does as well as any slow-key or bounce time" (seed: u64) {
   var rng = random.new(seed)
@@ -221,46 +221,6 @@ test "with a longest wait, the advice does as well as any time that's allowed" (
   }
 }
 
-// A few letters from someone who brushes any key, modifiers included, and strikes keys twice.
-fn slipping_session(edit rng: random.Rng) -> Practice {
-  var target = "", taps = List<Tap>(), now = 0
-  for _ in 0..rng.between(1, 6) {
-    if rng.chance(0.4) {
-      taps.push((some_keys[rng.below(some_keys.size)], now, rng.below(8)))
-      now += rng.between(5, 30)
-    }
-
-    (letter, key) = letters[rng.below(letters.size)]
-    target.push_char(letter)
-    for strike in 0..if rng.chance(0.4) { 2 } else { 1 } {
-      if strike > 0 { now += rng.between(1, 15) }
-      hold = rng.between(4, 25)
-      taps.push((key, now, hold))
-      now += hold
-    }
-
-    now += rng.between(-3, 40)
-  }
-
-  session_of(target, taps)
-}
-
-// Either general time may be off, too short or too long. No key repeats.
-fn any_times(edit rng: random.Rng) -> Settings {
-  Settings {
-    sticky: Sticky.all[rng.below(3)],
-    slow: max(rng.between(-20, 40), 0) * 500us,
-    bounce: max(rng.between(-20, 60), 0) * 500us,
-    own: any_own(edit rng, false),
-  }
-}
-
-// Each whole millisecond that a general time may be changed to, as far as it could matter.
-fn Practice.allowed_times(self, knob: Knob, wait: Duration?) -> List<Duration> {
-  longest = if knob is :slow { wait else 60ms } else { @longest_bounce() }
-  List.filled_by(min(longest.ms(), 60) + 1, ms => ms * 1ms)
-}
-
 test "from any settings, advice does as well as any change to just one general time" (seed: u64) {
   var rng = random.new(seed)
   for _ in 0..10 {
@@ -327,41 +287,7 @@ test "a general time that's changed alone is the lowest that does best, plus mar
   }
 }
 
-// Someone whose keys each have their own ways. Times are short, so that all can be tried, and keys
-// may overlap.
-fn uneven_session(edit rng: random.Rng, length: Int) -> Practice {
-  holds = letters.map(_ => rng.between(1, 25))
-  brushes = letters.map(_ => rng.float())
-  bounces = letters.map(_ => rng.float())
-  var target = "", taps = List<Tap>(), now = 0
-  for _ in 0..length {
-    which = rng.below(letters.size)
-    (letter, key) = letters[which]
-    has_shift = rng.chance(0.1)
-    if has_shift { taps.push((shift, now, rng.between(5, 25))) }
-    target.push_char(if has_shift { unicode.upper_char(letter) } else { letter })
-    if rng.chance(brushes[which]) {
-      brush = max(holds[which] - rng.between(1, 4), 0)
-      taps.push((key, now, brush))
-      now += brush + rng.between(1, 20)
-    }
-
-    hold = holds[which] + rng.below(4)
-    taps.push((key, now, hold))
-    now += hold
-    if rng.chance(bounces[which]) {
-      // A second A is meant, and comes sooner than another key's bounce.
-      if letter == 'a' { target.push_char(letter) }
-      now += rng.between(1, 3) + 2 * which
-      taps.push((key, now, hold))
-      now += hold
-    }
-
-    now = max(now + rng.between(-6, 30), 0)
-  }
-
-  session_of(target, taps)
-}
+// Own times.
 
 // Tries every millisecond that could matter in an uneven session.
 fn Practice.plain_best(self, settings: Settings, knob: Knob, wait: Duration?) -> Duration? {
@@ -392,43 +318,6 @@ test "so it is in a long session" {
     == practice.plain_best(settings, knob, wait)
 }
 
-// Someone who types runs of capitals, with Caps Lock or by latching and locking Shift. Their only
-// slips are a few brushes of one key, which outlast the other keys' presses and may land anywhere.
-fn capitals_session(edit rng: random.Rng, length: Int, brushed: KeyId) -> Practice {
-  var target = "", keys = List<KeyId>(), is_locked = false
-  for index in 0..length {
-    if index % 50 == 0 or rng.chance(0.02) {
-      keys += if brushed == caps_lock {
-        [brushed]
-      } else if is_locked {
-        [shift]
-      } else {
-        [shift, shift]
-      }
-
-      is_locked = not is_locked
-    }
-
-    is_latched = not is_locked and rng.chance(0.1)
-    if is_latched { keys.push(shift) }
-    (letter, key) = letters[rng.below(letters.size)]
-    target.push_char(if is_locked or is_latched { unicode.upper_char(letter) } else { letter })
-    keys.push(key)
-  }
-
-  var taps = List.filled_by(keys.size, index => {
-    (keys[index], index * 100, if keys[index] == brushed { rng.between(20, 40) } else { 5 })
-  })
-
-  after_shift = taps.filter(tap => tap.0 == shift)
-  for _ in 0..rng.between(3, 6) {
-    before = rng.choice(if rng.chance(0.8) { after_shift } else { taps }) else taps[0]
-    taps.push((brushed, before.1 + 50, rng.between(6, 19)))
-  }
-
-  session_of(target, taps)
-}
-
 test "an own time is as good as any, however long the session and far a press reaches" (seed: u64) {
   var rng = random.new(seed)
   code: u32 = if rng.chance(0.5) { 58 } else { 30 }
@@ -436,49 +325,6 @@ test "an own time is as good as any, however long the session and far a press re
   settings = Settings { sticky: :latch_or_lock }
   expect Search.new(practice, settings).best_own_time(settings, :own_slow(code))
     == practice.plain_best(settings, :own_slow(code), none)
-}
-
-// Taps in quick succession, many of them of modifiers, so that those often latch and lock.
-fn tapping_session(edit rng: random.Rng) -> Practice {
-  keys = some_keys + [a, b, shift, shift]
-  var taps = List<Tap>(), now = 0
-  for _ in 0..rng.below(40) {
-    hold = rng.below(12)
-    taps.push((keys[rng.below(keys.size)], now, hold))
-    now += max(hold + rng.between(-2, 4), 0)
-  }
-
-  session_of("a", taps)
-}
-
-fn Practice.keeps_within_reach(self, settings: Settings, knob: Knob) -> Bool {
-  values = @allowed_times(if knob.is_slow() { :slow } else { :bounce }, 30ms)
-  changes = @changes_below(values, settings, knob)
-  typed = values.map(value => @type_with(knob.set_in(settings, value)))
-  for step in 1..values.size {
-    if edit_distance(typed[step - 1], typed[step]) > changes[step] - changes[step - 1] {
-      return false
-    }
-  }
-
-  true
-}
-
-test "no step of an own time changes more characters than the search allows for" (seed: u64) {
-  var rng = random.new(seed)
-  for _ in 0..10 {
-    practice = if rng.chance(0.5) { any_session(edit rng) } else { tapping_session(edit rng) }
-    code: u32 = if rng.chance(0.9) { 30 } else { 58 }
-    knob: Knob = if rng.chance(0.6) { :own_slow(code) } else { :own_bounce(code) }
-    settings = if rng.chance(0.5) { any_settings(edit rng, knob) } else { any_times(edit rng) }
-    expect practice.keeps_within_reach(settings, knob)
-  }
-}
-
-test "nor does one that leaves a press waiting behind another when the recording stops" {
-  events = [RawEvent.down(0s, b), RawEvent.down(0s, a)]
-  practice = Practice.new("a", events, Layout.us())
-  expect practice.keeps_within_reach(Settings { slow: 1ms }, :own_slow(30))
 }
 
 test "advice that adds own times keeps mine, and asks enough of each" (seed: u64) {
