@@ -1,6 +1,6 @@
 import random
 
-test "it agrees with pricing every choice" (seed: u64) {
+test "first_cheapest agrees with pricing every choice" (seed: u64) {
   var rng = random.new(seed), positions = List<Int>(), costs = List<Size>()
   var position = 0, cost = rng.below(10)
   for _ in 0..rng.below(40) {
@@ -16,7 +16,7 @@ test "it agrees with pricing every choice" (seed: u64) {
   expect first_cheapest(positions, limit, choice => costs[choice]) == expected
 }
 
-test "it prices few choices where the cost falls and then rises" {
+test "first_cheapest prices few choices where the cost falls and then rises" {
   var priced = 0
   cheapest = first_cheapest(List.filled_by(1000, choice => 2 * choice), 600, choice => {
     priced += 1

@@ -8,7 +8,7 @@ expect distance("hhello", "hello") == 1
 expect distance("kitten", "sitting") == 3
 expect distance("cafe", "café") == 1
 
-test "long texts that are nearly alike" {
+test "the edit distance is right for texts of thousands of characters" {
   target = "the quick brown fox ".repeat(500)
   expect distance(target.replace("fox", "foox"), target) == 500
   expect distance("x".repeat(20_000), "fox") == 19_999
@@ -32,7 +32,7 @@ type Short = List<u8> where it.size <= 40
 
 fn letters(numbers: [u8]) -> List<Char> { numbers.map(number => Char('a' + number % 3)) }
 
-test "it agrees with the textbook method, at every limit" (first: Short, second: Short) {
+test "the edit distance is the textbook one, at every limit" (first: Short, second: Short) {
   a = letters(first)
   b = letters(second)
   expected = plain_distance(a, b)
@@ -42,7 +42,7 @@ test "it agrees with the textbook method, at every limit" (first: Short, second:
   for limit in -1..expected + 3 { expect by_bands(a, b, limit) == distance_up_to(a, b, limit) }
 }
 
-test "so it does on long texts, where whole runs are missing, extra or wrong" (seed: u64) {
+test "the edit distance is the textbook one where long runs are missing or wrong" (seed: u64) {
   var rng = random.new(seed)
   alphabet = rng.between(2, 26)
   target = List.filled_by(rng.below(500), _ => Char(u8(97 + rng.below(alphabet))))

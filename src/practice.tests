@@ -104,7 +104,7 @@ test "no step of an own time changes more characters than the search allows for"
   }
 }
 
-test "nor does one that leaves a press waiting behind another when the recording stops" {
+test "the search allows for an own time that leaves a press waiting behind another at the end" {
   events = [RawEvent.down(0s, b), RawEvent.down(0s, a)]
   practice = Practice.new("a", events, Layout.us())
   expect practice.keeps_within_reach(Settings { slow: 1ms }, :own_slow(30))
@@ -167,7 +167,7 @@ test "from no filtering, the advice does as well as any slow-key or bounce time"
   }
 }
 
-test "with an own bounce time past the limit, it does as well as any slow-key time" (seed: u64) {
+test "from a general bounce time past its limit, no slow-key time beats the advice" (seed: u64) {
   var rng = random.new(seed), practice = any_session(edit rng)
   sticky = Sticky.all[rng.below(3)]
   bounce = rng.between(1, 30) * 1ms
@@ -307,7 +307,7 @@ test "an own time is the lowest whole millisecond that does best" (seed: u64) {
     == practice.plain_best(settings, knob, wait)
 }
 
-test "so it is in a long session" {
+test "in a long session, an own time is the lowest whole millisecond that does best" {
   var rng = random.new(each(0..6))
   practice = uneven_session(edit rng, 400)
   knob: Knob = each(:own_slow(30), :own_bounce(30))

@@ -86,7 +86,7 @@ test "a key that's left down needs no more delay than until its repeats would st
   expect practice.recommend(current).settings.repeat?.delay == 900ms
 }
 
-test "nor does one whose repeats end when its latched modifier is pressed again" {
+test "a key needs no more delay than until its latched modifier is pressed again" {
   // Shift is still down for H, so its second press at 699 ms sends no event.
   current = Settings { sticky: :latch, repeat: Repeat { delay: 300ms, interval: 50ms } }
   script = "0+left_shift 50-left_shift 100+h 699+left_shift 750-left_shift 5000-h 5100+i 5200-i"

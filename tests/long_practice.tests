@@ -21,7 +21,7 @@ test "a stray Caps Lock is stopped, however long I practice" {
   expect advice.before.errors == 10 * times and advice.after.errors == 0
 }
 
-test "so is a palm that uses up a latch, where I meant to lock Shift" {
+test "in a long practice, a palm that keeps Shift from locking is stopped" {
   text = "hello there ".repeat(each(35, 60))
   current = Settings { sticky: :latch_or_lock }
   holds = [(shift, 100), (space, 150), (shift, 100)] + typing(text)
@@ -30,7 +30,7 @@ test "so is a palm that uses up a latch, where I meant to lock Shift" {
   expect advice.after.errors == 0
 }
 
-test "and a second strike that repeats" {
+test "in a long practice, a second strike that repeats gets its key a bounce time" {
   // Space is struck again after 600 ms, and repeats 16 times. A general bounce time that stopped it
   // would stop the double Bs, which come just as soon.
   text = "hello bb ".repeat(each(40, 60))

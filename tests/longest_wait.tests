@@ -14,12 +14,12 @@ test "the slow-key margin is cut short at my longest wait, in whole milliseconds
   expect advice.before.errors == 1 and advice.after.errors == 0
 }
 
-test "the settings are kept if no time within it helps" {
+test "the settings are kept if no time within my longest wait helps" {
   advice = brushed_hi().recommend(Settings {}, longest_wait: each(100ms, 100_999us, 0s))
   expect advice.settings == Settings {}
 }
 
-test "I don't wait the full time if a shorter one mends as much" {
+test "I don't get my longest wait if a shorter time mends as much" {
   practice = session_of("hi", [(s, 0, 40), (d, 500, 200), (h, 1000, 400), (i, 2000, 400)])
   expect practice.recommend(Settings {}).settings == Settings { slow: 300ms }
 
@@ -48,7 +48,7 @@ test "the repeat delay suits the slow-key time that I really get" {
   expect unlimited.after.typed == "hi" and advice.after.typed == "hi"
 }
 
-test "a key's own slow-key time is kept within it too" {
+test "a key's own slow-key time is kept within my longest wait" {
   practice = session_of("a b c d", palms())
   advice = practice.recommend(Settings {}, longest_wait: 200ms)
   expect advice.settings == Settings { own: own(space, Timings { slow: 200ms }) }
@@ -87,7 +87,7 @@ test "a longer general time that I have stays, unless a time within my wait mend
   expect brushed_hi().recommend(current, longest_wait: each(0s, 100ms, 200ms)).settings == current
 }
 
-test "if it's lowered at all, it's to a time within my wait" {
+test "if my slow-key time is lowered at all, it's to a time within my longest wait" {
   (wait, slow, typed) = each((120ms, 120ms, "hi"), (100ms, 0s, "shi"))
   advice = brushed_hi().recommend(Settings { slow: 500ms }, longest_wait: wait)
   expect advice.settings == Settings { slow } and advice.after.typed == typed
@@ -104,7 +104,7 @@ test "a bounce is mended beside a longer slow-key time that stays" {
   expect advice.settings == Settings { slow: 300ms, bounce: 61ms } and advice.after.typed == "hi"
 }
 
-test "that bounce time leaves to the slow-key time the strikes that it stops already" {
+test "a bounce time isn't raised for a strike that the slow-key time I keep already stops" {
   // Within the wait, it would take a bounce time of 201 ms to stop the brief second I.
   taps = [(h, 0, 400), (h, 440, 400), (i, 2000, 400), (i, 2600, 100)]
   advice = session_of("hi", taps).recommend(Settings { slow: 300ms }, longest_wait: 50ms)

@@ -12,19 +12,19 @@ test "the slow-key margin stops short of a repeat that was meant" {
   expect advice.after == Score { typed: "azzz", errors: 0 }
 }
 
-test "it does so even if it has stopped a stray repeat on the way" {
+test "the slow-key margin stops short of a meant repeat, even after stopping a stray one" {
   // A repeats until the slow-key time is 65 ms, so 76 ms makes no more errors than 61 ms does.
   advice = session("azzz", "0+s 60-s 300+a 864-a 1000+z 1675-z").recommend(current)
   expect advice.settings == Settings { ..current, slow: 68ms } and advice.after.typed == "azzz"
 }
 
-test "it does so if the repeats end when Shift comes up" {
+test "the slow-key margin stops short of a meant repeat just before Shift comes up" {
   script = "0+s 60-s 300+a 500-a 700+left_shift 1000+z 1675-left_shift 1900-z"
   advice = session("aZZZ", script).recommend(current)
   expect advice.settings == Settings { ..current, slow: 68ms } and advice.after.typed == "aZZZ"
 }
 
-test "a stray repeat doesn't cut the margin short" {
+test "a stray repeat doesn't cut the slow-key margin short" {
   advice = session("az", "0+s 60-s 500+a 700-a 1000+z 1575-z").recommend(current)
   expect advice.settings == Settings { ..current, slow: 91ms } and advice.after.typed == "az"
 }

@@ -23,7 +23,7 @@ test "I'm not left past my longest wait if a time within it makes no errors" {
   expect advice.settings == Settings { ..fox_settings, slow: 106ms } and advice.after.typed == "fox"
 }
 
-test "nor is the slow-key time made to stop a bounce that my bounce time stops" {
+test "the slow-key time isn't made to stop a bounce that my bounce time stops" {
   advice = brushed_fox().recommend(fox_settings)
   expect advice.settings == Settings { ..fox_settings, slow: 106ms } and advice.after.typed == "fox"
 }
@@ -35,7 +35,7 @@ test "with a bounce time set, I wait no longer than I need to" {
   expect practice.recommend(current, wait).settings == Settings { ..current, slow: 61ms }
 }
 
-test "and not at all if there's no need" {
+test "slow keys are turned off if my bounce time is all that I need" {
   practice = session("hi", "0+h 240-h 470+h 660-h 1500+i 1710-i")
   wait: Threshold? = each(none, 200ms, 150ms)
   expect practice.recommend(Settings { slow: 300ms, bounce: 300ms }, wait).settings

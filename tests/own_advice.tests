@@ -16,7 +16,7 @@ test "the general slow-key time can rise to keep a key from overtaking" {
   expect advice.before.typed == "ba" and advice.settings == Settings { ..current, slow: 150ms }
 }
 
-test "its margin stops short of where a key would be overtaken" {
+test "the general slow-key margin stops short of where a key would be overtaken" {
   // B is accepted at 480 ms, so a slow-key time of 81 ms would put A after it.
   current = Settings { own: own(b, Timings { slow: 0s }) }
   advice = session("ab", "0+x 60-x 400+a 480+b 700-a 800-b").recommend(current)
@@ -25,7 +25,7 @@ test "its margin stops short of where a key would be overtaken" {
 
 const pace = Repeat { delay: 500ms, interval: 100ms }
 
-test "and short of a meant repeat of a key that has its own" {
+test "the general slow-key margin stops short of a meant repeat at a key's own pace" {
   current = Settings { own: own(z, Timings { repeat: :pace(pace) }) }
   advice = session("azzz", "0+s 60-s 500+a 700-a 1000+z 1675-z").recommend(current)
   expect advice.settings == Settings { ..current, slow: 68ms } and advice.after.typed == "azzz"
@@ -44,7 +44,7 @@ test "a palm on the space bar is stopped by a slow-key time of its own" {
   expect advice.before.errors == 3 and advice.after == Score { typed: "a b c d", errors: 0 }
 }
 
-test "two slips aren't enough for that" {
+test "two slips aren't enough to give a key a time of its own" {
   practice = session_of("a b c d", palms().filter(tap => tap.1 != 1000))
   expect practice.recommend(Settings {}).settings == Settings {}
 }
@@ -90,7 +90,7 @@ test "a key isn't given a time that leaves it fewer than three presses" {
   expect session_of("a b c", taps).recommend(Settings { slow: 50ms }).settings.own.is_empty()
 }
 
-test "a modifier is never given one" {
+test "a modifier is never given a time of its own" {
   script = "0+left_alt 150-left_alt 200+a 300-a 400+left_alt 550-left_alt 600+b 700-b"
   more = "800+left_alt 950-left_alt 1000+c 1100-c"
   meant = "2000+left_alt 2400-left_alt 2500+x 2600-x 3000+left_alt 3400-left_alt 3500+x 3600-x"
@@ -115,7 +115,7 @@ test "an added time's margin stops short of letting the next letter overtake" {
   expect advice.settings == Settings { own: own(space, Timings { slow: 175ms }) }
 }
 
-test "and short of a repeat that was meant" {
+test "an added time's margin stops short of a repeat that was meant" {
   // The last space repeats once, until its slow-key time is 201 ms.
   taps = palms().map(tap => if tap.1 == 8000 { (space, 8000, 700) } else { tap })
   current = Settings { own: own(space, Timings { repeat: :pace(Repeat { ..pace, interval: 1s }) }) }
@@ -125,7 +125,7 @@ test "and short of a repeat that was meant" {
   expect advice.settings.own.get(space)?.slow == 175ms and advice.after.errors == 0
 }
 
-test "and short of letting the key before it repeat" {
+test "an added time's margin stops short of letting the key before it repeat" {
   // C is still down when the last space is pressed, and is due to repeat 200 ms after that.
   taps = palms().map(tap => if tap.0 == c { (c, 6000, 2900) } else { tap })
   current = Settings { own: own(c, Timings { repeat: :pace(Repeat { ..pace, delay: 2200ms }) }) }

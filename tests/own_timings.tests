@@ -64,7 +64,7 @@ test "the presses that a change accepts go in the order that they were pressed" 
   expect events(filter.change_settings(300ms, shorter)) == "300+b 300+a"
 }
 
-test "so do the presses that are still waiting when a recording stops" {
+test "presses that are still waiting when a recording stops go in the order they were pressed" {
   expect session("ba", "0+b 100+a").score(long_waits).typed == "ba"
 }
 
@@ -127,7 +127,7 @@ test "a repeating key starts its delay again only if the pace that applies to it
     == "0+backspace 300*backspace 400*backspace 2450*backspace 2650*backspace 2700-backspace"
 }
 
-test "so it goes on if its own repeat gives way to a general one that's the same" {
+test "a key goes on repeating if its own repeat gives way to a general one that's the same" {
   var filter = Filter.new(editing)
   _ = play(edit filter, "0+backspace")
   _ = filter.change_settings(250ms, Settings { repeat: quick })

@@ -21,7 +21,7 @@ test "a second key doesn't share the latch, even if the first is still down" {
     == "0+left_shift 20+a 30-left_shift 30+b 40-a 50-b"
 }
 
-test "nor does a modifier that's pressed next" {
+test "a used latch comes up before the next modifier goes down" {
   var filter = sticky_filter()
   expect events(play(edit filter, "0+left_alt 10-left_alt 20+a 30+left_shift"))
     == "0+left_alt 20+a 30-left_alt 30+left_shift"

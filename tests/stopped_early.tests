@@ -18,7 +18,7 @@ test "advice has to type half as many characters as the target has, and just hal
   expect session_of("hinge", taps).recommend(Settings {}).settings == Settings {}
 }
 
-test "I get no second-best, though a shorter time would type enough" {
+test "if the best time types too little, I get no second-best that would type enough" {
   // Stopping both brushes types two characters of five. Stopping just the first would type three.
   practice = session_of("hiabc", each_second("sdhi", [40, 100, 400, 400]))
   expect practice.score(Settings { slow: 61ms }).errors < practice.score(Settings {}).errors
@@ -31,7 +31,7 @@ test "my settings are kept whole, even with a time that's past my longest wait" 
   expect advice.settings == current and advice.after == advice.before
 }
 
-test "it's what the advice types that counts, own times included" {
+test "half of the target is judged by what the advice types, own times included" {
   // My settings type nothing.
   practice = session_of("hint", each_second("shi", [100, 400, 400]))
   expect practice.recommend(Settings { slow: 500ms }).settings == Settings { slow: 151ms }
@@ -41,7 +41,7 @@ test "it's what the advice types that counts, own times included" {
   expect session_of("banana 1234", taps).recommend(Settings {}).after.typed == "banana"
 }
 
-test "characters are counted, and not their bytes" {
+test "half of the target is counted in characters, and not in bytes" {
   layout = Layout { keycaps: Map.of_pairs([(18, Keycap { plain: 'é', shifted: 'É' })]) }
   events = raw("0+e 40-e 1000+e 1400-e")
   current = Settings { slow: 500ms }

@@ -13,7 +13,7 @@ test "a letter that's typed twice at the usual pace is a typo, and the settings 
   expect advice.settings == Settings {} and advice.after == Score { typed: "llamp", errors: 1 }
 }
 
-test "the person's own bounce time may be past the limit" {
+test "the current general bounce time may be past the usual gap's limit" {
   advice = session("lamp", lamp(450)).recommend(Settings { bounce: 600ms })
   expect advice.settings == Settings { bounce: 600ms } and advice.after.typed == "lamp"
 }
