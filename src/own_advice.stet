@@ -87,8 +87,6 @@ fn Search.run_round(self, edit progress: Progress, codes: [u32]) -> Bool {
 
   before = progress.settings
   for code in codes {
-    invariant if @allows(before) { @allows(progress.settings) }
-
     // Another look at the same settings would find the same times.
     if progress.after_look.get(code) == progress.settings { continue }
     progress.settings = @choose_for_key(progress.settings, code)

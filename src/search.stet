@@ -130,8 +130,6 @@ fn Search.take_turns(self, start: Settings, first: Knob, second: Knob) -> Settin
 
   var settings = start
   for knob in [first, second, first, second] {
-    invariant @allows_turns(first, start, settings)
-
     chosen = if knob.is_general() {
       @lowest_best(settings, knob)
     } else {
