@@ -1,7 +1,7 @@
 // A short notation for a US keyboard's events. "10+a 90-a" presses A at 10 ms and releases it at
 // 90 ms. In the output, "60*a" is a repeat.
 import keyfilter { Filter, KeyId, Modifier, Output, Practice, RawEvent, Timings }
-import ./taps { Tap, backspace, caps_lock, each_second, enter, space, us, us_key }
+import ./taps { Tap, backspace, caps_lock, enter, space, us, us_key }
 
 const named_keys: List<(Text, KeyId)> = [
   ("space", space),
@@ -58,6 +58,22 @@ pub fn session(target: Str, script: Str) -> Practice { Practice.new(target, raw(
 
 // Own timings for just one key.
 pub fn own(id: KeyId, timings: Timings) -> Map<KeyId, Timings> { Map.of_pairs([(id, timings)]) }
+
+// A key, and how long it's held, in ms.
+pub type Hold = (KeyId, Int)
+
+// A press starts at each whole second.
+pub fn one_per_second(holds: [Hold]) -> List<Tap> {
+  List.filled_by(holds.size, index => (holds[index].0, index * 1000, holds[index].1))
+}
+
+// The same for the keys that type this text.
+pub fn each_second(text: Str, lengths: [Int]) -> List<Tap> {
+  require text.char_count() == lengths.size
+
+  keys = text.char_list().map(us_key)
+  one_per_second(List.filled_by(lengths.size, index => (keys[index], lengths[index])))
+}
 
 // "a b c d", with a palm on the space bar before each space.
 pub fn palms() -> List<Tap> {

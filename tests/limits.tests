@@ -1,7 +1,7 @@
 // The surprises that README.md lists under "Limits". If one is mended, take it out of there too.
 import keyfilter { Filter, Repeat, Score, Settings, Timings }
-import ./helpers { cues, events, own, play, session }
-import ./taps { c, each_second, session_of }
+import ./helpers { cues, each_second, events, own, play, session }
+import ./taps { c, session_of }
 
 const pace = Repeat { delay: 500ms, interval: 100ms }
 

@@ -1,7 +1,7 @@
 // Advice on a long session, for a key whose one press can change many characters.
 import keyfilter { Repeat, Settings, Timings }
-import ./helpers { key, own }
-import ./taps { Hold, b, caps_lock, one_per_second, session_of, shift, space, us_key }
+import ./helpers { Hold, key, one_per_second, own }
+import ./taps { b, caps_lock, session_of, shift, space, us_key }
 
 // A space is held for 400 ms, and a letter for 100.
 fn typing(text: Str) -> List<Hold> {

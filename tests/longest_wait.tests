@@ -1,7 +1,7 @@
 // Advice for someone who will only hold a key for so long.
 import keyfilter { Practice, Repeat, Settings, Timings }
-import ./helpers { own, palms }
-import ./taps { a, d, each_second, h, i, s, session_of, space, z }
+import ./helpers { each_second, own, palms }
+import ./taps { a, d, h, i, s, session_of, space, z }
 
 fn brushed_hi() -> Practice { session_of("hi", each_second("shi", [100, 400, 400])) }
 

@@ -1,7 +1,7 @@
 // Advice for someone who needs a change to just one of the two general times.
 import keyfilter { Practice, Repeat, Settings, Threshold, Timings }
-import ./helpers { key, own, session }
-import ./taps { a, b, c, each_second, h, i, session_of, space, x }
+import ./helpers { each_second, key, own, session }
+import ./taps { a, b, c, h, i, session_of, space, x }
 
 test "a brushed modifier is mended beside a bounce that my bounce time stops already" {
   practice = session("hi", "0+left_shift 60-left_shift 1000+h 1200-h 1250+h 1450-h 2000+i 2400-i")

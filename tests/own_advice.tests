@@ -1,7 +1,7 @@
 // Advice for someone whose keys have, or need, timings of their own.
 import keyfilter { Layout, Practice, RawEvent, Repeat, Score, Settings, Timings }
-import ./helpers { events, key, own, palms, session }
-import ./taps { Tap, a, add_tap, b, c, e, each_second, session_of, space, us_key, x, z }
+import ./helpers { each_second, events, key, own, palms, session }
+import ./taps { Tap, a, add_tap, b, c, e, session_of, space, us_key, x, z }
 
 test "a general time is chosen for the keys that have none of their own" {
   // A is briefer than the brush of X.

@@ -1,7 +1,7 @@
 // Advice for someone who may have stopped before the end of the target.
 import keyfilter { Keycap, Layout, Practice, Repeat, Settings }
-import ./helpers { events, raw }
-import ./taps { each_second, session_of }
+import ./helpers { each_second, events, raw }
+import ./taps { session_of }
 
 test "stopping early doesn't turn off the slow keys that were stopping my brushes" {
   taps = each_second("thre", [300, 300, 50, 300])

@@ -6,6 +6,8 @@ pub const us = Layout.us()
 
 // The key that has this character on it.
 pub fn us_key(character: Char) -> KeyId {
+  require us.key_for(character) is not none
+
   us.key_for(character) else panic("a US keyboard has no such key")
 }
 
@@ -41,18 +43,4 @@ pub fn session_of(target: Str, taps: [Tap]) -> Practice {
 pub fn add_tap(edit taps: List<Tap>, key: KeyId, pause: Int, hold: Int) {
   end = if taps.last() is some((_, start, length)) { start + length } else { 0 }
   taps.push((key, end + pause, hold))
-}
-
-// A key, and how long it's held, in ms.
-pub type Hold = (KeyId, Int)
-
-// A press starts at each whole second.
-pub fn one_per_second(holds: [Hold]) -> List<Tap> {
-  List.filled_by(holds.size, index => (holds[index].0, index * 1000, holds[index].1))
-}
-
-// The same for the keys that type this text.
-pub fn each_second(text: Str, lengths: [Int]) -> List<Tap> {
-  keys = text.char_list().map(us_key)
-  one_per_second(List.filled_by(lengths.size, index => (keys[index], lengths[index])))
 }
